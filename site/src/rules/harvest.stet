@@ -1,0 +1,61 @@
+// The ledger of seeds. A seed is its index, and every total is counted from this one list.
+import ./strength { Load, full_pack }
+
+pub type Place = on_stem | carried | fallen | stored
+
+pub type Harvest { pub readonly places: List<Place> }
+  claim @places.count(place => place == :carried) <= full_pack
+
+pub fn Harvest.new(seeds: Size) -> Harvest {
+  claim result.places.size == seeds and result.count(:on_stem) == seeds
+
+  Harvest { places: List.filled(seeds, Place.on_stem) }
+}
+
+pub fn Harvest.count(self, wanted: Place) -> Int { @places.count(place => place == wanted) }
+
+pub fn Harvest.load(self) -> Load { @count(:carried) }
+
+// Nothing goes back on a stem, and neither the ants nor the larder give anything up.
+pub table can_move(from: Place, to: Place) -> Bool {
+  :on_stem | :carried or :fallen => true
+  :carried | :fallen or :stored  => true
+  _        | _                   => false
+}
+
+// Moves a seed, unless that's against the rules or there's no room for it in the pack.
+pub fn Harvest.move(edit self, seed: Int, to: Place) {
+  require 0 <= seed < @places.size
+  spec is_allowed = can_move(old @places[seed], to) and (to != :carried or old @load() < full_pack)
+  claim @places.size == old @places.size
+  claim if is_allowed { @places[seed] == to } else { identical(self, old self) }
+  claim every other in 0..@places.size { other == seed or @places[other] == (old @places)[other] }
+
+  if to == :carried and @load() == full_pack { return }
+  if can_move(@places[seed], to) { @places[seed] = to }
+}
+
+// One seed falls from the pack, if there's any in it.
+pub fn Harvest.spill(edit self) {
+  claim @places.size == old @places.size
+  claim @load() == max(old @load() - 1, 0)
+  claim @load() + @count(:fallen) == old @load() + old @count(:fallen)
+
+  seed = @places.find(:carried) else return
+  @move(seed, :fallen)
+}
+
+pub fn Harvest.store(edit self) {
+  claim @places.size == old @places.size
+  claim @load() == 0 and @count(:stored) == old @count(:stored) + old @load()
+
+  @places = @places.map(place => if place == :carried { Place.stored } else { place })
+}
+
+pub proof fn each_seed_is_counted_once(harvest: Harvest) {
+  claim harvest.count(:on_stem)
+      + harvest.count(:carried)
+      + harvest.count(:fallen)
+      + harvest.count(:stored)
+    == harvest.places.size
+}
