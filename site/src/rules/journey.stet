@@ -1,0 +1,164 @@
+// The crossing, one move at a time: where he is, what he carries and how long he has left.
+import ./harvest { Harvest }
+import ./meadow { Ground, Meadow, start_x }
+import ./point { Point }
+import ./stem { Grip }
+import ./strength { Load, Response, full_pack }
+
+pub const jumps_before_winter = 30
+const reach = 38
+
+pub type Perch = ground(x: F64) | stem(Grip) | air | home
+pub type Happening = landed(Response) | grounded(Ground) | crossed | dropped
+
+// This says what a move did, and which seeds it gave to the ants.
+pub data Report { happening: Happening, picked: Int, lost: List<Int> }
+
+pub type Journey {
+  pub readonly meadow: Meadow,
+  pub readonly harvest: Harvest,
+  pub readonly perch: Perch = :ground(start_x),
+  pub readonly folded: List<Int> = [],
+  pub readonly jumps_left: Int = jumps_before_winter,
+}
+  claim 0 <= @jumps_left <= jumps_before_winter
+  // He's never left on a stem that can't bear him and his seeds.
+  claim if @perch is :stem(grip) { grip.holds(@harvest.load()) }
+  // Nothing is stored until he's home, and then nothing is left in the pack.
+  claim if @perch is :home { @harvest.load() == 0 } else { @harvest.count(:stored) == 0 }
+
+pub fn Journey.new(meadow: Meadow) -> Journey {
+  claim result.perch is :ground(_) and result.jumps_left == jumps_before_winter
+
+  Journey { meadow, harvest: Harvest(meadow.seed_count()) }
+}
+
+pub fn Journey.load(self) -> Load { @harvest.load() }
+
+// This is where he rests once his perch has settled. In the air, that's nowhere.
+pub fn Journey.position(self) -> Point? {
+  match @perch {
+    :ground(x) => @meadow.surface(x)
+    :stem(grip) => grip.shape(@load()).at(grip.share())
+    :home => Point { x: @meadow.home_x - 70.0, y: 0.0 }
+    :air => none
+  }
+}
+
+// This is the percentage of a push that his perch would take.
+pub fn Journey.swallowed(self) -> Int {
+  :stem(grip) = @perch else return 0
+  strength.swallowed(grip.stem.thickness, grip.height, @load())
+}
+
+pub fn Journey.take_off(edit self) {
+  require @jumps_left > 0 and @perch is not :home
+  claim identical(self, Journey { ..old self, perch: :air, jumps_left: old @jumps_left - 1 })
+
+  @jumps_left -= 1
+  @perch = :air
+}
+
+pub fn Journey.land(edit self, grip: Grip) -> Report {
+  require @perch is :air
+  claim @jumps_left == old @jumps_left
+  claim if grip.holds(old @load()) {
+    identical(@perch, Perch.stem(grip)) and @folded == old @folded
+  } else {
+    @perch is :air and @folded == old @folded + [grip.stem.id]
+  }
+
+  before = copy @harvest
+  if not grip.holds(@load()) {
+    @folded.push(grip.stem.id)
+    shake_down(edit @harvest, grip.stem.seeds)
+    return report(:landed(:folds), before, @harvest)
+  }
+
+  gather(edit @harvest, within_reach(grip), grip)
+  response = grip.response(@load())
+  if response == :shakes { shake_down(edit @harvest, grip.stem.seeds) }
+  @perch = :stem(grip)
+  report(:landed(response), before, @harvest)
+}
+
+table spills(ground: Ground) -> Int {
+  :soil           => 1
+  :water          => 3
+  :stone or :home => 0
+}
+
+pub fn Journey.come_down(edit self, x: F64) -> Report {
+  require @perch is :air
+  claim @jumps_left == old @jumps_left and @perch is :ground(_) | :home
+
+  before = copy @harvest
+  ground = @meadow.ground(x)
+  for _ in 0..spills(ground) { @harvest.spill() }
+  if ground == :home {
+    @harvest.store()
+    @perch = :home
+  } else {
+    @perch = :ground(@meadow.dry_footing(x))
+  }
+
+  report(:grounded(ground), before, @harvest)
+}
+
+// He walks along his bowed stem, picking its seeds, and steps gently onto the next one.
+pub fn Journey.cross(edit self, onto: Grip) -> Report {
+  require onto.holds(@load())
+  claim @jumps_left == old @jumps_left and identical(@perch, Perch.stem(onto))
+
+  :stem(bridge) = @perch else panic("he isn't on a bridge")
+  before = copy @harvest
+  gather(edit @harvest, bridge.stem.seeds, onto)
+  @perch = :stem(onto)
+  report(:crossed, before, @harvest)
+}
+
+pub fn Journey.drop_seed(edit self) -> Report {
+  claim identical(self, Journey { ..old self, harvest: @harvest })
+
+  before = copy @harvest
+  @harvest.spill()
+  report(:dropped, before, @harvest)
+}
+
+fn within_reach(grip: Grip) -> List<Int> {
+  var near = List<Int>()
+  for rank, seed in grip.stem.seeds {
+    if (grip.stem.seed_height(rank) - grip.height).abs() <= reach { near.push(seed) }
+  }
+
+  near
+}
+
+// He stops picking when his pack is full, or when one more seed would fold his perch.
+fn gather(edit harvest: Harvest, seeds: [Int], perch: Grip) {
+  require perch.holds(harvest.load())
+  claim perch.holds(harvest.load()) and harvest.count(:stored) == old harvest.count(:stored)
+
+  for seed in seeds {
+    if harvest.load() == full_pack or not perch.holds(harvest.load() + 1) { return }
+    harvest.move(seed, :carried)
+  }
+}
+
+fn shake_down(edit harvest: Harvest, seeds: [Int]) {
+  claim harvest.load() == old harvest.load()
+  claim harvest.count(:stored) == old harvest.count(:stored)
+
+  for seed in seeds {
+    if harvest.places[seed] == :on_stem { harvest.move(seed, :fallen) }
+  }
+}
+
+fn report(happening: Happening, before: Harvest, after: Harvest) -> Report {
+  var lost = List<Int>()
+  for seed, place in after.places {
+    if place == :fallen and before.places[seed] != :fallen { lost.push(seed) }
+  }
+
+  Report { happening, picked: max(after.load() - before.load(), 0), lost }
+}
