@@ -1,0 +1,141 @@
+// A journey as it plays out in time: aiming, flying, and waiting for the perch to settle.
+import ./flight { Aim, Flight }
+import ./journey { Journey, Report }
+import ./meadow { Meadow }
+import ./point { Curve }
+import ./stem { Grip, Stem }
+import ./sway { Sway }
+
+const fold_angle = 1.8
+
+pub type Phase = aiming | flying(flight: Flight, elapsed: F64) | settling | over
+
+pub type Game {
+  pub readonly journey: Journey,
+  pub readonly phase: Phase = :aiming,
+  // These are by stem. Only a stem that's moving has a sway, and only a folded one has a kink.
+  sways: Map<Int, Sway> = Map(),
+  kinks: Map<Int, F64> = Map(),
+}
+  // He aims only from a perch that has settled, and only before winter.
+  claim if @phase is :aiming { is_settled(@journey, @sways) and not has_ended(@journey) }
+  claim (@phase is :flying(_, _)) == (@journey.perch is :air)
+  claim if @phase is :over { has_ended(@journey) }
+
+fn is_settled(journey: Journey, sways: Map<Int, Sway>) -> Bool {
+  match journey.perch {
+    :stem(grip) => not sways.has(grip.stem.id)
+    :ground(_) | :home => true
+    :air => false
+  }
+}
+
+fn has_ended(journey: Journey) -> Bool { journey.perch is :home or journey.jumps_left == 0 }
+
+pub fn Game.new(meadow: Meadow) -> Game { Game { journey: Journey(meadow) } }
+
+fn resting_bend(journey: Journey, id: Int) -> F64 {
+  if journey.perch is :stem(grip) and grip.stem.id == id { grip.bend(journey.load()) } else { 0.0 }
+}
+
+// This is a stem's bend and kink at this instant.
+pub fn Game.posture(self, id: Int) -> (F64, F64) {
+  offset = @sways.get(id)?.offset else 0.0
+  if @kinks.get(id) is some(kink) { return (0.0, kink + offset) }
+  (resting_bend(@journey, id) + offset, 0.0)
+}
+
+pub fn Game.shape(self, stem: Stem) -> Curve {
+  (bend, kink) = @posture(stem.id)
+  stem.shape(bend: bend, kink: kink)
+}
+
+// Sets a stem swinging. The offset is how far it now finds itself from where it will rest.
+fn jolt(edit sways: Map<Int, Sway>, id: Int, offset: F64, speed: F64) {
+  edit swing = sways.get_or_insert(id, Sway {})
+  swing.offset += offset
+  swing.speed += speed
+}
+
+pub fn Game.leap(edit self, aim: Aim) {
+  claim if old @phase is :aiming {
+    @phase is :flying(_, _) and @journey.jumps_left == old @journey.jumps_left - 1
+  } else {
+    identical(self, old self)
+  }
+
+  if @phase is not :aiming { return }
+  if @journey.perch is :stem(grip) {
+    // The part of the push that the stem swallows whips it away behind him.
+    kick = F64(aim.push * @journey.swallowed()) / 160.0
+    jolt(edit @sways, grip.stem.id, grip.bend(@journey.load()), -aim.side().sign * kick)
+  }
+
+  @phase = :flying(flight.leap(@journey, aim), 0.0)
+  @journey.take_off()
+}
+
+pub fn Game.drop_seed(edit self) -> Report? {
+  if @phase is not :aiming or @journey.load() == 0 { return none }
+  heavier = @journey.load()
+  report = @journey.drop_seed()
+  if @journey.perch is :stem(grip) {
+    rise = grip.bend(heavier) - grip.bend(@journey.load())
+    jolt(edit @sways, grip.stem.id, rise, -0.4 * grip.side.sign)
+    @phase = :settling
+  }
+
+  report
+}
+
+// Moves everything on by a frame, and reports a landing if there was one.
+pub fn Game.advance(edit self, seconds: F64) -> Report? {
+  claim @journey.jumps_left == old @journey.jumps_left
+
+  for _, edit swing in @sways { swing.advance(seconds) }
+  @sways.retain((_, swing) => not swing.has_settled())
+
+  match copy @phase {
+    :flying(course, elapsed) => {
+      if elapsed + seconds >= course.seconds() { return @touch_down(course) }
+      @phase = :flying(course, elapsed + seconds)
+    }
+    :settling if is_settled(@journey, @sways) => {
+      @phase = if has_ended(@journey) { :over } else { :aiming }
+    }
+    else => {}
+  }
+
+  none
+}
+
+fn Game.touch_down(edit self, course: Flight) -> Report {
+  require @phase is :flying(_, _)
+  claim @journey.jumps_left == old @journey.jumps_left
+
+  match course.landing {
+    :stem(grip) => @catch_hold(grip)
+    :ground(x) => {
+      @phase = :settling
+      @journey.come_down(x)
+    }
+  }
+}
+
+fn Game.catch_hold(edit self, grip: Grip) -> Report {
+  require @phase is :flying(_, _)
+  claim @journey.jumps_left == old @journey.jumps_left
+
+  (id, sign) = (grip.stem.id, grip.side.sign)
+  report = @journey.land(grip)
+  if @journey.perch is :air {
+    @kinks[id] = sign * fold_angle
+    jolt(edit @sways, id, -sign * fold_angle, 0.0)
+    @phase = :flying(flight.tumble(@journey, grip), 0.0)
+  } else {
+    jolt(edit @sways, id, -grip.bend(@journey.load()), 4.0 * sign * grip.share())
+    @phase = :settling
+  }
+
+  report
+}
