@@ -82,8 +82,7 @@ fn fly(journey: Journey, start: Point, velocity: Point, targets: [Target]) -> Fl
 
 fn grab(targets: [Target], point: Point, time: F64, side: Side) -> Grip? {
   for target in targets {
-    // A stem that's standing free leans only a little, so most can be passed over quickly.
-    if time < target.open_from or (target.stem.x - point.x).abs() > 60.0 { continue }
+    if time < target.open_from or not target.stem.is_near(point) { continue }
     if target.shape.touch(point, grasp) is some(share) { return target.stem.grip_at(share, side) }
   }
 

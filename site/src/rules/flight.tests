@@ -1,4 +1,4 @@
-import ./samples { grip, small_meadow }
+import ./samples { perched, small_meadow }
 
 const straight_up = Aim { heading: 0, push: 100 }
 
@@ -6,13 +6,6 @@ fn rise(flight: Flight) -> F64 {
   var top = 0.0
   for point in flight.arc.points { top = max(top, point.y) }
   top - flight.arc.at(0.0).y
-}
-
-fn perched(stem: Int, height: Int) -> Journey {
-  var journey = Journey(small_meadow())
-  journey.take_off()
-  _ = journey.land(grip(stem, height))
-  journey
 }
 
 test "a stone gives back the whole push" {

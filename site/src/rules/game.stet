@@ -1,4 +1,5 @@
 // A journey as it plays out in time: aiming, flying, and waiting for the perch to settle.
+import ./bridge { Crossing }
 import ./flight { Aim, Flight }
 import ./journey { Journey, Report }
 import ./meadow { Meadow }
@@ -7,8 +8,14 @@ import ./stem { Grip, Stem }
 import ./sway { Sway }
 
 const fold_angle = 1.8
+pub const crossing_seconds = 0.7
 
-pub type Phase = aiming | flying(flight: Flight, elapsed: F64) | settling | over
+pub type Phase =
+  | aiming
+  | flying(flight: Flight, elapsed: F64)
+  | crossing(crossing: Crossing, elapsed: F64)
+  | settling
+  | over
 
 pub type Game {
   pub readonly journey: Journey,
@@ -20,6 +27,7 @@ pub type Game {
   // He aims only from a perch that has settled, and only before winter.
   claim if @phase is :aiming { is_settled(@journey, @sways) and not has_ended(@journey) }
   claim (@phase is :flying(_, _)) == (@journey.perch is :air)
+  claim if @phase is :crossing(crossing, _) { crossing.onto.holds(@journey.load()) }
   claim if @phase is :over { has_ended(@journey) }
 
 fn is_settled(journey: Journey, sways: Map<Int, Sway>) -> Bool {
@@ -75,6 +83,16 @@ pub fn Game.leap(edit self, aim: Aim) {
   @journey.take_off()
 }
 
+pub fn Game.crossing(self) -> Crossing? {
+  if @phase is :aiming { bridge.find(@journey) } else { none }
+}
+
+pub fn Game.cross(edit self) {
+  claim identical(@journey, old @journey)
+
+  if @crossing() is some(crossing) { @phase = :crossing(crossing, 0.0) }
+}
+
 pub fn Game.drop_seed(edit self) -> Report? {
   if @phase is not :aiming or @journey.load() == 0 { return none }
   heavier = @journey.load()
@@ -99,6 +117,10 @@ pub fn Game.advance(edit self, seconds: F64) -> Report? {
     :flying(course, elapsed) => {
       if elapsed + seconds >= course.seconds() { return @touch_down(course) }
       @phase = :flying(course, elapsed + seconds)
+    }
+    :crossing(crossing, elapsed) => {
+      if elapsed + seconds >= crossing_seconds { return @step_off(crossing.onto) }
+      @phase = :crossing(crossing, elapsed + seconds)
     }
     :settling if is_settled(@journey, @sways) => {
       @phase = if has_ended(@journey) { :over } else { :aiming }
@@ -137,5 +159,19 @@ fn Game.catch_hold(edit self, grip: Grip) -> Report {
     @phase = :settling
   }
 
+  report
+}
+
+fn Game.step_off(edit self, onto: Grip) -> Report {
+  require onto.holds(@journey.load())
+  claim @journey.jumps_left == old @journey.jumps_left
+
+  if @journey.perch is :stem(grip) {
+    jolt(edit @sways, grip.stem.id, grip.bend(@journey.load()), 0.0)
+  }
+
+  report = @journey.cross(onto)
+  jolt(edit @sways, onto.stem.id, -onto.bend(@journey.load()), 0.0)
+  @phase = :settling
   report
 }

@@ -64,6 +64,25 @@ test "a fold tumbles him to the ground, for the one jump" {
   expect game.journey.jumps_left == 29 and game.posture(0).1 > 1.5
 }
 
+test "walking over a bridge costs no jump" {
+  var game = Game(Meadow([(400, 340, 3, 0), (580, 340, 5, 0)], [(30, 230)], [], 1000))
+  game.cross()
+  expect game.phase == :aiming
+  game.leap(to_first_stem)
+  _ = play_out(edit game)
+  game.cross()
+  expect play_out(edit game).map(report => report.happening) == [:crossed]
+  expect game.journey.perch is :stem(grip) and grip.stem.id == 1
+  expect game.journey.jumps_left == 29
+}
+
+test "a bridge doesn't lead onto a stem that would fold" {
+  var game = Game(Meadow([(400, 340, 3, 0), (580, 340, 2, 0)], [(30, 230)], [], 1000))
+  game.leap(to_first_stem)
+  expect play_out(edit game).map(report => report.happening) == [:landed(:bridges)]
+  expect game.crossing() is none
+}
+
 test "winter comes after the last jump, which can still take him home" {
   (heading, gets_home) = each((0, false), (45, true))
   var game = Game(Meadow([], [], [], 600))

@@ -1,3 +1,4 @@
+import ./journey { Journey }
 import ./meadow { Meadow }
 import ./stem { Grip }
 
@@ -13,4 +14,11 @@ pub fn small_meadow() -> Meadow {
 
 pub fn grip(stem: Int, height: Int) -> Grip {
   Grip { stem: small_meadow().stems[stem], height, side: :right }
+}
+
+pub fn perched(stem: Int, height: Int) -> Journey {
+  var journey = Journey(small_meadow())
+  journey.take_off()
+  _ = journey.land(grip(stem, height))
+  journey
 }

@@ -39,6 +39,9 @@ pub fn Stem.shape(self, bend: F64 = 0.0, kink: F64 = 0.0) -> Curve {
   Curve { points }
 }
 
+// A stem that's standing free leans only a little, so a search can pass over most of them.
+pub fn Stem.is_near(self, point: Point) -> Bool { (@x - point.x).abs() <= 60.0 }
+
 pub fn Stem.share(self, height: Int) -> F64 { F64(height) / F64(@length) }
 
 // A seed's rank is its position in the stem's list.
