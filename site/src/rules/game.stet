@@ -163,7 +163,7 @@ fn Game.catch_hold(edit self, grip: Grip) -> Report {
 }
 
 fn Game.step_off(edit self, onto: Grip) -> Report {
-  require onto.holds(@journey.load())
+  proved require onto.holds(@journey.load())
   claim @journey.jumps_left == old @journey.jumps_left
 
   if @journey.perch is :stem(grip) {

@@ -107,7 +107,7 @@ pub fn Journey.come_down(edit self, x: F64) -> Report {
 
 // He walks along his bowed stem, picking its seeds, and steps gently onto the next one.
 pub fn Journey.cross(edit self, onto: Grip) -> Report {
-  require onto.holds(@load())
+  proved require onto.holds(@load())
   claim @jumps_left == old @jumps_left and identical(@perch, Perch.stem(onto))
 
   :stem(bridge) = @perch else panic("he isn't on a bridge")
@@ -136,7 +136,7 @@ fn within_reach(grip: Grip) -> List<Int> {
 
 // He stops picking when his pack is full, or when one more seed would fold his perch.
 fn gather(edit harvest: Harvest, seeds: [Int], perch: Grip) {
-  require perch.holds(harvest.load())
+  proved require perch.holds(harvest.load())
   claim perch.holds(harvest.load()) and harvest.count(:stored) == old harvest.count(:stored)
 
   for seed in seeds {

@@ -1,0 +1,58 @@
+// The three meadows, and how a harvest is judged.
+import ./meadow { Meadow }
+import ./strength { full_pack }
+
+// Sight is how many seconds of a flight he can see while he aims.
+pub table Level | title: Str      | sight: F64 | weather: Str {
+  morning       | "Dewdrop Bank"  | 3.0        | "A clear morning. You can see every leap to its end."
+  evening       | "Puddle Hollow" | 0.45       | "A low sun and wide water. Long leaps end out of sight."
+  night         | "Frost Edge"    | 0.25       | "Moonlight, frail stems and few seeds to spare."
+}
+
+// He gets a star for storing each of these. The first is enough to last the winter.
+pub const star_seeds = [8, 12, full_pack]
+
+pub fn stars(stored: Int) -> Int { star_seeds.count(needed => stored >= needed) }
+
+pub fn Level.next(self) -> Level? { Level.all.get(Int(self) + 1) }
+
+pub fn Level.meadow(self) -> Meadow {
+  match self {
+    :morning => dewdrop_bank()
+    :evening => puddle_hollow()
+    :night => frost_edge()
+  }
+}
+
+fn dewdrop_bank() -> Meadow {
+  stems: List<meadow.Sowing> = [
+    (340, 270, 5, 3), (520, 330, 3, 3), (720, 300, 5, 0), (900, 350, 6, 4), (1090, 290, 2, 1),
+    (1250, 320, 5, 0), (1430, 380, 4, 3), (1660, 330, 6, 0), (1850, 300, 3, 2), (2030, 340, 5, 3),
+    (2230, 260, 4, 0), (2420, 400, 6, 4), (2610, 240, 2, 0), (2780, 240, 4, 2), (2950, 370, 5, 3),
+    (3170, 320, 6, 2),
+  ]
+  Meadow(stems, [(30, 230), (1120, 1210), (2480, 2580)], [(1460, 1630), (2980, 3140)], 3520)
+}
+
+fn puddle_hollow() -> Meadow {
+  stems: List<meadow.Sowing> = [
+    (350, 310, 3, 2), (540, 340, 5, 0), (720, 430, 4, 3), (980, 330, 6, 0), (1160, 260, 2, 0),
+    (1330, 300, 5, 3), (1520, 230, 3, 1), (1700, 460, 5, 2), (1980, 360, 6, 0), (2170, 300, 4, 2),
+    (2360, 320, 2, 1), (2540, 330, 6, 4), (2730, 280, 3, 0), (2900, 420, 5, 2), (3160, 300, 5, 0),
+    (3350, 250, 4, 2), (3530, 300, 3, 0), (3700, 450, 6, 3), (3970, 300, 5, 0),
+  ]
+  puddles = [(750, 950), (1730, 1950), (2930, 3130), (3730, 3940)]
+  Meadow(stems, [(30, 230), (1195, 1295), (2395, 2505)], puddles, 4320)
+}
+
+fn frost_edge() -> Meadow {
+  stems: List<meadow.Sowing> = [
+    (360, 150, 2, 1), (540, 320, 3, 2), (730, 290, 4, 0), (930, 330, 2, 0), (1100, 400, 4, 2),
+    (1340, 300, 5, 0), (1530, 240, 3, 2), (1720, 360, 2, 0), (1900, 380, 6, 3), (2100, 300, 3, 0),
+    (2280, 330, 4, 2), (2480, 280, 5, 0), (2670, 300, 2, 0), (2850, 440, 5, 2), (3120, 310, 6, 0),
+    (3310, 270, 4, 2), (3500, 330, 3, 0), (3680, 280, 2, 0), (3850, 370, 5, 2), (4080, 290, 6, 0),
+    (4260, 240, 4, 2),
+  ]
+  puddles = [(1130, 1310), (2310, 2450), (2880, 3090), (3880, 4050)]
+  Meadow(stems, [(30, 230), (1760, 1860), (3545, 3640)], puddles, 4600)
+}

@@ -1,0 +1,55 @@
+import ./bridge
+import ./flight { Aim }
+import ./journey { Journey, jumps_before_winter }
+
+expect [7, 8, 11, 12, 15, 16].map(stars) == [0, 1, 1, 2, 2, 3]
+
+// These are where a coarse fan of leaps would take him without a fold, with or without a bridge.
+fn one_jump_on(journey: Journey) -> List<Journey> {
+  var reached = List<Journey>()
+  for heading in 0..=70 by 10 {
+    for push in [55, 70, 85, 100] {
+      var next = copy journey
+      next.take_off()
+      _ = match flight.leap(journey, Aim { heading, push }).landing {
+        :stem(grip) => next.land(grip)
+        :ground(x) => next.come_down(x)
+      }
+
+      if next.perch is :air { continue }
+      reached.push(next)
+      crossing = bridge.find(next) else continue
+      _ = next.cross(crossing.onto)
+      reached.push(next)
+    }
+  }
+
+  reached
+}
+
+// A search that keeps only the heaviest pack to have reached each small patch of the meadow.
+fn best_harvest(level: Level) -> (Int, Int) {
+  var frontier: List<Journey> = [Journey(level.meadow())]
+  var heaviest = Map<(Int, Int), Int>(), best = (0, 0)
+  for jump in 1..=jumps_before_winter {
+    reached = frontier.flat_map(one_jump_on).sorted_by(journey => -Int(journey.load()))
+    frontier.clear()
+    for journey in reached {
+      stored = journey.harvest.count(:stored)
+      if stored > best.0 { best = (stored, jump) }
+      point = journey.position() else continue
+      patch = (point.x.to_int_clamped() / 80, point.y.to_int_clamped() / 60)
+      if journey.perch is :home or journey.load() <= (heaviest.get(patch) else -1) { continue }
+      heaviest[patch] = journey.load()
+      frontier.push(journey)
+    }
+  }
+
+  best
+}
+
+test "a full pack can be brought home in every meadow, with jumps to spare" {
+  set_time_limit(120s)
+  (stored, jumps) = best_harvest(each(Level.morning, Level.evening, Level.night))
+  expect stored == 16 and jumps <= 26
+}
