@@ -44,6 +44,17 @@ pub fn response(thickness: Thickness, length: Height, height: Height, load: Load
   if strain(thickness, height, load) >= bridge_strain { :bridges } else { :shakes }
 }
 
+// The page paints a stem blue from this height, up to where it would fold.
+pub fn lowest_bridge(thickness: Thickness, length: Height, load: Load) -> Int {
+  claim every height: Height {
+    (response(thickness, length, height, load) == :bridges)
+      == (result <= height and holds(thickness, height, load))
+  }
+
+  bowing = (strength(thickness) * bridge_strain / 100).ceil_div(body_weight + load)
+  max(bowing, (2 * length).ceil_div(3))
+}
+
 // This is the percentage of his push that goes into the stem, and not into the leap.
 pub fn swallowed(thickness: Thickness, height: Height, load: Load) -> Int {
   // Every stem takes something, and none takes so much that he can't leave it.
