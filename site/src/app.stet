@@ -1,8 +1,19 @@
+import ./panels/controls { Controls }
+import ./panels/tally { Tally }
 import ./play
+import ./rules/levels { star_seeds }
 import ./scene/scene { Scene }
 
 view Page() {
   <main class="game light {play.level.name}">
     <Scene/>
+    <header>
+      <hgroup>
+        <h1>"Grasshopper on Bending Stems"</h1>
+        <p>"{play.level.title}: get {star_seeds[0]} seeds home before winter"</p>
+      </hgroup>
+      <Tally/>
+    </header>
+    <Controls/>
   </main>
 }

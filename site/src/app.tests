@@ -1,12 +1,46 @@
-import test_tabs { css, open_tab }
+import test_tabs { css, wait }
+import ./player { aim_at, figures, jump, open_game, status }
 
 with test_tabs
 
 test "the first meadow is drawn with all its stems and seeds" {
-  tab = open_tab("/")
+  tab = open_game()
   expect tab.count(css(".stem")) == 16 and tab.count(css(".stem .seed")) == 30
   expect tab.count(css(".hopper")) == 1 and tab.count(css(".pack .seed")) == 0
 
   // With an empty pack, only the two thinnest stems can fold.
   expect tab.count(css(".frail")) == 2
+}
+
+test "a leap to the seeds moves them from the stem to his back" {
+  tab = open_game()
+  expect figures(tab) == "30 30 0/16 0 0"
+  jump(tab, 30, 88)
+  expect figures(tab) == "29 27 3/16 0 0"
+  expect status(tab) == "The stiff stem shakes. You pick 3 seeds."
+  expect tab.count(css(".stem .seed")) == 27 and tab.count(css(".pack .seed")) == 3
+
+  // At a weight of 13, a 3 mm stem folds above 276 mm, and both of those are taller.
+  expect tab.count(css(".frail")) == 4
+  expect tab.texts(css("#angle, #push")) == ["Angle 30° right", "Push 88% stem takes 14%"]
+}
+
+test "nothing can be aimed, dropped or leaped until the perch has settled" {
+  tab = open_game()
+  aim_at(tab, 30, 88)
+  tab.double_click("Leap")
+  wait(1s)
+  for control in ["Angle", "Push", "Settling…", "Drop a seed"] { expect tab.is_disabled(control) }
+  wait(2s)
+  for control in ["Angle", "Push", "Leap", "Drop a seed"] { expect not tab.is_disabled(control) }
+  expect figures(tab) == "29 27 3/16 0 0"
+}
+
+test "a dropped seed goes to the ants, and costs no jump" {
+  tab = open_game()
+  expect tab.is_disabled("Drop a seed")
+  jump(tab, 30, 88)
+  tab.click("Drop a seed")
+  expect figures(tab) == "29 27 2/16 1 0"
+  expect status(tab) == "That's a little lighter. The ants get 1 seed."
 }

@@ -1,9 +1,47 @@
-// The game that's being played.
+// The game that's being played, and the things that a player can do to it.
+import ./rules/flight { Aim }
 import ./rules/game { Game }
+import ./rules/journey { Report }
 import ./rules/levels { Level }
+
+const first_aim = Aim { heading: 30, push: 85 }
 
 pub var level = Level.morning
 pub var current = Game(Level.morning.meadow())
+pub var aim = first_aim
+pub var news: Report? = none
 
 pub live field = @level.meadow()
-pub live load = @current.journey.load()
+pub live trip = @current.journey
+pub live load = @trip.load()
+pub live is_aiming = @current.phase is :aiming
+pub live is_flying = @current.phase is :flying(_, _)
+pub live crossing = @current.crossing()
+
+task animate {
+  run while not @current.is_still()
+
+  var last_frame = await Window.next_frame()
+  loop {
+    now = await Window.next_frame()
+
+    // A hidden tab gets no frames, so a long gap counts as a short one.
+    note(@current.advance(min(now - last_frame, 50.0) / 1000.0))
+    last_frame = now
+  }
+}
+
+fn note(outcome: Report?) {
+  report = outcome else return
+  @news = report
+}
+
+pub fn take_aim(wanted: Aim) {
+  if @is_aiming { @aim = wanted }
+}
+
+pub fn leap() { @current.leap(@aim) }
+
+pub fn cross() { @current.cross() }
+
+pub fn drop_seed() { note(@current.drop_seed()) }

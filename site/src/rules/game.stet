@@ -42,6 +42,8 @@ fn has_ended(journey: Journey) -> Bool { journey.perch is :home or journey.jumps
 
 pub fn Game.new(meadow: Meadow) -> Game { Game { journey: Journey(meadow) } }
 
+pub fn Game.is_still(self) -> Bool { @phase is :aiming | :over and @sways.size == 0 }
+
 fn resting_bend(journey: Journey, id: Int) -> F64 {
   if journey.perch is :stem(grip) and grip.stem.id == id { grip.bend(journey.load()) } else { 0.0 }
 }

@@ -1,5 +1,6 @@
 // The picture of the meadow, which fills the window.
 import ../play
+import ../rules/point { Point }
 import ./backdrop { Backdrop }
 import ./camera { Frame }
 import ./hopper { Hopper }
@@ -8,14 +9,27 @@ import ./pose { Pose }
 import ./stems { Stalk }
 
 var window_size = Window.size()
+var focus = Point { x: 0.0, y: 0.0 }
 
-live hopper_pose = Pose(play.current, :right)
-live frame = Frame(@window_size, @hopper_pose.at, play.field.home_x)
+live hopper_pose = Pose(play.current, play.aim.side())
+live frame = Frame(@window_size, @focus, play.field.home_x)
 
 task follow_window {
   loop {
     await Window.wait_for(["resize"])
     @window_size = Window.size()
+  }
+}
+
+// The camera trails him, so that it doesn't shake with his perch.
+task follow_hopper {
+  run while @focus.distance_to(@hopper_pose.at) > 1.0
+
+  var last_frame = await Window.next_frame()
+  loop {
+    now = await Window.next_frame()
+    @focus = @focus.toward(@hopper_pose.at, 1.0 - ((last_frame - now) / 330.0).exp())
+    last_frame = now
   }
 }
 
@@ -30,11 +44,7 @@ pub view Scene() {
     <g transform={@frame.shift(1.0)}>
       for stem in play.field.stems { <Stalk stem={stem}/> }
       <Land meadow={play.field}/>
-      <Hopper
-        pose={@hopper_pose}
-        load={play.load}
-        is_leaping={play.current.phase is :flying(_, _)}
-      />
+      <Hopper pose={@hopper_pose} load={play.load} is_leaping={play.is_flying}/>
     </g>
   </svg>
 }

@@ -1,0 +1,23 @@
+header {
+  position: absolute;
+  inset: 0 0 auto;
+  display: grid;
+  grid-template: "title tally tools" / 1fr auto 1fr;
+  gap: 8px 16px;
+  align-items: start;
+  padding: 14px 18px;
+  color: var(--ink);
+  pointer-events: none;
+}
+
+hgroup { grid-area: title }
+h1 { margin: 0; color: inherit; font-size: clamp(0.95rem, 1.75vw, 1.6rem); line-height: 1.2 }
+p { margin: 0; color: inherit; font-size: 0.9rem }
+
+@media (max-width: 720px) {
+  header { grid-template: "title tools" "tally tally" / 1fr auto; padding: 10px 12px }
+}
+
+@media (max-width: 720px), (max-height: 500px) {
+  p { font-size: 0.75rem }
+}

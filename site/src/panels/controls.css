@@ -1,0 +1,41 @@
+footer {
+  position: absolute;
+  inset: auto 0 0;
+  display: grid;
+  gap: 12px;
+  max-width: 58rem;
+  margin: 0 auto;
+  padding: 0 14px 16px;
+  color: var(--cream);
+}
+
+p { margin: 0; font: italic 1.1rem/1.25 var(--font-heading); text-align: center }
+.moves { display: grid; grid-template-columns: 1fr 1fr auto; gap: 10px 22px; align-items: center }
+label { gap: 2px; color: #e6d8bd; font-variant-numeric: tabular-nums; white-space: nowrap }
+b { color: var(--cream) }
+small { margin-left: 0.3em; color: #ffb99c }
+input { width: 100%; accent-color: var(--gold) }
+.buttons { display: flex; gap: 8px }
+
+button {
+  flex: auto;
+  height: 44px;
+  border: 1px solid #ffffff40;
+  background: #ffffff18;
+  color: var(--cream);
+}
+
+button:enabled:hover { filter: brightness(1.15) }
+.leap { min-width: 7rem; background: var(--gold); color: #3a2606; font-weight: 700 }
+.cross:enabled { background: var(--bridges); color: #06283a; font-weight: 700 }
+
+@media (max-width: 720px) {
+  p { font-size: 1rem }
+  .moves { grid-template-columns: 1fr 1.3fr; column-gap: 14px }
+  .buttons { grid-column: 1 / -1 }
+}
+
+@media (max-height: 500px) {
+  footer { gap: 4px; padding-bottom: 6px }
+  p { font-size: 0.95rem }
+}

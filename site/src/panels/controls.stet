@@ -1,0 +1,65 @@
+// The strip along the soil, which says what just happened and has a control for every move.
+import ../play
+import ../rules/flight { Aim, least_push, widest_heading }
+import ../words
+
+pub view Controls() {
+  <footer>
+    <p role="status">
+      if play.news is some(report) { {words.news(report)} } else { "Aim for the seeds, and leap." }
+    </p>
+    <div class="moves">
+      <Sliders/>
+      <div class="buttons">
+        <button class="leap" disabled={not play.is_aiming} on.click={play.leap()}>
+          if play.current.phase is :settling { "Settling…" } else { "Leap" }
+        </button>
+        <button class="cross" disabled={play.crossing is none} on.click={play.cross()}>
+          "Cross bridge"
+        </button>
+        <button disabled={not play.is_aiming or play.load == 0} on.click={play.drop_seed()}>
+          "Drop a seed"
+        </button>
+      </div>
+    </div>
+  </footer>
+}
+
+view Sliders() {
+  (heading, push) = (play.aim.heading, play.aim.push)
+  swallowed = play.trip.swallowed()
+
+  <label>
+    <span id="angle">
+      "Angle "
+      <b>
+        if heading == 0 { "straight up" } else { "{heading.abs()}° {play.aim.side().name}" }
+      </b>
+    </span>
+    <input
+      type="range"
+      aria-label="Angle"
+      min={-widest_heading}
+      max={widest_heading}
+      disabled={not play.is_aiming}
+      value={heading}
+      on.input={play.take_aim(Aim { ..play.aim, heading: value })}
+    />
+  </label>
+  <label>
+    <span id="push">
+      "Push "
+      <b>"{push}%"</b>
+      if swallowed > 0 { <small>" stem takes {swallowed}%"</small> }
+    </span>
+    <input
+      type="range"
+      aria-label="Push"
+      min={least_push}
+      max="100"
+      disabled={not play.is_aiming}
+      value={push}
+      on.input={play.take_aim(Aim { ..play.aim, push: value })}
+    />
+  </label>
+}

@@ -1,0 +1,20 @@
+// The figures along the top: the jumps that are left, and where the seeds are.
+import ../play
+import ../rules/strength { full_pack }
+
+pub view Tally() {
+  harvest = play.trip.harvest
+
+  <dl>
+    <div class="jumps" class.late={play.trip.jumps_left <= 5}>
+      <dt>"Jumps left"</dt>
+      <dd>{play.trip.jumps_left}</dd>
+    </div>
+    <div><dt>"On stems"</dt><dd>{harvest.count(:on_stem)}</dd></div>
+    <div class="carried">
+      <dt>"Carried"</dt><dd>{harvest.load()}<small>"/{full_pack}"</small></dd>
+    </div>
+    <div><dt>"Fallen"</dt><dd>{harvest.count(:fallen)}</dd></div>
+    <div><dt>"Stored"</dt><dd>{harvest.count(:stored)}</dd></div>
+  </dl>
+}

@@ -1,0 +1,24 @@
+// These steps are shared by the page tests.
+import test_tabs { BrowserTab, css, open_tab, wait }
+
+pub fn open_game() -> BrowserTab {
+  tab = open_tab("/")
+  tab.set_frame_rate(20)
+  tab
+}
+
+pub fn aim_at(tab: BrowserTab, heading: Int, push: Int) {
+  tab.type("Angle", "{heading}")
+  tab.type("Push", "{push}")
+}
+
+pub fn jump(tab: BrowserTab, heading: Int, push: Int) {
+  aim_at(tab, heading, push)
+  tab.click("Leap")
+  wait(4s)
+}
+
+// These are the jumps left, and then the seeds on stems, carried, fallen and stored.
+pub fn figures(tab: BrowserTab) -> Text { tab.texts(css("header dd")).join(" ") }
+
+pub fn status(tab: BrowserTab) -> Text { tab.texts(css("footer [role=status]")).join("") }
