@@ -44,3 +44,20 @@ test "a dropped seed goes to the ants, and costs no jump" {
   expect figures(tab) == "29 27 2/16 1 0"
   expect status(tab) == "That's a little lighter. The ants get 1 seed."
 }
+
+test "the guide says what a leap will do, and he lands on its mark" {
+  tab = open_game()
+  aim_at(tab, 30, 88)
+  expect tab.texts(css(".marker")) == ["Shakes · pick 3"]
+  tab.click("Leap")
+  expect tab.count(css(".guide")) == 0
+  wait(4s)
+  aim_at(tab, 90, 15)
+  expect tab.texts(css(".marker.harmful")) == ["Soil · 1 to the ants"]
+  mark = tab.attribute(css(".ring"), "cx")?.to_float() else panic("there's no mark")
+  tab.click("Leap")
+  wait(4s)
+  expect figures(tab) == "28 27 2/16 1 0"
+  place = tab.attribute(css(".hopper"), "transform") else ""
+  expect place.starts_with("translate({mark.to_fixed(1)} 0.0)")
+}

@@ -1,5 +1,6 @@
 // The game that's being played, and the things that a player can do to it.
 import ./rules/flight { Aim }
+import ./rules/forecast { Forecast }
 import ./rules/game { Game }
 import ./rules/journey { Report }
 import ./rules/levels { Level }
@@ -16,6 +17,7 @@ pub live trip = @current.journey
 pub live load = @trip.load()
 pub live is_aiming = @current.phase is :aiming
 pub live is_flying = @current.phase is :flying(_, _)
+pub live outlook = if @is_aiming { some(Forecast(@trip, @aim)) } else { none }
 pub live crossing = @current.crossing()
 
 task animate {

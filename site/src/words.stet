@@ -14,6 +14,26 @@ table story(happening: Happening) -> Str {
   :dropped          => "That's a little lighter."
 }
 
+table headline(happening: Happening) -> Str {
+  :landed(:bends)   => "Bends"
+  :landed(:shakes)  => "Shakes"
+  :landed(:bridges) => "Bridges"
+  :landed(:folds)   => "Folds!"
+  :grounded(:soil)  => "Soil"
+  :grounded(:stone) => "Stone"
+  :grounded(:water) => "Water!"
+  :grounded(:home)  => "Home"
+  :crossed          => "Across"
+  :dropped          => "Dropped"
+}
+
+pub fn outlook(report: Report) -> Text {
+  var text: Text = headline(report.happening)
+  if report.picked > 0 { text.add(" · pick {report.picked}") }
+  if report.lost.size > 0 { text.add(" · {report.lost.size} to the ants") }
+  text
+}
+
 pub fn seeds(count: Int) -> Text { count.with_noun("seed", "seeds") }
 
 pub fn news(report: Report) -> Text {

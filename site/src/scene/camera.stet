@@ -25,3 +25,7 @@ pub fn Frame.new(window: (Int, Int), focus: Point, home_x: F64) -> Frame {
 pub fn Frame.shift(self, depth: F64) -> Text {
   "translate({(-@corner.x * depth).to_fixed(1)} {@corner.y.to_fixed(1)})"
 }
+
+pub fn Frame.keep_inside(self, point: Point, margin: F64) -> Point {
+  Point { ..point, x: max(min(point.x, @corner.x + @width - margin), @corner.x + margin) }
+}

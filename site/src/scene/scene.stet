@@ -3,6 +3,7 @@ import ../play
 import ../rules/point { Point }
 import ./backdrop { Backdrop }
 import ./camera { Frame }
+import ./guide { Guide }
 import ./hopper { Hopper }
 import ./land { Land }
 import ./pose { Pose }
@@ -44,6 +45,9 @@ pub view Scene() {
     <g transform={@frame.shift(1.0)}>
       for stem in play.field.stems { <Stalk stem={stem}/> }
       <Land meadow={play.field}/>
+      if play.outlook is some(forecast) {
+        <Guide forecast={forecast} sight={play.level.sight} frame={@frame}/>
+      }
       <Hopper pose={@hopper_pose} load={play.load} is_leaping={play.is_flying}/>
     </g>
   </svg>

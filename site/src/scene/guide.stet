@@ -1,0 +1,53 @@
+// The dotted arc of the leap that he's aiming, for as far as he can see.
+import ../rules/forecast { Forecast }
+import ../rules/journey { Report }
+import ../rules/point { Point }
+import ../words
+import ./camera { Frame }
+import ./paths
+
+const seconds_between_dots = 0.035
+
+pub view Guide(forecast: Forecast, sight: F64, frame: Frame) {
+  (arc, seconds) = (forecast.course.arc, forecast.course.seconds())
+  dots = (min(seconds, sight) / seconds_between_dots).to_int_clamped(0, 100)
+
+  <g class="guide">
+    for dot in 1..=dots {
+      time = F64(dot) * seconds_between_dots
+      point = arc.at(time / seconds)
+      <circle class="dot" cx={point.x} cy={-point.y} r={4.2 - 2.2 * time / sight}/>
+    }
+    if seconds <= sight {
+      // His own stem will have straightened by the time that he lands on it.
+      if forecast.course.landing is :stem(grip) {
+        <path class="ghost" d={paths.line(grip.stem.shape(), 0.0, grip.share())}/>
+      }
+      <Marker at={arc.at(1.0)} report={forecast.report} frame={frame}/>
+    }
+  </g>
+}
+
+view Marker(at: Point, report: Report, frame: Frame) {
+  label = words.outlook(report)
+
+  // The label is sized in pixels, so that it can be read on any screen.
+  half = F64(label.char_count()) * 3.9 + 12.0
+  corner = frame.keep_inside(Point { x: at.x, y: at.y + 92.0 }, (half + 6.0) / frame.scale)
+
+  <g class="marker {tone(report)}">
+    <circle class="ring" cx={at.x} cy={-at.y} r="17"/>
+    <g transform="translate({paths.xy(corner)}) scale({1.0 / frame.scale})">
+      <rect x={-half} y="-14" width={2.0 * half} height="28" rx="14"/>
+      <text y="5">{label}</text>
+    </g>
+  </g>
+}
+
+fn tone(report: Report) -> Literal {
+  match report.happening {
+    :landed(:folds) | :grounded(:soil | :water) => "harmful"
+    :landed(:bridges) => "bridging"
+    else => if report.lost.is_empty() { "safe" } else { "wasteful" }
+  }
+}
