@@ -12,7 +12,7 @@
   --folds: #e0462f;
 }
 
-.game { position: fixed; inset: 0; overflow: hidden }
+.game { position: fixed; inset: 0; overflow: hidden; user-select: none }
 
 /* Each meadow has its own light. */
 .morning {

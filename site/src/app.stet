@@ -1,12 +1,15 @@
+import ./keys
 import ./panels/controls { Controls }
+import ./panels/pull_pad { PullPad }
 import ./panels/tally { Tally }
 import ./play
 import ./rules/levels { star_seeds }
 import ./scene/scene { Scene }
 
 view Page() {
-  <main class="game light {play.level.name}">
+  <main class="game light {play.level.name}" on.keydown={keys.press(event)}>
     <Scene/>
+    <PullPad/>
     <header>
       <hgroup>
         <h1>"Grasshopper on Bending Stems"</h1>

@@ -1,5 +1,5 @@
 import test_tabs { css, wait }
-import ./player { aim_at, figures, jump, open_game, status }
+import ./player { aim_at, figures, jump, open_game, pull_back, shown_aim, status }
 
 with test_tabs
 
@@ -60,4 +60,57 @@ test "the guide says what a leap will do, and he lands on its mark" {
   expect figures(tab) == "28 27 2/16 1 0"
   place = tab.attribute(css(".hopper"), "transform") else ""
   expect place.starts_with("translate({mark.to_fixed(1)} 0.0)")
+}
+
+test "pulling back aims the other way, and letting go leaps" {
+  tab = open_game()
+  pull_back(tab)
+  expect shown_aim(tab) == ["37° right", "67%"] and tab.count(css(".band")) == 1
+  tab.pointer_up()
+  expect figures(tab) == "29 30 0/16 0 0" and tab.count(css(".band")) == 0
+}
+
+test "a pull that's eased off or escaped spends nothing, and puts the aim back" {
+  tab = open_game()
+  pull_back(tab)
+  if each(true, false) { tab.press("escape") } else { tab.point_at(css("#pad"), 395.0, 205.0) }
+  tab.pointer_up()
+  expect figures(tab) == "30 30 0/16 0 0" and shown_aim(tab) == ["30° right", "85%"]
+}
+
+test "a pull that's held through a leap, or begun during one, doesn't leap again" {
+  tab = open_game()
+  is_early = each(true, false)
+  if is_early { pull_back(tab) }
+  tab.press("space")
+  if not is_early { pull_back(tab) }
+  wait(4s)
+  tab.pointer_up()
+  expect figures(tab).starts_with("29 ")
+}
+
+test "the keys aim, leap and drop, and holding one only repeats the aiming" {
+  tab = open_game()
+  tab.key_down("up")
+  tab.key_repeat("up")
+  tab.key_up("up")
+  for key in ["left", "left", "right", "down"] { tab.press(key) }
+  expect shown_aim(tab) == ["28° right", "87%"]
+  tab.key_down("space")
+  tab.press("left")
+  wait(4s)
+  tab.key_repeat("space")
+  tab.key_up("space")
+  tab.press("d")
+  expect figures(tab) == "29 27 2/16 1 0" and shown_aim(tab) == ["28° right", "87%"]
+}
+
+test "Space leaps after aiming by keys, even if a button was clicked before" {
+  tab = open_game()
+  jump(tab, 30, 88)
+  tab.click("Drop a seed")
+  wait(2s)
+  tab.press("right")
+  tab.press("space")
+  expect figures(tab) == "28 27 2/16 1 0"
 }

@@ -22,3 +22,12 @@ pub fn jump(tab: BrowserTab, heading: Int, push: Int) {
 pub fn figures(tab: BrowserTab) -> Text { tab.texts(css("header dd")).join(" ") }
 
 pub fn status(tab: BrowserTab) -> Text { tab.texts(css("footer [role=status]")).join("") }
+
+// This pull aims 37° to the right, with a push of 67%.
+pub fn pull_back(tab: BrowserTab) {
+  tab.point_at(css("#pad"), 400.0, 200.0)
+  tab.pointer_down()
+  tab.point_at(css("#pad"), 340.0, 280.0)
+}
+
+pub fn shown_aim(tab: BrowserTab) -> List<Text> { tab.texts(css("footer b")) }

@@ -1,4 +1,5 @@
 // The strip along the soil, which says what just happened and has a control for every move.
+import ../keys
 import ../play
 import ../rules/flight { Aim, least_push, widest_heading }
 import ../words
@@ -10,7 +11,7 @@ pub view Controls() {
     </p>
     <div class="moves">
       <Sliders/>
-      <div class="buttons">
+      <div class="buttons" on.keydown.space={event.stop_propagation()}>
         <button class="leap" disabled={not play.is_aiming} on.click={play.leap()}>
           if play.current.phase is :settling { "Settling…" } else { "Leap" }
         </button>
@@ -29,7 +30,7 @@ view Sliders() {
   (heading, push) = (play.aim.heading, play.aim.push)
   swallowed = play.trip.swallowed()
 
-  <label>
+  <label on.keydown={keys.keep_arrows(event)}>
     <span id="angle">
       "Angle "
       <b>
@@ -46,7 +47,7 @@ view Sliders() {
       on.input={play.take_aim(Aim { ..play.aim, heading: value })}
     />
   </label>
-  <label>
+  <label on.keydown={keys.keep_arrows(event)}>
     <span id="push">
       "Push "
       <b>"{push}%"</b>

@@ -1,0 +1,48 @@
+import widgets/shortcuts { Command }
+import ./panels/pull_pad
+import ./play
+import ./rules/sling
+
+pub type Move = left | right | harder | softer | leap | cross | drop | cancel
+
+pub const commands: List<Command<Move>> = [
+  Command { id: Move.left, label: "Aim left", keys: "left" },
+  Command { id: Move.right, label: "Aim right", keys: "right" },
+  Command { id: Move.harder, label: "Push harder", keys: "up" },
+  Command { id: Move.softer, label: "Push softer", keys: "down" },
+  Command { id: Move.leap, label: "Leap", keys: "space" },
+  Command { id: Move.cross, label: "Cross a bridge", keys: "c" },
+  Command { id: Move.drop, label: "Drop a seed", keys: "d" },
+  Command { id: Move.cancel, label: "Call off a pull", keys: "escape" },
+]
+
+var listener = shortcuts.Listener()
+
+pub fn press(event: KeyEvent) {
+  move = @listener.press(event, commands) else return
+
+  // Holding a key sweeps the aim, but never spends jumps or seeds.
+  if event.repeat and move is :leap | :cross | :drop { return }
+  match move {
+    :left => nudge(-2, 0)
+    :right => nudge(2, 0)
+    :harder => nudge(0, 2)
+    :softer => nudge(0, -2)
+    :leap => play.leap()
+    :cross => play.cross()
+    :drop => play.drop_seed()
+    :cancel => pull_pad.cancel()
+  }
+}
+
+fn nudge(degrees: i8, percent: i8) {
+  play.take_aim(sling.nudged(play.aim, degrees, percent))
+
+  // Space should now leap, and not press whichever button was clicked last.
+  Window.focus("pad")
+}
+
+// A slider that has the focus keeps the arrow keys for itself.
+pub fn keep_arrows(event: KeyEvent) {
+  if event.key.starts_with("Arrow") { event.stop_propagation() }
+}
