@@ -114,3 +114,13 @@ test "Space leaps after aiming by keys, even if a button was clicked before" {
   tab.press("space")
   expect figures(tab) == "28 27 2/16 1 0"
 }
+
+test "landing on the red folds the stem, and an ant comes for each seed that falls" {
+  tab = open_game()
+  jump(tab, 30, 88)
+  aim_at(tab, 36, 74)
+  expect tab.texts(css(".marker")) == ["Folds! · 3 to the ants"]
+  jump(tab, 36, 74)
+  expect tab.attribute(css(".folded"), "data-stem") == "1"
+  expect figures(tab) == "28 24 2/16 4 0" and tab.count(css(".spill .ant")) == 4
+}

@@ -4,13 +4,17 @@ import ./rules/forecast { Forecast }
 import ./rules/game { Game }
 import ./rules/journey { Report }
 import ./rules/levels { Level }
+import ./rules/point { Point }
 
 const first_aim = Aim { heading: 30, push: 85 }
+
+pub data Spill { key seed: Int, from: Point }
 
 pub var level = Level.morning
 pub var current = Game(Level.morning.meadow())
 pub var aim = first_aim
 pub var news: Report? = none
+pub var spills: List<Spill> = []
 
 pub live field = @level.meadow()
 pub live trip = @current.journey
@@ -35,6 +39,17 @@ task animate {
 
 fn note(outcome: Report?) {
   report = outcome else return
+  for seed in report.lost {
+    // A landing on a stem loses that stem's seeds, and anything else loses them from his back.
+    origin = if report.happening is :landed(_) {
+      @field.where_it_grew(seed)
+    } else {
+      @trip.position()
+    }
+
+    if origin is some(from) { @spills.push(Spill { seed, from }) }
+  }
+
   @news = report
 }
 

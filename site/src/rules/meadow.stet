@@ -46,6 +46,16 @@ pub fn Span.crown(self) -> F64 { @radius() * 0.7 }
 
 pub fn Meadow.seed_count(self) -> Size { @stems.sum(stem => stem.seeds.size) }
 
+pub fn Meadow.where_it_grew(self, seed: Int) -> Point? {
+  for stem in @stems {
+    if stem.seeds.find(seed) is some(rank) {
+      return stem.shape().at(stem.share(stem.seed_height(rank)))
+    }
+  }
+
+  none
+}
+
 pub fn Meadow.ground(self, x: F64) -> Ground {
   if x >= @home_x - doorstep { return :home }
   if @stones.any(stone => stone.has(x)) { return :stone }

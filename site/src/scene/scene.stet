@@ -1,6 +1,7 @@
 // The picture of the meadow, which fills the window.
 import ../play
 import ../rules/point { Point }
+import ./ants { FallenSeed }
 import ./backdrop { Backdrop }
 import ./camera { Frame }
 import ./guide { Guide }
@@ -45,6 +46,7 @@ pub view Scene() {
     <g transform={@frame.shift(1.0)}>
       for stem in play.field.stems { <Stalk stem={stem}/> }
       <Land meadow={play.field}/>
+      for spill in play.spills { <FallenSeed seed={spill.seed} from={spill.from}/> }
       if play.outlook is some(forecast) {
         <Guide forecast={forecast} sight={play.level.sight} frame={@frame}/>
       }
