@@ -124,3 +124,17 @@ test "landing on the red folds the stem, and an ant comes for each seed that fal
   expect tab.attribute(css(".folded"), "data-stem") == "1"
   expect figures(tab) == "28 24 2/16 4 0" and tab.count(css(".spill .ant")) == 4
 }
+
+test "he's told why he left a seed, and picks it by crossing the bridge" {
+  tab = open_game()
+  jump(tab, 30, 88)
+  expect tab.is_disabled("Cross bridge")
+  jump(tab, 40, 66)
+  expect status(tab)
+    == "The stem bows into a bridge. One more seed would fold your perch. You can cross from here."
+  if each(true, false) { tab.click("Cross bridge") } else { tab.press("c") }
+  tab.press("c")
+  wait(3s)
+  expect status(tab) == "Across, without spending a jump. You pick 3 seeds."
+  expect figures(tab) == "28 24 6/16 0 0"
+}

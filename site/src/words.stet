@@ -1,5 +1,6 @@
 // What the page says about a move.
 import ./rules/journey { Happening, Report }
+import ./rules/strength { Load, full_pack }
 
 table story(happening: Happening) -> Str {
   :landed(:bends)   => "The stem bends, and holds."
@@ -36,9 +37,19 @@ pub fn outlook(report: Report) -> Text {
 
 pub fn seeds(count: Int) -> Text { count.with_noun("seed", "seeds") }
 
-pub fn news(report: Report) -> Text {
+pub fn news(report: Report, load: Load) -> Text {
   var text: Text = story(report.happening)
   if report.picked > 0 { text.add(" You pick {seeds(report.picked)}.") }
+  if report.is_laden {
+    text.add(
+      if load == full_pack {
+        " Your pack is full."
+      } else {
+        " One more seed would fold your perch."
+      }
+    )
+  }
+
   if report.lost.size > 0 { text.add(" The ants get {seeds(report.lost.size)}.") }
   text
 }

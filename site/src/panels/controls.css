@@ -14,7 +14,7 @@ p { margin: 0; font: italic 1.1rem/1.25 var(--font-heading); text-align: center 
 label { gap: 2px; color: #e6d8bd; font-variant-numeric: tabular-nums; white-space: nowrap }
 b { color: var(--cream) }
 small { margin-left: 0.3em; color: #ffb99c }
-input { width: 100%; accent-color: var(--gold) }
+input { width: 100%; --primary: var(--gold) }
 .buttons { display: flex; gap: 8px }
 
 button {
@@ -25,9 +25,9 @@ button {
   color: var(--cream);
 }
 
-button:enabled:hover { filter: brightness(1.15) }
+button:enabled:hover { filter: brightness(1.07) }
 .leap { min-width: 7rem; background: var(--gold); color: #3a2606; font-weight: 700 }
-.cross:enabled { background: var(--bridges); color: #06283a; font-weight: 700 }
+.cross:enabled { background: var(--bridges); color: #06283a }
 
 @media (max-width: 720px) {
   p { font-size: 1rem }

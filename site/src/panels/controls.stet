@@ -7,7 +7,12 @@ import ../words
 pub view Controls() {
   <footer>
     <p role="status">
-      if play.news is some(report) { {words.news(report)} } else { "Aim for the seeds, and leap." }
+      if play.news is some(report) {
+        {words.news(report, play.load)}
+      } else {
+        "Press anywhere, pull back, and let go to leap. Land among the seeds to pick them."
+      }
+      if play.crossing is not none { " You can cross from here." }
     </p>
     <div class="moves">
       <Sliders/>

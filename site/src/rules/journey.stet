@@ -12,7 +12,13 @@ pub type Perch = ground(x: F64) | stem(Grip) | air | home
 pub type Happening = landed(Response) | grounded(Ground) | crossed | dropped
 
 // This says what a move did, and which seeds it gave to the ants.
-pub data Report { happening: Happening, picked: Int, lost: List<Int> }
+pub data Report {
+  happening: Happening,
+  picked: Int,
+  lost: List<Int>,
+  // This is true if he had to leave a seed that he could reach.
+  is_laden: Bool = false,
+}
 
 pub type Journey {
   pub readonly meadow: Meadow,
@@ -75,11 +81,11 @@ pub fn Journey.land(edit self, grip: Grip) -> Report {
     return report(:landed(:folds), before, @harvest)
   }
 
-  gather(edit @harvest, within_reach(grip), grip)
+  is_laden = not gather(edit @harvest, within_reach(grip), grip)
   response = grip.response(@load())
   if response == :shakes { shake_down(edit @harvest, grip.stem.seeds) }
   @perch = :stem(grip)
-  report(:landed(response), before, @harvest)
+  Report { ..report(:landed(response), before, @harvest), is_laden }
 }
 
 table spills(ground: Ground) -> Int {
@@ -112,9 +118,9 @@ pub fn Journey.cross(edit self, onto: Grip) -> Report {
 
   :stem(bridge) = @perch else panic("he isn't on a bridge")
   before = copy @harvest
-  gather(edit @harvest, bridge.stem.seeds, onto)
+  is_laden = not gather(edit @harvest, bridge.stem.seeds, onto)
   @perch = :stem(onto)
-  report(:crossed, before, @harvest)
+  Report { ..report(:crossed, before, @harvest), is_laden }
 }
 
 pub fn Journey.drop_seed(edit self) -> Report {
@@ -135,14 +141,18 @@ fn within_reach(grip: Grip) -> List<Int> {
 }
 
 // He stops picking when his pack is full, or when one more seed would fold his perch.
-fn gather(edit harvest: Harvest, seeds: [Int], perch: Grip) {
+// Returns whether he got them all.
+fn gather(edit harvest: Harvest, seeds: [Int], perch: Grip) -> Bool {
   proved require perch.holds(harvest.load())
   claim perch.holds(harvest.load()) and harvest.count(:stored) == old harvest.count(:stored)
 
   for seed in seeds {
-    if harvest.load() == full_pack or not perch.holds(harvest.load() + 1) { return }
+    if harvest.places[seed] != :on_stem { continue }
+    if harvest.load() == full_pack or not perch.holds(harvest.load() + 1) { return false }
     harvest.move(seed, :carried)
   }
+
+  true
 }
 
 fn shake_down(edit harvest: Harvest, seeds: [Int]) {
