@@ -14,6 +14,10 @@
 
 .game { position: fixed; inset: 0; overflow: hidden; user-select: none }
 
+dialog { background: var(--cream) }
+dialog::backdrop { background: #14200f55; backdrop-filter: none }
+dialog h2 { font-size: 1.7rem }
+
 /* Each meadow has its own light. */
 .morning {
   --sky-top: #8fcfe6; --sky-low: #fbf3d0; --sun: #fffbe0; --cloud: #ffffffa0;

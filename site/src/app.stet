@@ -1,5 +1,6 @@
 import ./keys
 import ./panels/controls { Controls }
+import ./panels/ending { Ending }
 import ./panels/pull_pad { PullPad }
 import ./panels/tally { Tally }
 import ./play
@@ -18,5 +19,6 @@ view Page() {
       <Tally/>
     </header>
     <Controls/>
+    if play.current.phase is :over { <Ending/> }
   </main>
 }

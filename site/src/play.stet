@@ -53,6 +53,14 @@ fn note(outcome: Report?) {
   @news = report
 }
 
+pub fn start(chosen: Level) {
+  @level = chosen
+  @current = Game(chosen.meadow())
+  @aim = first_aim
+  @news = none
+  @spills = []
+}
+
 pub fn take_aim(wanted: Aim) {
   if @is_aiming { @aim = wanted }
 }

@@ -31,3 +31,17 @@ pub fn pull_back(tab: BrowserTab) {
 }
 
 pub fn shown_aim(tab: BrowserTab) -> List<Text> { tab.texts(css("footer b")) }
+
+// These are ways home through the first meadow, as a heading and a push for each jump.
+pub const hungry_route = [
+  (15, 100), (45, 100), (30, 100), (30, 100), (25, 100), (35, 100), (45, 100), (30, 100),
+]
+
+pub const feast_route = [
+  (15, 100), (20, 100), (20, 100), (25, 100), (20, 85), (5, 70), (40, 100), (25, 100), (0, 100),
+  (20, 100), (35, 100), (20, 100),
+]
+
+pub fn follow(tab: BrowserTab, route: [(Int, Int)]) {
+  for (heading, push) in route { jump(tab, heading, push) }
+}

@@ -1,5 +1,6 @@
 // What the page says about a move.
-import ./rules/journey { Happening, Report }
+import ./rules/journey { Happening, Journey, Report, jumps_before_winter }
+import ./rules/levels { star_seeds }
 import ./rules/strength { Load, full_pack }
 
 table story(happening: Happening) -> Str {
@@ -52,4 +53,26 @@ pub fn news(report: Report, load: Load) -> Text {
 
   if report.lost.size > 0 { text.add(" The ants get {seeds(report.lost.size)}.") }
   text
+}
+
+pub fn verdict(trip: Journey) -> Text {
+  if trip.perch is not :home { return "Winter came first" }
+  match levels.stars(trip.harvest.count(:stored)) {
+    0 => "A hungry winter"
+    1 => "Just enough"
+    2 => "A snug winter"
+    else => "A feast until spring!"
+  }
+}
+
+pub fn summary(trip: Journey) -> Text {
+  if trip.perch is not :home {
+    return "Your jumps ran out before you got home. Thick stems throw you further, and bridges are free."
+  }
+
+  stored = trip.harvest.count(:stored)
+  told = "You stored {seeds(stored)} in {jumps_before_winter - trip.jumps_left} jumps."
+  goal = star_seeds.first_where(needed => needed > stored) else return told
+  prize = if goal == star_seeds[0] { "last the winter" } else { "earn another star" }
+  "{told} It takes {goal} to {prize}."
 }

@@ -1,0 +1,37 @@
+import test_tabs { css, wait }
+import ../player { feast_route, figures, follow, hungry_route, jump, open_game }
+
+with test_tabs
+
+test "a full pack is stored at home, and leads on to the next meadow" {
+  tab = open_game()
+  follow(tab, feast_route)
+  expect figures(tab) == "18 12 0/16 2 16"
+  expect tab.texts(css("dialog h2, dialog p"))
+    == ["A feast until spring!", "You stored 16 seeds in 12 jumps."]
+  expect tab.count(css("dialog .earned")) == 3
+  tab.click("On to Puddle Hollow")
+  expect figures(tab) == "30 25 0/16 0 0" and tab.count(css(".spill, dialog")) == 0
+}
+
+test "getting home with too little isn't a win" {
+  tab = open_game()
+  follow(tab, hungry_route)
+  expect tab.texts(css("dialog h2, dialog p, dialog button")) == [
+    "A hungry winter",
+    "You stored 2 seeds in 8 jumps. It takes 8 to last the winter.",
+    "Try again",
+  ]
+}
+
+test "winter catches him after thirty jumps, and what he carries isn't stored" {
+  tab = open_game()
+  jump(tab, 30, 88)
+  jump(tab, -60, 60)
+  for _ in 0..28 { jump(tab, 0, 15) }
+  wait(1s)
+  expect tab.texts(css("dialog h2")) == ["Winter came first"]
+  expect figures(tab) == "0 27 3/16 0 0"
+  tab.click("Try again")
+  expect figures(tab) == "30 30 0/16 0 0"
+}
