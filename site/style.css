@@ -14,7 +14,7 @@
 
 .game { position: fixed; inset: 0; overflow: hidden; user-select: none }
 
-dialog { background: var(--cream) }
+dialog { background: var(--cream); pointer-events: auto }
 dialog::backdrop { background: #14200f55; backdrop-filter: none }
 dialog h2 { font-size: 1.7rem }
 

@@ -3,6 +3,7 @@ import ./panels/controls { Controls }
 import ./panels/ending { Ending }
 import ./panels/pull_pad { PullPad }
 import ./panels/tally { Tally }
+import ./panels/tools { Tools }
 import ./play
 import ./rules/levels { star_seeds }
 import ./scene/scene { Scene }
@@ -17,6 +18,7 @@ view Page() {
         <p>"{play.level.title}: get {star_seeds[0]} seeds home before winter"</p>
       </hgroup>
       <Tally/>
+      <Tools/>
     </header>
     <Controls/>
     if play.current.phase is :over { <Ending/> }

@@ -1,4 +1,5 @@
 // The game that's being played, and the things that a player can do to it.
+import ./records
 import ./rules/flight { Aim }
 import ./rules/forecast { Forecast }
 import ./rules/game { Game }
@@ -50,6 +51,7 @@ fn note(outcome: Report?) {
     if origin is some(from) { @spills.push(Spill { seed, from }) }
   }
 
+  if report.happening == :grounded(:home) { records.enter(@level, @trip.harvest.count(:stored)) }
   @news = report
 }
 

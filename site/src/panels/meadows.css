@@ -1,0 +1,25 @@
+.choice {
+  display: grid;
+  grid-template-columns: auto 1fr auto;
+  gap: 14px;
+  align-items: center;
+  width: 100%;
+  padding: 10px;
+  border: 1px solid #0002;
+  border-radius: 14px;
+  text-align: start;
+}
+
+.choice:hover { background: white }
+b { font: 700 1.15rem var(--font-heading) }
+small { display: block }
+.best { text-align: center }
+
+.swatch {
+  width: 58px;
+  height: 58px;
+  border-radius: 10px;
+  background:
+    radial-gradient(circle at 68% 30%, var(--sun) 8px, transparent 9px),
+    linear-gradient(var(--sky-top), var(--sky-low) 62%, var(--near-grass) 62% 80%, var(--turf) 80%);
+}

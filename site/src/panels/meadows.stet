@@ -1,0 +1,31 @@
+import widgets/dialog
+import ../play
+import ../records
+import ../rules/levels { Level }
+import ../words
+import ./stars { Stars }
+
+pub view Meadows(on.close) {
+  <dialog.Dialog aria-label="Choose a meadow" on.close={on.close()}>
+    <h2>"Choose a meadow"</h2>
+    for level in Level.all {
+      best = records.best(level)
+      <button
+        class="plain choice {level.name}"
+        aria-label="Start {level.title}"
+        on.click={
+          play.start(level)
+          on.close()
+        }
+      >
+        <span class="swatch"></span>
+        <span><b>{level.title}</b><small>{level.weather}</small></span>
+        <span class="best">
+          <Stars stored={best}/>
+          if best > 0 { <small>{words.seeds(best)}</small> }
+        </span>
+      </button>
+    }
+    <button on.click={on.close()}>"Stay here"</button>
+  </dialog.Dialog>
+}

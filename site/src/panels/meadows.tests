@@ -1,0 +1,37 @@
+import test_tabs { css, wait }
+import ../player { feast_route, figures, follow, hungry_route, jump, open_game }
+
+with test_tabs
+
+test "the best harvest outlasts a worse one, and a reload" {
+  tab = open_game()
+  follow(tab, feast_route)
+  tab.click("Try again")
+  follow(tab, hungry_route)
+  tab.reload()
+  tab.click("Meadows")
+  expect tab.texts(css(".best small")) == ["16 seeds"]
+  expect tab.count(css(".earned")) == 3 and tab.count(css(".choice.morning .earned")) == 3
+}
+
+test "looking at the meadows leaves the journey alone" {
+  tab = open_game()
+  jump(tab, 30, 88)
+  tab.click("Meadows")
+  tab.press("d")
+  tab.click("Stay here")
+  wait(100ms)
+  tab.press("space")
+  expect figures(tab) == "28 27 3/16 0 0"
+}
+
+test "changing meadow in the middle of a leap starts afresh, with less to see by night" {
+  tab = open_game()
+  expect tab.count(css(".marker")) == 1
+  tab.click("Leap")
+  tab.click("Meadows")
+  tab.click("Start Frost Edge")
+  wait(4s)
+  expect figures(tab) == "30 20 0/16 0 0"
+  expect tab.count(css(".dot")) == 7 and tab.count(css(".marker")) == 0
+}
