@@ -1,6 +1,7 @@
 import ./keys
 import ./panels/controls { Controls }
 import ./panels/ending { Ending }
+import ./panels/help { Legend }
 import ./panels/pull_pad { PullPad }
 import ./panels/tally { Tally }
 import ./panels/tools { Tools }
@@ -20,6 +21,7 @@ view Page() {
       <Tally/>
       <Tools/>
     </header>
+    if play.news is none and play.is_aiming { <Legend/> }
     <Controls/>
     if play.current.phase is :over { <Ending/> }
   </main>

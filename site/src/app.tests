@@ -138,3 +138,14 @@ test "he's told why he left a seed, and picks it by crossing the bridge" {
   expect status(tab) == "Across, without spending a jump. You pick 3 seeds."
   expect figures(tab) == "28 24 6/16 0 0"
 }
+
+test "the colors are explained until the first leap, and after that in the help" {
+  tab = open_game()
+  expect tab.is_visible("Red folds")
+  jump(tab, 30, 88)
+  expect not tab.is_visible("Red folds")
+  tab.click("How to play")
+  expect tab.is_visible("Dotted red folds.") and tab.is_visible("Push harder")
+  tab.press("escape")
+  expect tab.count(css("dialog")) == 0
+}

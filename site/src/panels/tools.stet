@@ -1,15 +1,18 @@
 import icons { Icon }
 import widgets/tooltips
+import ./help { Help }
 import ./meadows { Meadows }
 
+type Sheet = meadows | help
+
 pub view Tools() {
-  var shows_meadows = false
+  var open: Sheet? = none
 
   // The focus goes back to the meadow, so that Space leaps and doesn't open the dialog again.
   action close() {
     restart if running
 
-    @shows_meadows = false
+    @open = none
     await next_draw()
     Window.focus("pad")
   }
@@ -19,11 +22,15 @@ pub view Tools() {
       class="icon"
       aria-label="Meadows"
       data-tip="Start over, or change meadow"
-      on.click={@shows_meadows = true}
+      on.click={@open = :meadows}
     >
       <Icon name={icons.map}/>
     </button>
+    <button class="icon" aria-label="How to play" data-tip="How to play" on.click={@open = :help}>
+      <Icon name={icons.circle_question_mark}/>
+    </button>
   </div>
   <tooltips.Tooltips/>
-  if @shows_meadows { <Meadows on.close={close()}/> }
+  if @open == :help { <Help on.close={close()}/> }
+  if @open == :meadows { <Meadows on.close={close()}/> }
 }

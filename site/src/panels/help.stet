@@ -1,0 +1,47 @@
+import widgets/dialog
+import widgets/shortcuts
+import ../keys
+import ../rules/journey { jumps_before_winter }
+import ../rules/levels { star_seeds }
+
+pub view Help(on.close) {
+  <dialog.Dialog class="help" aria-label="How to play" on.close={on.close()}>
+    <h2 tabindex="-1" autofocus>"You sang all summer"</h2>
+    <p>
+      "Now winter is {jumps_before_winter} jumps away, and home is across the meadow. "
+      "Store {star_seeds[0]} seeds to last until spring, {star_seeds[1]} to be snug, "
+      "or {star_seeds[2]} for a feast. Press anywhere, pull back, and let go to leap."
+    </p>
+    <div class="sides">
+      <ul>
+        <li class="green">
+          <b>"Green holds. "</b>
+          "Land near seeds to pick them. A high landing shakes the rest down to the ants."
+        </li>
+        <li class="blue">
+          <b>"Blue bows into a bridge. "</b>
+          "If it touches a stem that will bear you, cross for free, picking seeds as you go."
+        </li>
+        <li class="red">
+          <b>"Dotted red folds. "</b>
+          "Every seed that you carry brings the red lower, and a strained stem swallows more of your push."
+        </li>
+        <li class="gray">
+          <b>"Stones are safe. "</b>
+          "Landing on soil spills one seed, and water spills three."
+        </li>
+      </ul>
+      <shortcuts.Sheet class="wide-only" commands={keys.commands}/>
+    </div>
+    <button class="primary" on.click={on.close()}>"Back to the meadow"</button>
+  </dialog.Dialog>
+}
+
+// This hangs in the sky until the first leap.
+pub view Legend() {
+  <ul class="legend">
+    <li class="green">"Green holds"</li>
+    <li class="blue">"Blue bridges"</li>
+    <li class="red">"Red folds"</li>
+  </ul>
+}
