@@ -10,6 +10,15 @@ header {
   pointer-events: none;
 }
 
+.board {
+  grid-area: tally;
+  overflow: hidden;
+  border-radius: 14px;
+  background: #fff8e6e0;
+  box-shadow: 0 2px 10px #0002;
+  color: #33290f;
+}
+
 hgroup { grid-area: title }
 h1 { margin: 0; color: inherit; font-size: clamp(0.95rem, 1.75vw, 1.6rem); line-height: 1.2 }
 p { margin: 0; color: inherit; font-size: 0.9rem }

@@ -149,3 +149,13 @@ test "the colors are explained until the first leap, and after that in the help"
   tab.press("escape")
   expect tab.count(css("dialog")) == 0
 }
+
+test "the overview shows how far he's come, and which stems still have seeds" {
+  tab = open_game()
+  expect tab.count(css(".overview .ear")) == 11
+  jump(tab, 30, 88)
+  expect tab.count(css(".overview .ear")) == 10
+
+  // He's a little past the first stem, which is at 340 of 3520 mm.
+  expect tab.attribute(css(".overview"), "aria-label") == "11% of the way home"
+}

@@ -32,6 +32,7 @@ test "winter catches him after thirty jumps, and what he carries isn't stored" {
   wait(1s)
   expect tab.texts(css("dialog h2")) == ["Winter came first"]
   expect figures(tab) == "0 27 3/16 0 0"
+  expect tab.count(css(".flake")) == 75
   tab.click("Try again")
-  expect figures(tab) == "30 30 0/16 0 0"
+  expect figures(tab) == "30 30 0/16 0 0" and tab.count(css(".flake")) == 0
 }

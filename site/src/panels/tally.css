@@ -1,15 +1,4 @@
-dl {
-  grid-area: tally;
-  display: flex;
-  gap: 0;
-  margin: 0;
-  overflow: hidden;
-  border-radius: 14px;
-  background: #fff8e6e0;
-  box-shadow: 0 2px 10px #0002;
-  color: #33290f;
-}
-
+dl { display: flex; gap: 0; margin: 0 }
 div { flex: auto; padding: 6px clamp(4px, 1.2vw, 16px); text-align: center }
 dt { color: inherit; font-size: 0.75rem; white-space: nowrap }
 dd { margin: 0; font: 700 1.45rem/1.1 var(--font-heading) }

@@ -1,0 +1,11 @@
+svg { display: block; width: 100%; height: auto; contain: inline-size }
+.ground { stroke: #7a5c3c; stroke-width: 2.5; stroke-linecap: round }
+.puddle { stroke: #4aa8d8; stroke-width: 3.5 }
+.stalk { stroke: var(--bends) }
+.ear { fill: var(--gold); stroke: #8a5410; stroke-width: 0.7 }
+.house { fill: #85583a }
+.here { fill: #e5483b; stroke: white; stroke-width: 1.5 }
+
+@media (max-height: 500px) {
+  svg { display: none }
+}
