@@ -16,7 +16,7 @@
 
 dialog { background: var(--cream); pointer-events: auto }
 dialog::backdrop { background: #14200f55; backdrop-filter: none }
-dialog h2 { font-size: 1.7rem }
+dialog h2 { font: 700 1.8rem var(--font-heading) }
 
 /* Each meadow has its own light. */
 .morning {

@@ -159,3 +159,11 @@ test "the overview shows how far he's come, and which stems still have seeds" {
   // He's a little past the first stem, which is at 340 of 3520 mm.
   expect tab.attribute(css(".overview"), "aria-label") == "11% of the way home"
 }
+
+test "the figures and the controls leave room for the meadow on any screen" {
+  (width, height) = each((360, 640), (844, 390), (1366, 768))
+  tab = open_game()
+  tab.resize(width, height)
+  for part in ["header", "footer", ".board"] { expect not tab.overflows_horizontally(css(part)) }
+  expect tab.bounding_box(css(".board")).height < 110.0
+}

@@ -9,12 +9,12 @@ footer {
   color: var(--cream);
 }
 
-p { margin: 0; font: italic 1.1rem/1.25 var(--font-heading); text-align: center }
+p { margin: 0; font: italic 1.1rem/1.25 var(--font-heading); text-align: center; text-wrap: balance }
 .moves { display: grid; grid-template-columns: 1fr 1fr auto; gap: 10px 22px; align-items: center }
 label { gap: 2px; color: #e6d8bd; font-variant-numeric: tabular-nums; white-space: nowrap }
 b { color: var(--cream) }
 small { margin-left: 0.3em; color: #ffb99c }
-input { width: 100%; --primary: var(--gold) }
+input { width: 100%; --primary-text: var(--gold) }
 .buttons { display: flex; gap: 8px }
 
 button {

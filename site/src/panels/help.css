@@ -10,7 +10,7 @@ li { margin: 0; padding-left: 14px; border-left: 7px solid }
 
 .legend {
   position: absolute;
-  inset: max(22%, 96px) 0 auto;
+  inset: max(22%, 135px) 0 auto;
   display: flex;
   gap: clamp(12px, 3vw, 36px);
   justify-content: center;
@@ -21,4 +21,9 @@ li { margin: 0; padding-left: 14px; border-left: 7px solid }
 
 @media (max-width: 720px) {
   .sides { grid-template-columns: 1fr }
+  .legend { top: max(22%, 165px) }
+}
+
+@media (max-height: 500px) {
+  .legend { top: 76px }
 }

@@ -1,4 +1,4 @@
-svg { display: block; width: 100%; height: auto; contain: inline-size }
+svg { display: block; width: 100%; aspect-ratio: 400 / 37; max-height: 44px; contain: inline-size }
 .ground { stroke: #7a5c3c; stroke-width: 2.5; stroke-linecap: round }
 .puddle { stroke: #4aa8d8; stroke-width: 3.5 }
 .stalk { stroke: var(--bends) }
