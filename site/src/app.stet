@@ -24,7 +24,7 @@ view Page() {
       <div class="board"><Tally/><Overview/></div>
       <Tools/>
     </header>
-    if play.news is none and play.is_aiming { <Legend/> }
+    if play.news.is_empty() and play.is_aiming { <Legend/> }
     <Controls/>
     if play.current.phase is :over { <Ending/> }
   </main>

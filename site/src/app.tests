@@ -123,6 +123,8 @@ test "landing on the red folds the stem, and an ant comes for each seed that fal
   jump(tab, 36, 74)
   expect tab.attribute(css(".folded"), "data-stem") == "1"
   expect figures(tab) == "28 24 2/16 4 0" and tab.count(css(".spill .ant")) == 4
+  expect status(tab)
+    == "Too heavy, too high! The stem folds. The ants get 3 seeds. " + "Thud! The ants get 1 seed."
 }
 
 test "he's told why he left a seed, and picks it by crossing the bridge" {

@@ -14,7 +14,7 @@ pub data Spill { key seed: Int, from: Point }
 pub var level = Level.morning
 pub var current = Game(Level.morning.meadow())
 pub var aim = first_aim
-pub var news: Report? = none
+pub var news: List<Report> = []
 pub var spills: List<Spill> = []
 
 pub live field = @level.meadow()
@@ -52,14 +52,17 @@ fn note(outcome: Report?) {
   }
 
   if report.happening == :grounded(:home) { records.enter(@level, @trip.harvest.count(:stored)) }
-  @news = report
+
+  // A fold is over in a moment, so it stays in the news beside the fall that follows it.
+  if @news.last()?.happening != :landed(:folds) { @news.clear() }
+  @news.push(report)
 }
 
 pub fn start(chosen: Level) {
   @level = chosen
   @current = Game(chosen.meadow())
   @aim = first_aim
-  @news = none
+  @news = []
   @spills = []
 }
 

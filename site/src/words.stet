@@ -8,7 +8,7 @@ table story(happening: Happening) -> Str {
   :landed(:shakes)  => "The stiff stem shakes."
   :landed(:bridges) => "The stem bows into a bridge."
   :landed(:folds)   => "Too heavy, too high! The stem folds."
-  :grounded(:soil)  => "Thud! Down among the ants."
+  :grounded(:soil)  => "Thud!"
   :grounded(:stone) => "A stone gives back all of your push."
   :grounded(:water) => "Splash! You paddle to the bank."
   :grounded(:home)  => "Home at last!"

@@ -7,10 +7,10 @@ import ../words
 pub view Controls() {
   <footer>
     <p role="status">
-      if play.news is some(report) {
-        {words.news(report, play.load)}
-      } else {
+      if play.news.is_empty() {
         "Press anywhere, pull back, and let go to leap. Land among the seeds to pick them."
+      } else {
+        {play.news.map(report => words.news(report, play.load)).join(" ")}
       }
       if play.crossing is not none { " You can cross from here." }
     </p>
