@@ -169,3 +169,13 @@ test "the figures and the controls leave room for the meadow on any screen" {
   for part in ["header", "footer", ".board"] { expect not tab.overflows_horizontally(css(part)) }
   expect tab.bounding_box(css(".board")).height < 110.0
 }
+
+test "he leaps and picks with the sound on, and it stays off once it's been turned off" {
+  tab = test_tabs.open_tab("/")
+  expect tab.attribute("Sound", "aria-pressed") == "true"
+  jump(tab, 30, 88)
+  expect figures(tab) == "29 27 3/16 0 0"
+  tab.click("Sound")
+  tab.reload()
+  expect tab.attribute("Sound", "aria-pressed") == "false"
+}

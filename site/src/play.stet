@@ -6,6 +6,7 @@ import ./rules/game { Game }
 import ./rules/journey { Report }
 import ./rules/levels { Level }
 import ./rules/point { Point }
+import ./sound
 
 const first_aim = Aim { heading: 30, push: 85 }
 
@@ -56,6 +57,7 @@ fn note(outcome: Report?) {
   // A fold is over in a moment, so it stays in the news beside the fall that follows it.
   if @news.last()?.happening != :landed(:folds) { @news.clear() }
   @news.push(report)
+  sound.announce(report, @load)
 }
 
 pub fn start(chosen: Level) {
@@ -70,7 +72,10 @@ pub fn take_aim(wanted: Aim) {
   if @is_aiming { @aim = wanted }
 }
 
-pub fn leap() { @current.leap(@aim) }
+pub fn leap() {
+  if @is_aiming { sound.leap() }
+  @current.leap(@aim)
+}
 
 pub fn cross() { @current.cross() }
 

@@ -4,6 +4,9 @@ import test_tabs { BrowserTab, css, open_tab, wait }
 pub fn open_game() -> BrowserTab {
   tab = open_tab("/")
   tab.set_frame_rate(20)
+
+  // Sound needs a real browser, which is much slower, so only its own test has it on.
+  tab.store(:local, "sound", "false")
   tab
 }
 

@@ -1,5 +1,6 @@
 import icons { Icon }
 import widgets/tooltips
+import ../sound
 import ./help { Help }
 import ./meadows { Meadows }
 
@@ -28,6 +29,15 @@ pub view Tools() {
     </button>
     <button class="icon" aria-label="How to play" data-tip="How to play" on.click={@open = :help}>
       <Icon name={icons.circle_question_mark}/>
+    </button>
+    <button
+      class="icon"
+      aria-label="Sound"
+      aria-pressed={sound.is_on}
+      data-tip="Sound"
+      on.click={sound.toggle()}
+    >
+      <Icon name={if sound.is_on { icons.volume_2 } else { icons.volume_x }}/>
     </button>
   </div>
   <tooltips.Tooltips/>
