@@ -10,6 +10,7 @@
   --bends: #5aa53a;
   --bridges: #35b5e0;
   --folds: #e0462f;
+  --ant: #4a150c;
 }
 
 .game { position: fixed; inset: 0; overflow: hidden; user-select: none }
@@ -37,5 +38,5 @@ dialog h2 { font: 700 1.8rem var(--font-heading) }
   --sky-top: #111a3c; --sky-low: #3f5588; --sun: #eef3ff; --cloud: #ffffff12;
   --far-hills: #344877; --near-hills: #2c4069; --far-grass: #26405d; --near-grass: #1f3b4f;
   --turf: #2f6459; --soil: #191724; --stone: #69748c; --water: #4a7fc0; --petals: #8297c8;
-  --outline: #0e2226; --awns: #c4d6ea; --limbs: #b9de4a; --ink: #f2f6ff;
+  --outline: #0e2226; --awns: #c4d6ea; --limbs: #b9de4a; --ink: #f2f6ff; --ant: #d9805f;
 }

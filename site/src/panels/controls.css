@@ -14,7 +14,8 @@ p { margin: 0; font: italic 1.1rem/1.25 var(--font-heading); text-align: center;
 label { gap: 2px; color: #e6d8bd; font-variant-numeric: tabular-nums; white-space: nowrap }
 b { color: var(--cream) }
 small { margin-left: 0.3em; color: #ffb99c }
-input { width: 100%; --primary-text: var(--gold) }
+input { width: 100%; accent-color: var(--gold); appearance: auto; color-scheme: dark }
+input::-webkit-slider-thumb, input::-webkit-slider-runnable-track { all: revert }
 .buttons { display: flex; gap: 8px }
 
 button {

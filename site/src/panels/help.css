@@ -12,12 +12,14 @@ li { margin: 0; padding-left: 14px; border-left: 7px solid }
   position: absolute;
   inset: max(22%, 135px) 0 auto;
   display: flex;
-  gap: clamp(12px, 3vw, 36px);
+  gap: clamp(18px, 3vw, 36px);
   justify-content: center;
   color: var(--ink);
   font: italic clamp(0.95rem, 1.6vw, 1.3rem) var(--font-heading);
   pointer-events: none;
 }
+
+.legend li { padding-left: 7px }
 
 @media (max-width: 720px) {
   .sides { grid-template-columns: 1fr }

@@ -1,7 +1,8 @@
 .haul { animation: haul 7s linear both }
 .fall { animation: fall 2.4s both }
-.ant { fill: #6b1f12; stroke: #6b1f12; stroke-width: 1.4; animation: arrive 2.2s linear both }
-.legs { fill: none; animation: scurry 0.14s 50 alternate }
+.ant { fill: var(--ant); animation: arrive 2.2s linear both }
+.legs, .feeler { fill: none; stroke: var(--ant); stroke-width: 1.4 }
+.legs { animation: scurry 0.14s 50 alternate }
 
 @keyframes haul {
   10%, 35% { transform: translateX(var(--scatter)) }

@@ -14,10 +14,11 @@ pub view FallenSeed(seed: Int, from: Point) {
     <g class="haul">
       <g class="fall"><Seed/></g>
       <g class="ant">
-        <path class="legs" d="M-2-7l-6 7M0-7v7M2-7l6 7M10-11q3-6 8-5"/>
-        <ellipse cx="-10" cy="-8" rx="6.5" ry="4.5"/>
-        <ellipse cy="-8" rx="4.5" ry="2.8"/>
-        <circle cx="8" cy="-9" r="3.8"/>
+        <path class="legs" d="M-2-7l-8 7M0-7v7M2-7l8 7"/>
+        <path class="feeler" d="M12-11q4-7 10-5"/>
+        <ellipse cx="-13" cy="-8" rx="8" ry="5"/>
+        <ellipse cy="-8" rx="6" ry="2.6"/>
+        <circle cx="10" cy="-9" r="4.5"/>
       </g>
     </g>
   </g>

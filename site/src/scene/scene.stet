@@ -46,11 +46,11 @@ pub view Scene() {
     <g transform={@frame.shift(1.0)}>
       for stem in play.field.stems { <Stalk stem={stem}/> }
       <Land meadow={play.field}/>
-      for spill in play.spills { <FallenSeed seed={spill.seed} from={spill.from}/> }
       if play.outlook is some(forecast) {
         <Guide forecast={forecast} sight={play.level.sight} frame={@frame}/>
       }
       <Hopper pose={@hopper_pose} load={play.load} is_leaping={play.is_flying}/>
+      for spill in play.spills { <FallenSeed seed={spill.seed} from={spill.from}/> }
     </g>
   </svg>
 }
