@@ -23,11 +23,18 @@ pub table can_move(from: Place, to: Place) -> Bool {
   _        | _                   => false
 }
 
+// This is the harm that the ledger guards against: winning a seed that was already spent.
+spec fn keeps_spent_seeds(before: [Place], after: [Place]) -> Bool {
+  before.size == after.size and every seed in 0..before.size {
+    if before[seed] is :fallen | :stored { after[seed] == before[seed] }
+  }
+}
+
 // Moves a seed, unless that's against the rules or there's no room for it in the pack.
 pub fn Harvest.move(edit self, seed: Int, to: Place) {
   require 0 <= seed < @places.size
   spec is_allowed = can_move(old @places[seed], to) and (to != :carried or old @load() < full_pack)
-  claim @places.size == old @places.size
+  claim keeps_spent_seeds(old @places, @places)
   claim if is_allowed { @places[seed] == to } else { identical(self, old self) }
   claim every other in 0..@places.size { other == seed or @places[other] == (old @places)[other] }
 
@@ -37,7 +44,7 @@ pub fn Harvest.move(edit self, seed: Int, to: Place) {
 
 // One seed falls from the pack, if there's any in it.
 pub fn Harvest.spill(edit self) {
-  claim @places.size == old @places.size
+  claim keeps_spent_seeds(old @places, @places)
   claim @load() == max(old @load() - 1, 0)
   claim @load() + @count(:fallen) == old @load() + old @count(:fallen)
 
@@ -46,7 +53,7 @@ pub fn Harvest.spill(edit self) {
 }
 
 pub fn Harvest.store(edit self) {
-  claim @places.size == old @places.size
+  claim keeps_spent_seeds(old @places, @places)
   claim @load() == 0 and @count(:stored) == old @count(:stored) + old @load()
 
   @places = @places.map(place => if place == :carried { Place.stored } else { place })

@@ -28,6 +28,8 @@ pub type Journey {
   pub readonly jumps_left: Int = jumps_before_winter,
 }
   claim 0 <= @jumps_left <= jumps_before_winter
+  // No seed ever appears or vanishes.
+  claim @harvest.places.size == @meadow.seed_count()
   // He's never left on a stem that can't bear him and his seeds.
   claim if @perch is :stem(grip) { grip.holds(@harvest.load()) }
   // Nothing is stored until he's home, and then nothing is left in the pack.
@@ -97,6 +99,7 @@ table spills(ground: Ground) -> Int {
 pub fn Journey.come_down(edit self, x: F64) -> Report {
   require @perch is :air
   claim @jumps_left == old @jumps_left and @perch is :ground(_) | :home
+  claim if @perch is :home { @harvest.count(:stored) == old @load() }
 
   before = copy @harvest
   ground = @meadow.ground(x)
@@ -144,6 +147,7 @@ fn within_reach(grip: Grip) -> List<Int> {
 // Returns whether he got them all.
 fn gather(edit harvest: Harvest, seeds: [Int], perch: Grip) -> Bool {
   proved require perch.holds(harvest.load())
+  claim harvest.places.size == old harvest.places.size
   claim perch.holds(harvest.load()) and harvest.count(:stored) == old harvest.count(:stored)
 
   for seed in seeds {
@@ -156,6 +160,7 @@ fn gather(edit harvest: Harvest, seeds: [Int], perch: Grip) -> Bool {
 }
 
 fn shake_down(edit harvest: Harvest, seeds: [Int]) {
+  claim harvest.places.size == old harvest.places.size
   claim harvest.load() == old harvest.load()
   claim harvest.count(:stored) == old harvest.count(:stored)
 
