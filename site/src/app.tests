@@ -179,3 +179,20 @@ test "he leaps and picks with the sound on, and it stays off once it's been turn
   tab.reload()
   expect tab.attribute("Sound", "aria-pressed") == "false"
 }
+
+test "a second finger neither steers the pull nor lets it go" {
+  tab = open_game()
+  tab.finger_down(css("#pad"), 400.0, 200.0)
+  tab.finger_move(css("#pad"), 340.0, 280.0)
+  tab.finger_down(css("#pad"), 500.0, 200.0, finger: 2)
+  tab.finger_move(css("#pad"), 600.0, 300.0, finger: 2)
+  tab.finger_up(finger: 2)
+  expect shown_aim(tab) == ["37° right", "67%"] and figures(tab) == "30 30 0/16 0 0"
+  tab.finger_up()
+  expect figures(tab) == "29 30 0/16 0 0"
+}
+
+test "random clicks and keys never break the page" {
+  set_time_limit(120s)
+  open_game().run_random_steps(80)
+}

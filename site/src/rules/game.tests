@@ -1,3 +1,5 @@
+import ./forecast { Forecast }
+import ./levels { Level }
 import ./samples { small_meadow }
 
 const frame = 1.0 / 60.0
@@ -110,4 +112,24 @@ test "any leaps settle, and end the same way on a slow screen" (aims: List<Aim>)
 
   expect fast.journey == slow.journey
   expect Set.of(lost).size == lost.size and lost.size == fast.journey.harvest.count(:fallen)
+}
+
+test "in any meadow, a leap does what was forecast" (
+  level: Level,
+  moves: List<(u8, flight.Push, Bool)>,
+) {
+  set_time_limit(120s)
+  var game = Game(level.meadow())
+  for (turn, push, drops) in moves {
+    if game.phase == :over { return }
+
+    // Most of these headings are forward, so that he gets somewhere.
+    aim = Aim { heading: Int(turn) % 80 - 20, push }
+    expected = Forecast(game.journey, aim).report
+    game.leap(aim)
+    expect play_out(edit game).first() == expected
+    if drops { _ = game.drop_seed() } else { game.cross() }
+    _ = play_out(edit game)
+    if game.journey.perch is :stem(grip) { expect not game.journey.folded.has(grip.stem.id) }
+  }
 }
