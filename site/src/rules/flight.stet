@@ -65,7 +65,7 @@ fn fly(journey: Journey, start: Point, velocity: Point, targets: [Target]) -> Fl
   var points: List<Point> = [start]
   loop {
     time = F64(points.size) * tick
-    x = (start.x + velocity.x * time).clamp(left_edge, journey.meadow.home_x - 70.0)
+    x = (start.x + velocity.x * time).clamp(left_edge, journey.meadow.door_x())
     point = Point { x, y: start.y + velocity.y * time - gravity * time * time / 2.0 }
     surface = journey.meadow.surface(x)
     if point.y <= surface.y {

@@ -48,7 +48,7 @@ pub fn Journey.position(self) -> Point? {
   match @perch {
     :ground(x) => @meadow.surface(x)
     :stem(grip) => grip.shape(@load()).at(grip.share())
-    :home => Point { x: @meadow.home_x - 70.0, y: 0.0 }
+    :home => Point { x: @meadow.door_x(), y: 0.0 }
     :air => none
   }
 }

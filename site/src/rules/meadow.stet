@@ -6,7 +6,7 @@ import ./strength { Height, Thickness }
 pub const start_x = 130.0
 
 // He's home if he comes down this near the door.
-pub const doorstep = 110.0
+const doorstep = 110.0
 
 pub data Span { from: F64, to: F64 }
 pub type Ground = soil | stone | water | home
@@ -55,6 +55,9 @@ pub fn Meadow.where_it_grew(self, seed: Int) -> Point? {
 
   none
 }
+
+// No leap goes past here, so he can't overshoot his home.
+pub fn Meadow.door_x(self) -> F64 { @home_x - 70.0 }
 
 pub fn Meadow.ground(self, x: F64) -> Ground {
   if x >= @home_x - doorstep { return :home }
