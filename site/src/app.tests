@@ -122,6 +122,10 @@ test "landing on the red folds the stem, and an ant comes for each seed that fal
   expect tab.texts(css(".marker")) == ["Folds! · 3 to the ants"]
   jump(tab, 36, 74)
   expect tab.attribute(css(".folded"), "data-stem") == "1"
+
+  // The overview loses one of its two 3 mm stems, and still shows nine with seeds.
+  expect tab.count(css(".overview .stalk")) == 15 and tab.count(css(".overview .ear")) == 9
+  expect tab.count(css(".overview .stalk[stroke-width^='1.2']")) == 1
   expect figures(tab) == "28 24 2/16 4 0" and tab.count(css(".spill .ant")) == 4
   expect status(tab)
     == "Too heavy, too high! The stem folds. The ants get 3 seeds. " + "Thud! The ants get 1 seed."

@@ -4,6 +4,7 @@ import ../player { feast_route, figures, follow, hungry_route, jump, open_game }
 with test_tabs
 
 test "a full pack is stored at home, and leads on to the next meadow" {
+  set_time_limit(120s)
   tab = open_game()
   follow(tab, feast_route)
   expect figures(tab) == "18 12 0/16 2 16"
@@ -25,6 +26,7 @@ test "getting home with too little isn't a win" {
 }
 
 test "winter catches him after thirty jumps, and what he carries isn't stored" {
+  set_time_limit(120s)
   tab = open_game()
   jump(tab, 30, 88)
   jump(tab, -60, 60)

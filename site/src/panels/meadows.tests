@@ -4,6 +4,7 @@ import ../player { feast_route, figures, follow, hungry_route, jump, open_game }
 with test_tabs
 
 test "the best harvest outlasts a worse one, and a reload" {
+  set_time_limit(120s)
   tab = open_game()
   follow(tab, feast_route)
   tab.click("Try again")

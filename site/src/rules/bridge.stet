@@ -13,6 +13,8 @@ pub fn find(journey: Journey) -> Crossing? {
     journey.perch is :stem(_) and crossing.onto.holds(journey.load())
   }
 
+  claim if result is some(crossing) { not journey.folded.has(crossing.onto.stem.id) }
+
   :stem(grip) = journey.perch else return none
   if grip.response(journey.load()) != :bridges { return none }
   span = grip.shape(journey.load())

@@ -20,3 +20,18 @@ test "the blue and the red begin where the rules say, for the load that he has" 
   jump(tab, 30, 88)
   expect zone_start(tab, "supple") == 220.0 and zone_start(tab, "frail") == 276.0
 }
+
+test "a stem that was too stiff to bow turns blue once he's heavier" {
+  tab = open_game()
+  expect tab.count(css("[data-stem='6'] .supple")) == 0
+  jump(tab, 30, 88)
+  expect tab.count(css("[data-stem='6'] .supple")) == 1
+}
+
+test "a bridge is drawn reaching its neighbor, which grows at 720 mm" {
+  tab = open_game()
+  jump(tab, 30, 88)
+  jump(tab, 40, 66)
+  tip = tab.attribute(css("[data-stem='1'] .awns"), "transform") else ""
+  expect tip.cut(' ').0.strip_prefix("translate(")?.to_float() is some(x) and 700.0 < x < 750.0
+}
