@@ -41,17 +41,17 @@ and whether the sound is on, but not a journey that's under way.
 
 **Each seed is on a stem, carried, fallen or stored, and is never counted twice.**
 
-- Proved: the four counts always add up to the seeds that the meadow began with. A fallen or stored
-  seed stays so. He carries at most sixteen. Nothing is stored until he's home, and then just as
-  many as he carried.
+- Proved: the four counts always add up to the seeds that the meadow began with. None of the ledger's
+  operations moves a fallen or stored seed. He carries at most sixteen. Nothing is stored until he's
+  home, and then just as many as he carried.
 - Only tested: which seeds a move picks or loses, that no two stems share a seed, and the figures
   and seeds that the page shows.
 
 **Aiming begins only after the perch has settled.**
 
 - Proved: the game is never ready to aim while his stem counts as swaying, while he's in the air or
-  at home, or with no jumps left. A leap then changes nothing, and one that's taken costs exactly
-  one jump.
+  at home, or with no jumps left. A leap does nothing unless the game is ready to aim, and
+  then it costs exactly one jump.
 - Only tested: that a stem counts as swaying until it's really still, that it does come to rest,
   and that the pointer, keys and sliders wait for it.
 
