@@ -51,11 +51,18 @@ pub fn Stem.grip_at(self, share: F64, side: Side) -> Grip {
   Grip { stem: self, height: (share * F64(@length)).round().to_int_clamped(0, @length), side }
 }
 
-pub fn Grip.holds(self, load: Load) -> Bool { strength.holds(@stem.thickness, @height, load) }
+pub fn Grip.holds(self, load: Load) -> Bool {
+  claim result == ((10 + load) * @height <= 400 * @stem.thickness * @stem.thickness)
+
+  strength.holds(@stem.thickness, @height, load)
+}
 
 pub fn Grip.strain(self, load: Load) -> Int { strength.strain(@stem.thickness, @height, load) }
 
 pub fn Grip.response(self, load: Load) -> Response {
+  claim (result == :folds) == not @holds(load)
+  claim (result == :bends) == (@holds(load) and 3 * @height < 2 * @stem.length)
+
   strength.response(@stem.thickness, @stem.length, @height, load)
 }
 

@@ -18,6 +18,9 @@ fn strength(thickness: Thickness) -> Int { 400 * thickness * thickness }
 fn leverage(height: Height, load: Load) -> Int { (body_weight + load) * height }
 
 pub fn holds(thickness: Thickness, height: Height, load: Load) -> Bool {
+  // The claims here spell out their numbers, so that they can't follow a slip in a constant.
+  claim result == ((10 + load) * height <= 400 * thickness * thickness)
+
   leverage(height, load) <= strength(thickness)
 }
 
@@ -34,10 +37,15 @@ pub fn highest_hold(thickness: Thickness, load: Load) -> Int {
 }
 
 pub fn response(thickness: Thickness, length: Height, height: Height, load: Load) -> Response {
-  claim (result == :folds) == not holds(thickness, height, load)
+  claim (result == :folds) == ((10 + load) * height > 400 * thickness * thickness)
 
   // A landing in the top third of a stem that holds either makes a bridge or shakes it.
   claim if result != :folds { (result is :bridges | :shakes) == (3 * height >= 2 * length) }
+
+  // It takes three fifths of a stem's strength to bow it.
+  claim if result is :bridges | :shakes {
+    (result == :bridges) == ((10 + load) * height >= 240 * thickness * thickness)
+  }
 
   if not holds(thickness, height, load) { return :folds }
   if 3 * height < 2 * length { return :bends }
@@ -59,6 +67,10 @@ pub fn lowest_bridge(thickness: Thickness, length: Height, load: Load) -> Int {
 pub fn swallowed(thickness: Thickness, height: Height, load: Load) -> Int {
   // Every stem takes something, and none takes so much that he can't leave it.
   claim 5 <= result <= 35
+
+  // Beyond the first 5%, it takes three tenths of the percentage of its strength that he uses.
+  spec used = (10 + load) * height / (4 * thickness * thickness)
+  claim result == 5 + min(used, 100) * 3 / 10
 
   5 + min(strain(thickness, height, load), 100) * 3 / 10
 }
