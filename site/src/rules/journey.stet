@@ -29,7 +29,7 @@ pub type Journey {
 }
   claim 0 <= @jumps_left <= jumps_before_winter
   // No seed ever appears or vanishes.
-  claim @harvest.places.size == @meadow.seed_count()
+  claim @harvest.places.size == @meadow.seed_count
   // He's never left on a stem that can't bear him and his seeds.
   claim if @perch is :stem(grip) { grip.holds(@harvest.load()) }
   // Nothing is stored until he's home, and then nothing is left in the pack.
@@ -38,7 +38,7 @@ pub type Journey {
 pub fn Journey.new(meadow: Meadow) -> Journey {
   claim result.perch is :ground(_) and result.jumps_left == jumps_before_winter
 
-  Journey { meadow, harvest: Harvest(meadow.seed_count()) }
+  Journey { meadow, harvest: Harvest(meadow.seed_count) }
 }
 
 pub fn Journey.load(self) -> Load { @harvest.load() }

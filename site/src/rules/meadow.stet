@@ -10,7 +10,17 @@ const doorstep = 110.0
 
 pub data Span { from: F64, to: F64 }
 pub type Ground = soil | stone | water | home
-pub data Meadow { stems: List<Stem>, stones: List<Span>, puddles: List<Span>, home_x: F64 }
+
+pub type Meadow {
+  pub readonly stems: List<Stem>,
+  pub readonly seed_count: Size,
+  pub readonly stones: List<Span>,
+  pub readonly puddles: List<Span>,
+  pub readonly home_x: F64,
+}
+  claim every id, stem in @stems { stem.id == id }
+  // The seeds are numbered from 0 up, and each hangs in just one place.
+  claim @stems.flat_map(stem => stem.seeds) == range_list(0, @seed_count)
 
 // This is a stem's x, its length, its thickness and its number of seeds.
 pub type Sowing = (Int, Height, Thickness, Int)
@@ -21,6 +31,8 @@ pub fn Meadow.new(
   puddles: [(Int, Int)],
   home_x: Int,
 ) -> Meadow {
+  claim result.seed_count == sowings.sum(sowing => sowing.3)
+
   var stems = List<Stem>(), sown = 0
   for id, (x, length, thickness, count) in sowings {
     seeds = List.filled_by(count, rank => sown + rank)
@@ -28,7 +40,13 @@ pub fn Meadow.new(
     sown += count
   }
 
-  Meadow { stems, stones: spans(stones), puddles: spans(puddles), home_x: F64(home_x) }
+  Meadow {
+    stems,
+    seed_count: sown,
+    stones: spans(stones),
+    puddles: spans(puddles),
+    home_x: F64(home_x),
+  }
 }
 
 fn spans(ends: [(Int, Int)]) -> List<Span> {
@@ -43,8 +61,6 @@ pub fn Span.radius(self) -> F64 { (@to - @from) / 2.0 }
 
 // A stone is half an ellipse, and this is its height.
 pub fn Span.crown(self) -> F64 { @radius() * 0.7 }
-
-pub fn Meadow.seed_count(self) -> Size { @stems.sum(stem => stem.seeds.size) }
 
 pub fn Meadow.where_it_grew(self, seed: Int) -> Point? {
   for stem in @stems {

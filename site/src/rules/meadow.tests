@@ -2,7 +2,7 @@ import ./samples { small_meadow }
 
 test "no two stems share a seed" {
   meadow = small_meadow()
-  expect meadow.seed_count() == 14
+  expect meadow.seed_count == 14
   expect meadow.stems.flat_map(stem => stem.seeds) == List.filled_by(14, seed => seed)
 }
 
