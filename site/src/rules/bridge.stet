@@ -13,7 +13,7 @@ pub fn find(journey: Journey) -> Crossing? {
     journey.perch is :stem(_) and crossing.onto.holds(journey.load())
   }
 
-  claim if result is some(crossing) { not journey.folded.has(crossing.onto.stem.id) }
+  claim if result is some(crossing) { journey.is_standing(crossing.onto.stem) }
 
   :stem(grip) = journey.perch else return none
   if grip.response(journey.load()) != :bridges { return none }

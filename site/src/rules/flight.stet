@@ -39,6 +39,8 @@ fn speed(push: Push, load: Load, swallowed: Int) -> F64 {
 data Target { stem: Stem, shape: Curve, open_from: F64 }
 
 pub fn leap(journey: Journey, aim: Aim) -> Flight {
+  claim if result.landing is :stem(grip) { journey.is_standing(grip.stem) }
+
   start = journey.position() else panic("there's nothing to push against")
   var targets = List<Target>()
   for stem in journey.meadow.stems {
@@ -56,11 +58,17 @@ pub fn leap(journey: Journey, aim: Aim) -> Flight {
 
 // From a stem that folds, he falls all the way to the ground.
 pub fn tumble(journey: Journey, grip: Grip) -> Flight {
+  claim result.landing is :ground(_)
+
   start = grip.stem.shape().at(grip.share())
   fly(journey, start, Point { x: 110.0 * grip.side.sign, y: 40.0 }, [])
 }
 
 fn fly(journey: Journey, start: Point, velocity: Point, targets: [Target]) -> Flight {
+  claim if result.landing is :stem(grip) {
+    any target in targets { identical(target.stem, grip.stem) }
+  }
+
   side: Side = if velocity.x < 0.0 { :left } else { :right }
   var points: List<Point> = [start]
   loop {
@@ -81,6 +89,10 @@ fn fly(journey: Journey, start: Point, velocity: Point, targets: [Target]) -> Fl
 }
 
 fn grab(targets: [Target], point: Point, time: F64, side: Side) -> Grip? {
+  claim if result is some(grip) {
+    any target in targets { identical(target.stem, grip.stem) }
+  }
+
   for target in targets {
     if time < target.open_from or not target.stem.is_near(point) { continue }
     if target.shape.touch(point, grasp) is some(share) { return target.stem.grip_at(share, side) }

@@ -27,7 +27,15 @@ pub type Game {
   // He aims only from a perch that has settled, and only before winter.
   claim if @phase is :aiming { is_settled(@journey, @sways) and not has_ended(@journey) }
   claim (@phase is :flying(_, _)) == (@journey.perch is :air)
-  claim if @phase is :crossing(crossing, _) { crossing.onto.holds(@journey.load()) }
+  // Neither a leap nor a bridge leads to a folded stem.
+  claim if @phase is :flying(course, _) and course.landing is :stem(grip) {
+    @journey.is_standing(grip.stem)
+  }
+  claim if @phase is :crossing(crossing, _) {
+    @journey.is_standing(crossing.onto.stem) and crossing.onto.holds(@journey.load())
+  }
+  // The stems that lie kinked are just those that have folded.
+  claim every id: Int { @kinks.has(id) == @journey.folded.has(id) }
   claim if @phase is :over { has_ended(@journey) }
 
 fn is_settled(journey: Journey, sways: Map<Int, Sway>) -> Bool {
@@ -135,6 +143,7 @@ pub fn Game.advance(edit self, seconds: F64) -> Report? {
 
 fn Game.touch_down(edit self, course: Flight) -> Report {
   require @phase is :flying(_, _)
+  proved require if course.landing is :stem(grip) { @journey.is_standing(grip.stem) }
   claim @journey.jumps_left == old @journey.jumps_left
 
   match course.landing {
@@ -148,6 +157,7 @@ fn Game.touch_down(edit self, course: Flight) -> Report {
 
 fn Game.catch_hold(edit self, grip: Grip) -> Report {
   require @phase is :flying(_, _)
+  proved require @journey.is_standing(grip.stem)
   claim @journey.jumps_left == old @journey.jumps_left
 
   (id, sign) = (grip.stem.id, grip.side.sign)
@@ -165,7 +175,7 @@ fn Game.catch_hold(edit self, grip: Grip) -> Report {
 }
 
 fn Game.step_off(edit self, onto: Grip) -> Report {
-  proved require onto.holds(@journey.load())
+  proved require @journey.is_standing(onto.stem) and onto.holds(@journey.load())
   claim @journey.jumps_left == old @journey.jumps_left
 
   if @journey.perch is :stem(grip) {

@@ -2,7 +2,7 @@
 import ./harvest { Harvest }
 import ./meadow { Ground, Meadow, start_x }
 import ./point { Point }
-import ./stem { Grip }
+import ./stem { Grip, Stem }
 import ./strength { Load, Response, full_pack }
 
 pub const jumps_before_winter = 30
@@ -32,6 +32,8 @@ pub type Journey {
   claim @harvest.places.size == @meadow.seed_count
   // He's never left on a stem that can't bear him and his seeds.
   claim if @perch is :stem(grip) { grip.holds(@harvest.load()) }
+  // He never perches on a stem that has folded.
+  claim if @perch is :stem(grip) { @meadow.grows(grip.stem) and not @folded.has(grip.stem.id) }
   // Nothing is stored until he's home, and then nothing is left in the pack.
   claim if @perch is :home { @harvest.load() == 0 } else { @harvest.count(:stored) == 0 }
 
@@ -39,6 +41,10 @@ pub fn Journey.new(meadow: Meadow) -> Journey {
   claim result.perch is :ground(_) and result.jumps_left == jumps_before_winter
 
   Journey { meadow, harvest: Harvest(meadow.seed_count) }
+}
+
+pub spec fn Journey.is_standing(self, stem: Stem) -> Bool {
+  @meadow.grows(stem) and not @folded.has(stem.id)
 }
 
 pub fn Journey.load(self) -> Load { @harvest.load() }
@@ -69,6 +75,7 @@ pub fn Journey.take_off(edit self) {
 
 pub fn Journey.land(edit self, grip: Grip) -> Report {
   require @perch is :air
+  proved require @is_standing(grip.stem)
   claim @jumps_left == old @jumps_left
   claim if grip.holds(old @load()) {
     identical(@perch, Perch.stem(grip)) and @folded == old @folded
@@ -116,7 +123,7 @@ pub fn Journey.come_down(edit self, x: F64) -> Report {
 
 // He walks along his bowed stem, picking its seeds, and steps gently onto the next one.
 pub fn Journey.cross(edit self, onto: Grip) -> Report {
-  proved require onto.holds(@load())
+  proved require @is_standing(onto.stem) and onto.holds(@load())
   claim @jumps_left == old @jumps_left and identical(@perch, Perch.stem(onto))
 
   :stem(bridge) = @perch else panic("he isn't on a bridge")

@@ -62,6 +62,11 @@ pub fn Span.radius(self) -> F64 { (@to - @from) / 2.0 }
 // A stone is half an ellipse, and this is its height.
 pub fn Span.crown(self) -> F64 { @radius() * 0.7 }
 
+// A grip has its own copy of a stem, and this says that the copy is a true one.
+pub spec fn Meadow.grows(self, stem: Stem) -> Bool {
+  0 <= stem.id < @stems.size and identical(@stems[stem.id], stem)
+}
+
 pub fn Meadow.where_it_grew(self, seed: Int) -> Point? {
   for stem in @stems {
     if stem.seeds.find(seed) is some(rank) {
