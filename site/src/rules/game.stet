@@ -1,6 +1,7 @@
 // A journey as it plays out in time: aiming, flying, and waiting for the perch to settle.
 import ./bridge { Crossing }
 import ./flight { Aim, Flight }
+import ./harvest { keeps_spent_seeds }
 import ./journey { Journey, Report }
 import ./meadow { Meadow }
 import ./point { Curve }
@@ -76,6 +77,7 @@ fn jolt(edit sways: Map<Int, Sway>, id: Int, offset: F64, speed: F64) {
 }
 
 pub fn Game.leap(edit self, aim: Aim) {
+  claim identical(@journey.harvest, old @journey.harvest)
   claim if old @phase is :aiming {
     @phase is :flying(_, _) and @journey.jumps_left == old @journey.jumps_left - 1
   } else {
@@ -104,6 +106,9 @@ pub fn Game.cross(edit self) {
 }
 
 pub fn Game.drop_seed(edit self) -> Report? {
+  claim @journey.jumps_left == old @journey.jumps_left
+  claim keeps_spent_seeds(old @journey.harvest.places, @journey.harvest.places)
+
   if @phase is not :aiming or @journey.load() == 0 { return none }
   heavier = @journey.load()
   report = @journey.drop_seed()
@@ -119,6 +124,7 @@ pub fn Game.drop_seed(edit self) -> Report? {
 // Moves everything on by a frame, and reports a landing if there was one.
 pub fn Game.advance(edit self, seconds: F64) -> Report? {
   claim @journey.jumps_left == old @journey.jumps_left
+  claim keeps_spent_seeds(old @journey.harvest.places, @journey.harvest.places)
 
   for _, edit swing in @sways { swing.advance(seconds) }
   @sways.retain((_, swing) => not swing.has_settled())
@@ -145,6 +151,7 @@ fn Game.touch_down(edit self, course: Flight) -> Report {
   require @phase is :flying(_, _)
   proved require if course.landing is :stem(grip) { @journey.is_standing(grip.stem) }
   claim @journey.jumps_left == old @journey.jumps_left
+  claim keeps_spent_seeds(old @journey.harvest.places, @journey.harvest.places)
 
   match course.landing {
     :stem(grip) => @catch_hold(grip)
@@ -159,6 +166,7 @@ fn Game.catch_hold(edit self, grip: Grip) -> Report {
   require @phase is :flying(_, _)
   proved require @journey.is_standing(grip.stem)
   claim @journey.jumps_left == old @journey.jumps_left
+  claim keeps_spent_seeds(old @journey.harvest.places, @journey.harvest.places)
 
   (id, sign) = (grip.stem.id, grip.side.sign)
   report = @journey.land(grip)
@@ -177,6 +185,7 @@ fn Game.catch_hold(edit self, grip: Grip) -> Report {
 fn Game.step_off(edit self, onto: Grip) -> Report {
   proved require @journey.is_standing(onto.stem) and onto.holds(@journey.load())
   claim @journey.jumps_left == old @journey.jumps_left
+  claim keeps_spent_seeds(old @journey.harvest.places, @journey.harvest.places)
 
   if @journey.perch is :stem(grip) {
     jolt(edit @sways, grip.stem.id, grip.bend(@journey.load()), 0.0)

@@ -24,10 +24,28 @@ pub table can_move(from: Place, to: Place) -> Bool {
 }
 
 // This is the harm that the ledger guards against: winning a seed that was already spent.
-spec fn keeps_spent_seeds(before: [Place], after: [Place]) -> Bool {
+pub spec fn keeps_spent_seeds(before: [Place], after: [Place]) -> Bool {
   before.size == after.size and every seed in 0..before.size {
     if before[seed] is :fallen | :stored { after[seed] == before[seed] }
   }
+}
+
+// Nothing changed, apart from any of these seeds that were still hanging.
+pub spec fn touches_only(seeds: [Int], before: [Place], after: [Place]) -> Bool {
+  before.size == after.size and every seed in 0..before.size {
+    after[seed] == before[seed] or (seeds.has(seed) and before[seed] == :on_stem)
+  }
+}
+
+// Nothing changed, apart from seeds that went from the pack to this place.
+pub spec fn only_unpacks(to: Place, before: [Place], after: [Place]) -> Bool {
+  before.size == after.size and every seed in 0..before.size {
+    after[seed] == before[seed] or (before[seed] == :carried and after[seed] == to)
+  }
+}
+
+pub spec fn Harvest.has_any_hanging(self, seeds: [Int]) -> Bool {
+  any seed in seeds { @places.get(seed) == :on_stem }
 }
 
 // Moves a seed, unless that's against the rules or there's no room for it in the pack.
@@ -45,6 +63,7 @@ pub fn Harvest.move(edit self, seed: Int, to: Place) {
 // One seed falls from the pack, if there's any in it.
 pub fn Harvest.spill(edit self) {
   claim keeps_spent_seeds(old @places, @places)
+  claim only_unpacks(:fallen, old @places, @places)
   claim @load() == max(old @load() - 1, 0)
   claim @load() + @count(:fallen) == old @load() + old @count(:fallen)
 
@@ -54,6 +73,7 @@ pub fn Harvest.spill(edit self) {
 
 pub fn Harvest.store(edit self) {
   claim keeps_spent_seeds(old @places, @places)
+  claim only_unpacks(:stored, old @places, @places)
   claim @load() == 0 and @count(:stored) == old @count(:stored) + old @load()
 
   @places = @places.map(place => if place == :carried { Place.stored } else { place })

@@ -1,5 +1,5 @@
 // The crossing, one move at a time: where he is, what he carries and how long he has left.
-import ./harvest { Harvest }
+import ./harvest { Harvest, keeps_spent_seeds, only_unpacks, touches_only }
 import ./meadow { Ground, Meadow, start_x }
 import ./point { Point }
 import ./stem { Grip, Stem }
@@ -34,6 +34,10 @@ pub type Journey {
   claim if @perch is :stem(grip) { grip.holds(@harvest.load()) }
   // He never perches on a stem that has folded.
   claim if @perch is :stem(grip) { @meadow.grows(grip.stem) and not @folded.has(grip.stem.id) }
+  // No seed is left hanging on a folded stem.
+  claim every stem in @meadow.stems {
+    if @folded.has(stem.id) { not @harvest.has_any_hanging(stem.seeds) }
+  }
   // Nothing is stored until he's home, and then nothing is left in the pack.
   claim if @perch is :home { @harvest.load() == 0 } else { @harvest.count(:stored) == 0 }
 
@@ -83,6 +87,19 @@ pub fn Journey.land(edit self, grip: Grip) -> Report {
     @perch is :air and @folded == old @folded + [grip.stem.id]
   }
 
+  claim result.happening == :landed(grip.response(@load()))
+  claim keeps_spent_seeds(old @harvest.places, @harvest.places)
+  claim touches_only(grip.stem.seeds, old @harvest.places, @harvest.places)
+
+  // A fold or a shake strips the stem, and no other landing gives the ants anything.
+  claim if result.happening is :landed(:folds | :shakes) {
+    not @harvest.has_any_hanging(grip.stem.seeds)
+  } else {
+    @harvest.count(:fallen) == old @harvest.count(:fallen)
+  }
+
+  claim if result.happening is :landed(:folds) { @load() == old @load() }
+
   before = copy @harvest
   if not grip.holds(@load()) {
     @folded.push(grip.stem.id)
@@ -107,6 +124,19 @@ pub fn Journey.come_down(edit self, x: F64) -> Report {
   require @perch is :air
   claim @jumps_left == old @jumps_left and @perch is :ground(_) | :home
   claim if @perch is :home { @harvest.count(:stored) == old @load() }
+  claim keeps_spent_seeds(old @harvest.places, @harvest.places)
+  claim only_unpacks(
+    if @perch is :home { :stored } else { :fallen },
+    old @harvest.places,
+    @harvest.places,
+  )
+  claim match result.happening {
+    :grounded(:stone) => @load() == old @load()
+    :grounded(:soil) => @load() == max(old @load() - 1, 0)
+    :grounded(:water) => @load() == max(old @load() - 3, 0)
+    :grounded(:home) => @perch is :home
+    else => false
+  }
 
   before = copy @harvest
   ground = @meadow.ground(x)
@@ -125,6 +155,10 @@ pub fn Journey.come_down(edit self, x: F64) -> Report {
 pub fn Journey.cross(edit self, onto: Grip) -> Report {
   proved require @is_standing(onto.stem) and onto.holds(@load())
   claim @jumps_left == old @jumps_left and identical(@perch, Perch.stem(onto))
+  claim keeps_spent_seeds(old @harvest.places, @harvest.places)
+  claim old @perch is :stem(from)
+    and touches_only(from.stem.seeds, old @harvest.places, @harvest.places)
+  claim @harvest.count(:fallen) == old @harvest.count(:fallen)
 
   :stem(bridge) = @perch else panic("he isn't on a bridge")
   before = copy @harvest
@@ -135,6 +169,9 @@ pub fn Journey.cross(edit self, onto: Grip) -> Report {
 
 pub fn Journey.drop_seed(edit self) -> Report {
   claim identical(self, Journey { ..old self, harvest: @harvest })
+  claim keeps_spent_seeds(old @harvest.places, @harvest.places)
+  claim only_unpacks(:fallen, old @harvest.places, @harvest.places)
+  claim @load() == max(old @load() - 1, 0)
 
   before = copy @harvest
   @harvest.spill()
@@ -142,6 +179,8 @@ pub fn Journey.drop_seed(edit self) -> Report {
 }
 
 fn within_reach(grip: Grip) -> List<Int> {
+  claim every seed in result { grip.stem.seeds.has(seed) }
+
   var near = List<Int>()
   for rank, seed in grip.stem.seeds {
     if (grip.stem.seed_height(rank) - grip.height).abs() <= reach { near.push(seed) }
@@ -154,7 +193,8 @@ fn within_reach(grip: Grip) -> List<Int> {
 // Returns whether he got them all.
 fn gather(edit harvest: Harvest, seeds: [Int], perch: Grip) -> Bool {
   proved require perch.holds(harvest.load())
-  claim harvest.places.size == old harvest.places.size
+  claim touches_only(seeds, old harvest.places, harvest.places)
+  claim harvest.count(:fallen) == old harvest.count(:fallen)
   claim perch.holds(harvest.load()) and harvest.count(:stored) == old harvest.count(:stored)
 
   for seed in seeds {
@@ -167,7 +207,8 @@ fn gather(edit harvest: Harvest, seeds: [Int], perch: Grip) -> Bool {
 }
 
 fn shake_down(edit harvest: Harvest, seeds: [Int]) {
-  claim harvest.places.size == old harvest.places.size
+  claim touches_only(seeds, old harvest.places, harvest.places)
+  claim not harvest.has_any_hanging(seeds)
   claim harvest.load() == old harvest.load()
   claim harvest.count(:stored) == old harvest.count(:stored)
 
