@@ -20,6 +20,13 @@ pub data Report {
   is_laden: Bool = false,
 }
 
+// The page tells the player these numbers, and sends an ant for each seed that's lost.
+spec fn Report.matches(self, before: Harvest, after: Harvest) -> Bool {
+  @picked == max(after.load() - before.load(), 0)
+    and @lost == range_list(0, after.places.size)
+      .filter(seed => after.places.get(seed) == :fallen and before.places.get(seed) != :fallen)
+}
+
 pub type Journey {
   pub readonly meadow: Meadow,
   pub readonly harvest: Harvest,
@@ -99,6 +106,18 @@ pub fn Journey.land(edit self, grip: Grip) -> Report {
   }
 
   claim if result.happening is :landed(:folds) { @load() == old @load() }
+  claim result.matches(old @harvest, @harvest)
+
+  // He picks just the seeds in reach. He leaves one only for want of room, and then he's told.
+  claim every seed, place in @harvest.places {
+    if place == :carried {
+      (old @harvest).places[seed] == :carried or reachable(grip).has(seed)
+    }
+  }
+
+  claim result.is_laden
+    == (@perch is :stem(_) and leaves_any(reachable(grip), old @harvest, @harvest))
+  claim if result.is_laden { not has_room(@load(), grip) }
 
   before = copy @harvest
   if not grip.holds(@load()) {
@@ -138,6 +157,8 @@ pub fn Journey.come_down(edit self, x: F64) -> Report {
     else => false
   }
 
+  claim result.matches(old @harvest, @harvest)
+
   before = copy @harvest
   ground = @meadow.ground(x)
   for _ in 0..spills(ground) { @harvest.spill() }
@@ -159,6 +180,9 @@ pub fn Journey.cross(edit self, onto: Grip) -> Report {
   claim old @perch is :stem(from)
     and touches_only(from.stem.seeds, old @harvest.places, @harvest.places)
   claim @harvest.count(:fallen) == old @harvest.count(:fallen)
+  claim result.matches(old @harvest, @harvest)
+  claim old @perch is :stem(from) and result.is_laden == @harvest.has_any_hanging(from.stem.seeds)
+  claim if result.is_laden { not has_room(@load(), onto) }
 
   :stem(bridge) = @perch else panic("he isn't on a bridge")
   before = copy @harvest
@@ -172,13 +196,30 @@ pub fn Journey.drop_seed(edit self) -> Report {
   claim keeps_spent_seeds(old @harvest.places, @harvest.places)
   claim only_unpacks(:fallen, old @harvest.places, @harvest.places)
   claim @load() == max(old @load() - 1, 0)
+  claim result.matches(old @harvest, @harvest)
 
   before = copy @harvest
   @harvest.spill()
   report(:dropped, before, @harvest)
 }
 
+// The seeds hang 24 mm apart, from 8 mm below the tip, and he can reach 38 mm either way.
+spec fn reachable(grip: Grip) -> List<Int> {
+  range_list(0, grip.stem.seeds.size)
+    .filter(rank => -38 <= grip.stem.length - 8 - 24 * rank - grip.height <= 38)
+    .filter_map(rank => grip.stem.seeds.get(rank))
+}
+
+spec fn leaves_any(seeds: [Int], before: Harvest, after: Harvest) -> Bool {
+  any seed in seeds {
+    before.places.get(seed) == :on_stem and after.places.get(seed) != :carried
+  }
+}
+
+spec fn has_room(load: Load, perch: Grip) -> Bool { load < 16 and perch.holds(load + 1) }
+
 fn within_reach(grip: Grip) -> List<Int> {
+  claim result == reachable(grip)
   claim every seed in result { grip.stem.seeds.has(seed) }
 
   var near = List<Int>()
@@ -196,6 +237,8 @@ fn gather(edit harvest: Harvest, seeds: [Int], perch: Grip) -> Bool {
   claim touches_only(seeds, old harvest.places, harvest.places)
   claim harvest.count(:fallen) == old harvest.count(:fallen)
   claim perch.holds(harvest.load()) and harvest.count(:stored) == old harvest.count(:stored)
+  claim result == not leaves_any(seeds, old harvest, harvest)
+  claim result or not has_room(harvest.load(), perch)
 
   for seed in seeds {
     if harvest.places[seed] != :on_stem { continue }
@@ -209,6 +252,10 @@ fn gather(edit harvest: Harvest, seeds: [Int], perch: Grip) -> Bool {
 fn shake_down(edit harvest: Harvest, seeds: [Int]) {
   claim touches_only(seeds, old harvest.places, harvest.places)
   claim not harvest.has_any_hanging(seeds)
+  claim every seed, place in harvest.places {
+    place == :fallen or place == (old harvest).places[seed]
+  }
+
   claim harvest.load() == old harvest.load()
   claim harvest.count(:stored) == old harvest.count(:stored)
 
@@ -218,6 +265,8 @@ fn shake_down(edit harvest: Harvest, seeds: [Int]) {
 }
 
 fn report(happening: Happening, before: Harvest, after: Harvest) -> Report {
+  claim result.happening == happening and result.matches(before, after) and not result.is_laden
+
   var lost = List<Int>()
   for seed, place in after.places {
     if place == :fallen and before.places[seed] != :fallen { lost.push(seed) }

@@ -58,3 +58,14 @@ test "at home, the pack goes into the larder" {
   _ = journey.come_down(1750.0)
   expect journey.perch == :home and journey.harvest.count(:stored) == 3
 }
+
+test "he's told that he left a seed only if there was one to leave" {
+  var journey = Journey(small_meadow())
+  _ = hop(edit journey, 0, 256)
+  expect hop(edit journey, 1, 400) == Report { happening: :landed(:bridges), picked: 2, lost: [] }
+
+  // A seventh seed would fold the tip, but he already has both of those that grew there.
+  expect hop(edit journey, 1, 400) == Report { happening: :landed(:bridges), picked: 0, lost: [] }
+  expect hop(edit journey, 1, 380)
+    == Report { happening: :landed(:bridges), picked: 0, lost: [], is_laden: true }
+}
