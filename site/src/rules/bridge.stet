@@ -10,10 +10,14 @@ pub data Crossing { share: F64, onto: Grip }
 // Looks back from the tip for a standing stem that would bear him.
 pub fn find(journey: Journey) -> Crossing? {
   claim if result is some(crossing) {
-    journey.perch is :stem(_) and crossing.onto.holds(journey.load())
+    journey.perch is :stem(grip)
+      and grip.response(journey.load()) == :bridges
+      and crossing.onto.stem.id != grip.stem.id
   }
 
-  claim if result is some(crossing) { journey.is_standing(crossing.onto.stem) }
+  claim if result is some(crossing) {
+    journey.is_standing(crossing.onto.stem) and crossing.onto.holds(journey.load())
+  }
 
   :stem(grip) = journey.perch else return none
   if grip.response(journey.load()) != :bridges { return none }

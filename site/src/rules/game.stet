@@ -35,6 +35,8 @@ pub type Game {
   claim if @phase is :crossing(crossing, _) {
     @journey.is_standing(crossing.onto.stem) and crossing.onto.holds(@journey.load())
   }
+  // He walks only along a stem that has bowed into a bridge.
+  claim if @phase is :crossing(_, _) { @journey.perch is :stem(grip) and grip.response(@journey.load()) == :bridges }
   // The stems that lie kinked are just those that have folded.
   claim every id: Int { @kinks.has(id) == @journey.folded.has(id) }
   claim if @phase is :over { has_ended(@journey) }
