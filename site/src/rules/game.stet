@@ -26,7 +26,10 @@ pub type Game {
   kinks: Map<Int, F64> = Map(),
 }
   // He aims only from a perch that has settled, and only before winter.
-  claim if @phase is :aiming { is_settled(@journey, @sways) and not has_ended(@journey) }
+  claim if @phase is :aiming and @journey.perch is :stem(grip) { not @sways.has(grip.stem.id) }
+  claim if @phase is :aiming {
+    @journey.perch is :stem(_) | :ground(_) and @journey.jumps_left > 0
+  }
   claim (@phase is :flying(_, _)) == (@journey.perch is :air)
   // Neither a leap nor a bridge leads to a folded stem.
   claim if @phase is :flying(course, _) and course.landing is :stem(grip) {
@@ -36,10 +39,12 @@ pub type Game {
     @journey.is_standing(crossing.onto.stem) and crossing.onto.holds(@journey.load())
   }
   // He walks only along a stem that has bowed into a bridge.
-  claim if @phase is :crossing(_, _) { @journey.perch is :stem(grip) and grip.response(@journey.load()) == :bridges }
+  claim if @phase is :crossing(_, _) {
+    @journey.perch is :stem(grip) and grip.response(@journey.load()) == :bridges
+  }
   // The stems that lie kinked are just those that have folded.
   claim every id: Int { @kinks.has(id) == @journey.folded.has(id) }
-  claim if @phase is :over { has_ended(@journey) }
+  claim if @phase is :over { @journey.perch is :home or @journey.jumps_left == 0 }
 
 fn is_settled(journey: Journey, sways: Map<Int, Sway>) -> Bool {
   match journey.perch {
@@ -50,6 +55,15 @@ fn is_settled(journey: Journey, sways: Map<Int, Sway>) -> Bool {
 }
 
 fn has_ended(journey: Journey) -> Bool { journey.perch is :home or journey.jumps_left == 0 }
+
+// This is how every move leaves him: if he's on a stem, it's swaying and he has to wait for it.
+spec fn Game.has_stirred_his_perch(self) -> Bool {
+  if @journey.perch is :stem(grip) {
+    @phase is :settling and @sways.has(grip.stem.id)
+  } else {
+    true
+  }
+}
 
 pub fn Game.new(meadow: Meadow) -> Game { Game { journey: Journey(meadow) } }
 
@@ -103,6 +117,7 @@ pub fn Game.crossing(self) -> Crossing? {
 
 pub fn Game.cross(edit self) {
   claim identical(@journey, old @journey)
+  claim if old @phase is not :aiming { identical(self, old self) }
 
   if @crossing() is some(crossing) { @phase = :crossing(crossing, 0.0) }
 }
@@ -110,6 +125,8 @@ pub fn Game.cross(edit self) {
 pub fn Game.drop_seed(edit self) -> Report? {
   claim @journey.jumps_left == old @journey.jumps_left
   claim keeps_spent_seeds(old @journey.harvest.places, @journey.harvest.places)
+  claim (result is not none) == (old @phase is :aiming and old @journey.load() > 0)
+  claim if result is none { identical(self, old self) } else { @has_stirred_his_perch() }
 
   if @phase is not :aiming or @journey.load() == 0 { return none }
   heavier = @journey.load()
@@ -127,6 +144,12 @@ pub fn Game.drop_seed(edit self) -> Report? {
 pub fn Game.advance(edit self, seconds: F64) -> Report? {
   claim @journey.jumps_left == old @journey.jumps_left
   claim keeps_spent_seeds(old @journey.harvest.places, @journey.harvest.places)
+  claim if result is none { identical(@journey, old @journey) } else { @has_stirred_his_perch() }
+
+  // He waits no longer than his perch sways.
+  claim if old @phase is :settling and @phase is :settling {
+    @journey.perch is :stem(grip) and @sways.has(grip.stem.id)
+  }
 
   for _, edit swing in @sways { swing.advance(seconds) }
   @sways.retain((_, swing) => not swing.has_settled())

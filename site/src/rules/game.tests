@@ -3,6 +3,7 @@ import ./levels { Level }
 import ./samples { small_meadow }
 
 const frame = 1.0 / 60.0
+const instant = 0.0005
 const to_first_stem = Aim { heading: 30, push: 95 }
 
 fn play_out(edit game: Game, step: F64 = frame) -> List<Report> {
@@ -14,6 +15,18 @@ fn play_out(edit game: Game, step: F64 = frame) -> List<Report> {
   }
 
   reports
+}
+
+type Move = leap(Aim) | cross | drop
+
+fn make(edit game: Game, move: Move) -> Report? {
+  match move {
+    :leap(aim) => game.leap(aim)
+    :cross => game.cross()
+    :drop => return game.drop_seed()
+  }
+
+  none
 }
 
 fn on_first_stem() -> Game {
@@ -49,6 +62,17 @@ test "the stem whips away behind him" {
   expect game.posture(0).0 < -0.3
 }
 
+test "whichever way he leaps, the stem is kicked the other way" (aim: Aim) {
+  var game = on_first_stem()
+  before = game.posture(0).0
+  game.leap(aim)
+
+  // This is too soon for the stem's own spring to have told.
+  _ = game.advance(instant)
+  turn = game.posture(0).0 - before
+  expect if aim.heading < 0 { turn > 0.0 } else { turn < 0.0 }
+}
+
 test "dropping a seed lets the perch rise, and it has to settle again" {
   var game = on_first_stem()
   before = game.posture(0).0
@@ -66,6 +90,20 @@ test "a fold tumbles him to the ground, for the one jump" {
   expect game.journey.jumps_left == 29 and game.posture(0).1 > 1.5
 }
 
+test "he's thrown to the side that the stem folds to" {
+  (heading, x, sign) = each((25, 580, 1.0), (-25, 420, -1.0))
+  var trip = Journey(Meadow([(x, 400, 2, 0)], [(400, 600)], [], 1000))
+  trip.take_off()
+  _ = trip.come_down(500.0)
+  var game = Game { journey: trip }
+  game.leap(Aim { heading, push: 95 })
+  while game.advance(frame) is none {}
+  :flying(tumble, _) = copy game.phase else panic("it didn't fold")
+  _ = play_out(edit game)
+  expect sign * game.posture(0).1 > 1.5
+  expect game.journey.perch is :ground(landed) and sign * (landed - tumble.arc.at(0.0).x) > 40.0
+}
+
 test "walking over a bridge costs no jump" {
   var game = Game(Meadow([(400, 340, 3, 0), (580, 340, 5, 0)], [(30, 230)], [], 1000))
   game.cross()
@@ -76,6 +114,44 @@ test "walking over a bridge costs no jump" {
   expect play_out(edit game).map(report => report.happening) == [:crossed]
   expect game.journey.perch is :stem(grip) and grip.stem.id == 1
   expect game.journey.jumps_left == 29
+}
+
+test "the stem that he crosses onto sways, and he waits for it" {
+  var game = Game(Meadow([(400, 340, 3, 0), (580, 340, 5, 0)], [(30, 230)], [], 1000))
+  game.leap(to_first_stem)
+  _ = play_out(edit game)
+  game.cross()
+  while game.advance(frame) is none {}
+  var bends = List<F64>()
+  while game.phase is :settling {
+    bends.push(game.posture(1).0)
+    _ = game.advance(frame)
+  }
+
+  rest = game.posture(1).0
+  expect bends.size > 30 and bends[0] == 0.0 and bends.any(bend => bend > rest + 0.03)
+  expect bends[bends.size - 10..].all(bend => bend.is_near(rest, 0.02))
+}
+
+fn lean(game: Game, stem: Int) -> F64 { game.posture(stem).0 + game.posture(stem).1 }
+
+test "no move snaps a stem from one shape to another" {
+  var game =
+    Game(Meadow([(400, 340, 3, 2), (580, 340, 5, 0), (760, 400, 2, 0)], [(30, 230)], [], 1500))
+  var happenings = List<journey.Happening>()
+  for move in [Move.leap(to_first_stem), :cross, :drop, :leap(Aim { heading: 40, push: 80 })] {
+    var drawn = [0, 1, 2].map(stem => lean(game, stem))
+    if make(edit game, move) is some(report) { happenings.push(report.happening) }
+    while not game.is_still() {
+      if game.advance(instant) is some(report) { happenings.push(report.happening) }
+      for stem in 0..3 {
+        expect lean(game, stem).is_near(drawn[stem], 0.009)
+        drawn[stem] = lean(game, stem)
+      }
+    }
+  }
+
+  expect happenings == [:landed(:bridges), :crossed, :dropped, :landed(:folds), :grounded(:soil)]
 }
 
 test "a bridge doesn't lead onto a stem that would fold" {
