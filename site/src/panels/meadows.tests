@@ -15,6 +15,36 @@ test "the best harvest outlasts a worse one, and a reload" {
   expect tab.count(css(".earned")) == 3 and tab.count(css(".choice.morning .earned")) == 3
 }
 
+// These bring home one seed, and two.
+const evening_route = [
+  (15, 85), (15, 85), (15, 100), (25, 100), (50, 100), (30, 100), (35, 100), (25, 100), (35, 100),
+  (25, 100), (35, 100),
+]
+
+const night_route = [
+  (20, 100), (15, 100), (25, 100), (20, 100), (35, 100), (15, 100), (20, 100), (30, 100), (35, 100),
+  (40, 100), (15, 100), (25, 100),
+]
+
+test "each meadow keeps its own best harvest" {
+  set_time_limit(120s)
+  tab = open_game()
+  tab.click("Meadows")
+  tab.click("Start Puddle Hollow")
+  follow(tab, evening_route)
+  tab.click("Try again")
+  tab.click("Meadows")
+  tab.click("Start Frost Edge")
+  follow(tab, night_route)
+  tab.click("Try again")
+  expect figures(tab) == "30 20 0/16 0 0"
+  tab.reload()
+  tab.click("Meadows")
+  expect tab.count(css(".choice.morning .best small")) == 0
+  expect tab.texts(css(".choice.evening .best small")) == ["1 seed"]
+  expect tab.texts(css(".choice.night .best small")) == ["2 seeds"]
+}
+
 test "looking at the meadows leaves the journey alone" {
   tab = open_game()
   jump(tab, 30, 88)
