@@ -39,6 +39,14 @@ test "a bridge leads the way that it bows, and he steps off within a stride" {
   expect grip.shape(0).at(share).distance_to(onto.stem.shape().at(onto.share())) < 27.0
 }
 
+test "he walks to the furthest stem that the outer half of a bridge touches" {
+  (near_x, far_x, reached) = each((500, 580, some(2)), (500, 900, some(1)), (410, 900, none))
+  var journey =
+    Journey(Meadow([(400, 340, 3, 0), (near_x, 400, 6, 0), (far_x, 400, 6, 0)], [], [], 1000))
+  hop(edit journey, 0, 300)
+  expect find(journey)?.onto.stem.id == reached
+}
+
 test "a bridge doesn't lead to a neighbor that has folded" {
   var journey = between_two()
   hop(edit journey, 2, 390)

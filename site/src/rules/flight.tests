@@ -1,3 +1,4 @@
+import ./meadow { Meadow }
 import ./samples { perched, small_meadow }
 
 const straight_up = Aim { heading: 0, push: 100 }
@@ -29,6 +30,16 @@ test "seeds weigh down a leap" {
 test "he grabs the first stem in his way, but not the one he's leaving" {
   flight = leap(perched(1, 150), Aim { heading: -50, push: 90 })
   expect flight.landing is :stem(found) and found.stem.id == 0 and found.side == :left
+}
+
+test "leaping back from a bridge, he clears the place where it will stand again" {
+  var journey = Journey(Meadow([(600, 340, 3, 0)], [], [], 1000))
+  bridge = copy journey.meadow.stems[0]
+  journey.take_off()
+  _ = journey.land(Grip { stem: bridge, height: 300, side: :right })
+  flight = leap(journey, Aim { heading: -65, push: 100 })
+  expect flight.arc.points.any(point => bridge.shape().touch(point, grasp) is not none)
+  expect flight.arc.at(1.0).x < 500.0
 }
 
 test "a hop straight up climbs his own stem" {

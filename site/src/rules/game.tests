@@ -1,6 +1,8 @@
 import ./forecast { Forecast }
 import ./levels { Level }
-import ./samples { small_meadow }
+import ./samples { perched, small_meadow }
+import ./stem { Side }
+import ./strength { Thickness }
 
 const frame = 1.0 / 60.0
 const instant = 0.0005
@@ -73,6 +75,28 @@ test "whichever way he leaps, the stem is kicked the other way" (aim: Aim) {
   expect if aim.heading < 0 { turn > 0.0 } else { turn < 0.0 }
 }
 
+fn whip_speed(height: Int, push: flight.Push) -> F64 {
+  var game = Game { journey: perched(1, height) }
+  game.leap(Aim { heading: 30, push })
+  -game.sways[1].speed
+}
+
+test "the whip is in proportion to the push that the stem swallows" {
+  expect whip_speed(200, 100).is_near(2.0 * whip_speed(200, 50), 0.001)
+
+  // This stem takes 14% of a push at 200 mm, and 7% at 50 mm.
+  expect whip_speed(200, 100).is_near(2.0 * whip_speed(50, 100), 0.001)
+}
+
+test "a stem that he has left swings on while he aims again" {
+  var game = Game { journey: perched(1, 390) }
+  game.leap(Aim { heading: 135, push: 100 })
+  _ = play_out(edit game)
+  expect game.phase == :aiming and game.posture(1).0 != 0.0 and not game.is_still()
+  for _ in 0..180 { _ = game.advance(frame) }
+  expect game.posture(1).0 == 0.0 and game.is_still()
+}
+
 test "dropping a seed lets the perch rise, and it has to settle again" {
   var game = on_first_stem()
   before = game.posture(0).0
@@ -90,15 +114,31 @@ test "a fold tumbles him to the ground, for the one jump" {
   expect game.journey.jumps_left == 29 and game.posture(0).1 > 1.5
 }
 
-test "he's thrown to the side that the stem folds to" {
-  (heading, x, sign) = each((25, 580, 1.0), (-25, 420, -1.0))
-  var trip = Journey(Meadow([(x, 400, 2, 0)], [(400, 600)], [], 1000))
+// From a stone in the middle of a meadow, he has just hit a stem to one side of it.
+fn just_landed(side: Side, thickness: Thickness) -> Game {
+  (heading, x) = if side == :left { (-25, 420) } else { (25, 580) }
+  var trip = Journey(Meadow([(x, 400, thickness, 0)], [(400, 600)], [], 1000))
   trip.take_off()
   _ = trip.come_down(500.0)
   var game = Game { journey: trip }
   game.leap(Aim { heading, push: 95 })
   while game.advance(frame) is none {}
+  game
+}
+
+test "a landing pushes the stem the way that he was going" {
+  side = each(Side.left, Side.right)
+  var game = just_landed(side, 5)
+  _ = game.advance(instant)
+  expect side.sign * game.posture(0).0 > 0.0
+}
+
+test "he's thrown to the side that the stem folds to" {
+  side = each(Side.left, Side.right)
+  sign = side.sign
+  var game = just_landed(side, 2)
   :flying(tumble, _) = copy game.phase else panic("it didn't fold")
+  expect game.posture(0) == (0.0, 0.0)
   _ = play_out(edit game)
   expect sign * game.posture(0).1 > 1.5
   expect game.journey.perch is :ground(landed) and sign * (landed - tumble.arc.at(0.0).x) > 40.0

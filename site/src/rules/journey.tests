@@ -50,6 +50,13 @@ test "soil costs a seed, water three and a stone none" {
   expect journey.load() == left
 }
 
+test "from a puddle he paddles back to the near bank" {
+  var journey = Journey(small_meadow())
+  journey.take_off()
+  expect journey.come_down(1390.0).happening == :grounded(:water)
+  expect journey.perch == :ground(1185.0)
+}
+
 test "at home, the pack goes into the larder" {
   var journey = Journey(small_meadow())
   _ = hop(edit journey, 0, 256)
