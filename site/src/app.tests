@@ -36,6 +36,36 @@ test "nothing can be aimed, dropped or leaped until the perch has settled" {
   expect figures(tab) == "29 27 3/16 0 0"
 }
 
+test "no key or pull does anything while a bridge is still swaying" {
+  tab = open_game()
+  jump(tab, 30, 88)
+  aim_at(tab, 40, 66)
+  tab.click("Leap")
+  wait(1s)
+  pull_back(tab)
+  expect tab.count(css(".band")) == 0
+  tab.pointer_up()
+  for key in ["left", "up", "c", "d", "space"] { tab.press(key) }
+  expect tab.is_disabled("Settling…") and tab.is_disabled("Cross bridge")
+  wait(4s)
+  expect figures(tab) == "28 27 3/16 0 0" and shown_aim(tab) == ["40° right", "66%"]
+  expect not tab.is_disabled("Cross bridge")
+}
+
+test "a perch goes on settling after the tab has been hidden" {
+  tab = open_game()
+  aim_at(tab, 30, 88)
+  tab.click("Leap")
+  wait(1s)
+  tab.hide()
+  wait(10m)
+  tab.show()
+  wait(100ms)
+  expect tab.is_disabled("Settling…")
+  wait(2s)
+  expect not tab.is_disabled("Leap")
+}
+
 test "a dropped seed goes to the ants, and costs no jump" {
   tab = open_game()
   expect tab.is_disabled("Drop a seed")
@@ -105,6 +135,12 @@ test "the keys aim, leap and drop, and holding one only repeats the aiming" {
   expect figures(tab) == "29 27 2/16 1 0" and shown_aim(tab) == ["28° right", "87%"]
 }
 
+test "an arrow key on a slider moves only that slider" {
+  tab = open_game()
+  tab.press_in("Push", "right")
+  expect shown_aim(tab) == ["30° right", "86%"] and tab.is_focused("Push")
+}
+
 test "Space leaps after aiming by keys, even if a button was clicked before" {
   tab = open_game()
   jump(tab, 30, 88)
@@ -119,7 +155,7 @@ test "landing on the red folds the stem, and an ant comes for each seed that fal
   tab = open_game()
   jump(tab, 30, 88)
   aim_at(tab, 36, 74)
-  expect tab.texts(css(".marker")) == ["Folds! · 3 to the ants"]
+  expect tab.texts(css(".marker.harmful")) == ["Folds! · 3 to the ants"]
   jump(tab, 36, 74)
   expect tab.attribute(css(".folded"), "data-stem") == "1"
 

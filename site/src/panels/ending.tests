@@ -38,3 +38,20 @@ test "winter catches him after thirty jumps, and what he carries isn't stored" {
   tab.click("Try again")
   expect figures(tab) == "30 30 0/16 0 0" and tab.count(css(".flake")) == 0
 }
+
+test "a heavy pack that never gets home earns no star and no record" {
+  set_time_limit(120s)
+  tab = open_game()
+  follow(tab, feast_route[..9])
+
+  // He drops onto a stone, and spends his last jumps there.
+  jump(tab, -15, 70)
+  for _ in 0..20 { jump(tab, 0, 15) }
+  wait(1s)
+  expect figures(tab) == "0 14 14/16 2 0"
+  expect tab.attribute(css("dialog .stars"), "aria-label") == "0 of 3 stars"
+  expect tab.texts(css("dialog button")) == ["Try again"]
+  tab.click("Try again")
+  tab.click("Meadows")
+  expect tab.count(css(".best")) == 3 and tab.count(css(".best small")) == 0
+}

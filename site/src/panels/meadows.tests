@@ -1,5 +1,5 @@
 import test_tabs { css, wait }
-import ../player { feast_route, figures, follow, hungry_route, jump, open_game }
+import ../player { feast_route, figures, follow, hungry_route, jump, open_game, shown_aim, status }
 
 with test_tabs
 
@@ -54,6 +54,14 @@ test "looking at the meadows leaves the journey alone" {
   wait(100ms)
   tab.press("space")
   expect figures(tab) == "28 27 3/16 0 0"
+}
+
+test "starting over forgets the last journey's aim and news" {
+  tab = open_game()
+  jump(tab, 32, 88)
+  tab.click("Meadows")
+  tab.click("Start Dewdrop Bank")
+  expect shown_aim(tab) == ["30° right", "85%"] and status(tab).starts_with("Press anywhere")
 }
 
 test "changing meadow in the middle of a leap starts afresh, with less to see by night" {
