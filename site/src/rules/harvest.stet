@@ -4,7 +4,7 @@ import ./strength { Load, full_pack }
 pub type Place = on_stem | carried | fallen | stored
 
 pub type Harvest { pub readonly places: List<Place> }
-  claim @places.count(place => place == :carried) <= full_pack
+  claim @places.count(place => place == :carried) <= 16
 
 pub fn Harvest.new(seeds: Size) -> Harvest {
   claim result.places.size == seeds and result.count(:on_stem) == seeds

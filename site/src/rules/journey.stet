@@ -50,6 +50,7 @@ pub type Journey {
 
 pub fn Journey.new(meadow: Meadow) -> Journey {
   claim result.perch is :ground(_) and result.jumps_left == jumps_before_winter
+  claim result.harvest.count(:on_stem) == meadow.seed_count and result.folded.is_empty()
 
   Journey { meadow, harvest: Harvest(meadow.seed_count) }
 }
@@ -87,7 +88,7 @@ pub fn Journey.take_off(edit self) {
 pub fn Journey.land(edit self, grip: Grip) -> Report {
   require @perch is :air
   proved require @is_standing(grip.stem)
-  claim @jumps_left == old @jumps_left
+  claim @jumps_left == old @jumps_left and identical(@meadow, old @meadow)
   claim if grip.holds(old @load()) {
     identical(@perch, Perch.stem(grip)) and @folded == old @folded
   } else {
@@ -141,7 +142,8 @@ table spills(ground: Ground) -> Int {
 
 pub fn Journey.come_down(edit self, x: F64) -> Report {
   require @perch is :air
-  claim @jumps_left == old @jumps_left and @perch is :ground(_) | :home
+  claim identical(self, Journey { ..old self, harvest: @harvest, perch: @perch })
+  claim @perch is :ground(_) | :home
   claim if @perch is :home { @harvest.count(:stored) == old @load() }
   claim keeps_spent_seeds(old @harvest.places, @harvest.places)
   claim only_unpacks(
@@ -175,7 +177,7 @@ pub fn Journey.come_down(edit self, x: F64) -> Report {
 // He walks along his bowed stem, picking its seeds, and steps gently onto the next one.
 pub fn Journey.cross(edit self, onto: Grip) -> Report {
   proved require @is_standing(onto.stem) and onto.holds(@load())
-  claim @jumps_left == old @jumps_left and identical(@perch, Perch.stem(onto))
+  claim identical(self, Journey { ..old self, harvest: @harvest, perch: :stem(onto) })
   claim keeps_spent_seeds(old @harvest.places, @harvest.places)
   claim old @perch is :stem(from)
     and touches_only(from.stem.seeds, old @harvest.places, @harvest.places)
