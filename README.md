@@ -29,35 +29,52 @@ and whether the sound is on, but not a journey that's under way.
 
 ## The rules, and how they're checked
 
-**Thickness, landing height and load decide whether a stem bends or folds.** It holds while
-(10 + seeds) × height ≤ 400 × thickness², in millimeters.
+The proofs cover the game in site/src/rules, in any meadow. They stop at its geometry and motion,
+which are in floats, and at the page. They're about moves that finish: that a move never panics,
+and that every flight ends, are only tested. Indexes and each plain `require` are checked at run
+time wherever they aren't proved.
 
-- Proved: a landing folds a stem exactly when it wouldn't hold, and he's never left on one that
-  can't bear his load. A thicker stem, a lower grip or a lighter load never turns a hold into a
-  fold, or loses more of his push. A stem takes from 5% to 35% of a push. The heights that are
-  worked out for the blue and the red agree with the rule.
-- Only tested: the numbers in that formula, where a leap meets a stem, that the leap is slowed by
-  what the stem takes, the whip, and that the colors are drawn at those heights.
+**Thickness, landing height and load decide whether a stem bends or folds.** It holds while
+(10 + seeds) × height ≤ 400 × thickness², in millimeters. In its top third, it bows into a bridge
+from three fifths of that limit, and shakes below that.
+
+- Proved, with those numbers: a landing folds a stem exactly when it wouldn't hold, and otherwise
+  bends, shakes or bows it by the load that he has after picking. He's never left on a stem that
+  can't bear his load. A folded stem stays folded, and he never perches on it. He crosses only from
+  a bridge, to another stem that stands and will bear him. A thicker stem, a lower grip or a lighter
+  load never turns a hold into a fold, or loses more of his push. A stem takes 5% of a push, rising
+  to 35% at its limit. The heights that are worked out for the blue and the red agree with the rule.
+- Only tested: where a leap meets a stem, which stem a bridge touches and that he can then cross,
+  that a leap is slowed by what his perch takes, the direction and strength of the whip, which way a
+  fold throws him, and that the colors and folds are drawn where they should be.
 
 **Each seed is on a stem, carried, fallen or stored, and is never counted twice.**
 
-- Proved: the four counts always add up to the seeds that the meadow began with. None of the ledger's
-  operations moves a fallen or stored seed. He carries at most sixteen. Nothing is stored until he's
-  home, and then just as many as he carried.
-- Only tested: which seeds a move picks or loses, that no two stems share a seed, and the figures
-  and seeds that the page shows.
+- Proved: each seed starts on just one stem, and the four counts always add up to the seeds that
+  the meadow began with. No move or frame changes a fallen or stored seed. He carries at most
+  sixteen. Nothing is stored until he's home, and then just what he carried.
+- Proved of each move: a landing touches only the seeds that hang on that stem, and a crossing only
+  those on the bridge. A fold or a shake leaves none hanging, and no other landing on a stem, nor a
+  crossing, loses any. On a stem that holds, he picks just those within 38 mm, and on a crossing all
+  of the bridge's. He stops short only when his pack is full or one more would fold his perch.
+  Soil spills one, water three, a stone none and a drop one, or as many as he has. A move's report
+  has just what was picked and lost, and after a landing on a stem or a crossing, it says that he
+  had to leave a seed exactly when he did.
+- Only tested: which kind of ground he hits, the figures, words and seeds that the page shows, and
+  that only seeds brought home earn stars, or count toward that meadow's best harvest.
 
 **Aiming begins only after the perch has settled.**
 
 - Proved: the game is never ready to aim while his stem counts as swaying, while he's in the air or
-  at home, or with no jumps left. A leap does nothing unless the game is ready to aim, and
-  then it costs exactly one jump.
-- Only tested: that a stem counts as swaying until it's really still, that it does come to rest,
-  and that the pointer, keys and sliders wait for it.
+  at home, or with no jumps left. After any landing, crossing or drop that leaves him on a stem, it
+  counts as swaying, and he waits only as long as it does. A leap, a crossing or a drop does nothing
+  unless the game is ready to aim. A leap then costs exactly one jump, and nothing else costs any.
+- Only tested: that a stem really moves, counts as swaying until it's still, and does come to rest,
+  even on a slow screen or after the tab was hidden, and that the pointer, keys and sliders wait.
 
 It's also tested, by a search, that a full pack can be brought home in each meadow, and on generated
-moves, that a leap does what its forecast said. The falling seeds, ants and snow were checked only
-by eye, and nobody has listened to the sounds.
+moves, that a leap does what its forecast said. How the falling seeds, ants and snow move was
+checked only by eye, and nobody has listened to the sounds.
 
 ## The code
 
