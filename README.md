@@ -60,8 +60,9 @@ from three fifths of that limit, and shakes below that.
   Soil spills one, water three, a stone none and a drop one, or as many as he has. A move's report
   has just what was picked and lost, and after a landing on a stem or a crossing, it says that he
   had to leave a seed exactly when he did.
-- Only tested: which kind of ground he hits, the figures, words and seeds that the page shows, and
-  that only seeds brought home earn stars, or count toward that meadow's best harvest.
+- Only tested: that the game makes the right one of those moves, and just once, which kind of
+  ground he hits, the figures, words and seeds that the page shows, and that only seeds brought
+  home earn stars, or count toward that meadow's best harvest.
 
 **Aiming begins only after the perch has settled.**
 
