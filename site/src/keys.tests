@@ -1,4 +1,4 @@
-import test_tabs { css, wait }
+import test_tabs { BrowserTab, css, wait }
 import ./player { aim_at, figures, jump, open_game, shown_aim }
 
 with test_tabs
@@ -24,4 +24,80 @@ test "the arrow keys aim after a leap that was made from a slider" {
   wait(4s)
   tab.press("up")
   expect shown_aim(tab) == ["30° right", "90%"]
+}
+
+// He has three seeds and a bridge to cross, so every control is enabled.
+fn on_a_bridge() -> BrowserTab {
+  tab = open_game()
+  jump(tab, 30, 88)
+  jump(tab, 40, 66)
+  tab
+}
+
+fn outcome(button: Str, key: Str) -> (Text, Text?) {
+  tab = on_a_bridge()
+  tab.press_in(button, key)
+  wait(4s)
+  seen = (tab.screen(), tab.stored(:local, "sound"))
+  tab.close()
+  seen
+}
+
+const buttons: List<Text> = [
+  "Meadows", "How to play", "Sound", "Leap", "Cross bridge", "Drop a seed",
+]
+
+test "Space on any button does what Enter does" {
+  set_time_limit(120s)
+  expect open_game().count(css("button")) == buttons.size
+  button = buttons[each(0..buttons.size)]
+  expect outcome(button, "space") == outcome(button, "enter")
+}
+
+type Use = click(Text) | press(control: Text, key: Text) | drop_on_ground | dialog(Text)
+
+// After each of these the player is done with the control, which a click or a move has used.
+const uses: List<Use> = [
+  :click("Leap"),
+  :click("Cross bridge"),
+  :click("Drop a seed"),
+  :click("Sound"),
+  :press("Leap", "enter"),
+  :press("Cross bridge", "enter"),
+  :press("Angle", "space"),
+  :press("Push", "c"),
+  :drop_on_ground,
+  :dialog("Meadows"),
+  :dialog("How to play"),
+]
+
+fn perform(tab: BrowserTab, use: Use) {
+  match use {
+    :click(button) => tab.click(button)
+    :press(control, key) => tab.press_in(control, key)
+    :drop_on_ground => {
+      jump(tab, 135, 15)
+      tab.click("Drop a seed")
+    }
+    :dialog(button) => {
+      tab.click(button)
+      tab.press("escape")
+    }
+  }
+
+  wait(4s)
+}
+
+test "whichever control was used last, the next key aims or leaps" {
+  set_time_limit(120s)
+  tab = on_a_bridge()
+  perform(tab, uses[each(0..uses.size)])
+  (key, readout, change) = each(("space", ".jumps dd", -1), ("up", "#push b", 2))
+  before = number(tab, readout)
+  tab.press(key)
+  expect number(tab, readout) == before + change
+}
+
+fn number(tab: BrowserTab, selector: Str) -> Int {
+  tab.texts(css(selector))[0].replace("%", "").to_int() else panic("that isn't a number")
 }
