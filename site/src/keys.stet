@@ -19,6 +19,7 @@ pub const commands: List<Command<Move>> = [
 var listener = shortcuts.Listener()
 
 pub fn press(event: KeyEvent) {
+  if is_for_a_control(event.key) { return }
   move = @listener.press(event, commands) else return
 
   // Holding a key sweeps the aim, but never spends jumps or seeds.
@@ -38,11 +39,19 @@ pub fn press(event: KeyEvent) {
 fn nudge(degrees: i8, percent: i8) {
   play.take_aim(sling.nudged(play.aim, degrees, percent))
 
-  // Space should now leap, and not press whichever button was clicked last.
+  // Space should now leap, and not press whichever button had the focus.
   Window.focus("pad")
 }
 
-// A slider that has the focus keeps the arrow keys for itself.
-pub fn keep_arrows(event: KeyEvent) {
-  if event.key.starts_with("Arrow") { event.stop_propagation() }
+// A button that has the focus keeps Space, and a slider the arrow keys, until a move disables it.
+fn is_for_a_control(key: Str) -> Bool {
+  if key == " " { return has_focus("button:enabled") }
+  key.starts_with("Arrow") and has_focus("input:enabled")
 }
+
+fn has_focus(selector: Str) -> Bool {
+  Window.find(selector, "").any(((_, is_focused)) => is_focused)
+}
+
+// A click gives a button no focus, so that Space still leaps and doesn't press it again.
+pub fn leave_focus(event: PointerEvent) { event.prevent_default() }

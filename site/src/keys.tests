@@ -54,14 +54,19 @@ test "Space on any button does what Enter does" {
   expect outcome(button, "space") == outcome(button, "enter")
 }
 
-type Use = click(Text) | press(control: Text, key: Text) | drop_on_ground | dialog(Text)
+type Use =
+  | click(Text)
+  | press(control: Text, key: Text)
+  | sound_on_and_off
+  | drop_on_ground
+  | dialog(Text)
 
 // After each of these the player is done with the control, which a click or a move has used.
 const uses: List<Use> = [
   :click("Leap"),
   :click("Cross bridge"),
   :click("Drop a seed"),
-  :click("Sound"),
+  :sound_on_and_off,
   :press("Leap", "enter"),
   :press("Cross bridge", "enter"),
   :press("Angle", "space"),
@@ -75,6 +80,7 @@ fn perform(tab: BrowserTab, use: Use) {
   match use {
     :click(button) => tab.click(button)
     :press(control, key) => tab.press_in(control, key)
+    :sound_on_and_off => for _ in 0..2 { tab.click("Sound") }
     :drop_on_ground => {
       jump(tab, 135, 15)
       tab.click("Drop a seed")

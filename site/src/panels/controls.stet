@@ -16,7 +16,7 @@ pub view Controls() {
     </p>
     <div class="moves">
       <Sliders/>
-      <div class="buttons" on.keydown.space={event.stop_propagation()}>
+      <div class="buttons" on.mousedown={keys.leave_focus(event)}>
         <button class="leap" disabled={not play.is_aiming} on.click={play.leap()}>
           if play.current.phase is :settling { "Settling…" } else { "Leap" }
         </button>
@@ -35,7 +35,7 @@ view Sliders() {
   (heading, push) = (play.aim.heading, play.aim.push)
   swallowed = play.trip.swallowed()
 
-  <label on.keydown={keys.keep_arrows(event)}>
+  <label>
     <span id="angle">
       "Angle "
       <b>
@@ -52,7 +52,7 @@ view Sliders() {
       on.input={play.take_aim(Aim { ..play.aim, heading: value })}
     />
   </label>
-  <label on.keydown={keys.keep_arrows(event)}>
+  <label>
     <span id="push">
       "Push "
       <b>"{push}%"</b>

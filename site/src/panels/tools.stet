@@ -1,5 +1,6 @@
 import icons { Icon }
 import widgets/tooltips
+import ../keys
 import ../sound
 import ./help { Help }
 import ./meadows { Meadows }
@@ -18,7 +19,7 @@ pub view Tools() {
     Window.focus("pad")
   }
 
-  <div class="tools" on.keydown.space={event.stop_propagation()}>
+  <div class="tools" on.mousedown={keys.leave_focus(event)}>
     <button
       class="icon"
       aria-label="Meadows"
