@@ -1,5 +1,5 @@
 import test_tabs { BoundingBox, BrowserTab, css, wait }
-import ../player { aim_at, feast_route, follow, open_game }
+import ../player { aim_at, feast_route, follow, jump, open_game }
 
 with test_tabs
 
@@ -20,4 +20,58 @@ test "the figures don't hide the forecast of a high landing" {
   follow(tab, feast_route[..8])
   aim_at(tab, 0, 100)
   expect not box(tab, ".marker rect").overlaps(box(tab, ".board"))
+}
+
+// These are phones both ways up, a tablet, laptops, and each side of the style sheets' breakpoints.
+const screens = [
+  (320, 568), (360, 640), (390, 800), (480, 320), (568, 320), (667, 375), (720, 500), (720, 501),
+  (721, 500), (721, 501), (740, 360), (844, 390), (768, 1024), (1366, 640), (2560, 1080),
+]
+
+test "on any screen, every stem stands clear between the figures and the controls" {
+  set_time_limit(120s)
+  tab = open_game()
+
+  // This meadow has the tallest stem.
+  tab.click("Meadows")
+  tab.click("Start Puddle Hollow")
+  for (width, height) in screens {
+    tab.resize(width, height)
+    wait(100ms)
+    (board, soil) = (box(tab, ".board"), box(tab, ".soil"))
+    expect tab.bounding_boxes(css(".stem")).all(stem => stem.y >= bottom(board))
+    expect soil.y <= box(tab, "footer").y and bottom(soil) >= F64(height)
+  }
+}
+
+test "on any screen, every control is whole and has its place to itself" {
+  set_time_limit(120s)
+  tab = open_game()
+
+  // On a stem, the sliders' labels are at their longest.
+  jump(tab, 30, 88)
+  aim_at(tab, -135, 100)
+  for (width, height) in screens {
+    tab.resize(width, height)
+    wait(100ms)
+    parts = tab.bounding_boxes(css("button, input, label b, label small, .board"))
+    for index, part in parts {
+      expect part.x >= 0.0 and part.x + part.width <= F64(width) and bottom(part) <= F64(height)
+      expect not parts[..index].any(other => other.overlaps(part))
+    }
+  }
+}
+
+test "on any screen, the forecast is clear of the figures, however high he'll land" {
+  set_time_limit(120s)
+  tab = open_game()
+
+  // The next stem is the tallest in this meadow, and he's aiming at its seeds.
+  follow(tab, feast_route[..8])
+  aim_at(tab, 0, 100)
+  for (width, height) in screens {
+    tab.resize(width, height)
+    wait(100ms)
+    expect box(tab, ".marker rect").y >= bottom(box(tab, ".board"))
+  }
 }
