@@ -27,6 +27,16 @@ p { margin: 0; color: inherit; font-size: 0.9rem }
   header { grid-template: "title tools" "tally tally" / 1fr auto; padding: 10px 12px }
 }
 
+@media (max-height: 500px) {
+  header { padding-top: 6px }
+}
+
+/* A small phone that's held sideways has no room for the title. */
+@media (480px <= width <= 720px) and (max-height: 500px) {
+  header { grid-template: "tally tools" / 1fr auto }
+  hgroup { display: none }
+}
+
 @media (max-width: 720px), (max-height: 500px) {
   p { font-size: 0.75rem }
 }

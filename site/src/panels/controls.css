@@ -34,9 +34,18 @@ button:enabled:hover { filter: brightness(1.07) }
   p { font-size: 1rem }
   .moves { grid-template-columns: 1fr 1.3fr; column-gap: 14px }
   .buttons { grid-column: 1 / -1 }
+  button { padding-inline: 6px }
+  .leap { min-width: 5rem }
+}
+
+@media (max-width: 400px) {
+  label { font-size: 0.8rem }
+  small { font-size: 0.7rem }
 }
 
 @media (max-height: 500px) {
   footer { gap: 4px; padding-bottom: 6px }
+  .moves { row-gap: 6px }
+  button { height: 38px }
   p { font-size: 0.95rem }
 }

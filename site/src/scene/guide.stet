@@ -33,7 +33,7 @@ view Marker(at: Point, report: Report, frame: Frame) {
 
   // The label is sized in pixels, so that it can be read on any screen.
   half = F64(label.char_count()) * 3.9 + 12.0
-  corner = frame.keep_inside(Point { x: at.x, y: at.y + 92.0 }, (half + 6.0) / frame.scale)
+  corner = frame.keep_inside(Point { x: at.x, y: at.y + 92.0 }, half + 6.0, 16.0)
 
   <g class="marker {tone(report)}">
     <circle class="ring" cx={at.x} cy={-at.y} r="17"/>

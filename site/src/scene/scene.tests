@@ -66,7 +66,7 @@ test "on any screen, the forecast is clear of the figures, however high he'll la
   set_time_limit(120s)
   tab = open_game()
 
-  // The next stem is the tallest in this meadow, and he's aiming at its seeds.
+  // He's on the tallest stem in this meadow, and is aiming at its seeds.
   follow(tab, feast_route[..8])
   aim_at(tab, 0, 100)
   for (width, height) in screens {
