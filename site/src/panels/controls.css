@@ -7,10 +7,20 @@ footer {
   margin: 0 auto;
   padding: 0 14px 16px;
   color: var(--cream);
+  pointer-events: none;
 }
 
 p { margin: 0; font: italic 1.1rem/1.25 var(--font-heading); text-align: center; text-wrap: balance }
-.moves { display: grid; grid-template-columns: 1fr 1fr auto; gap: 10px 22px; align-items: center }
+
+/* A press that just misses a slider starts no pull, though one on the rest of the footer does. */
+.moves {
+  display: grid;
+  grid-template-columns: 1fr 1fr auto;
+  gap: 10px 22px;
+  align-items: center;
+  pointer-events: auto;
+}
+
 label { gap: 2px; color: #e6d8bd; font-variant-numeric: tabular-nums; white-space: nowrap }
 b { color: var(--cream) }
 small { margin-left: 0.3em; color: #ffb99c }
