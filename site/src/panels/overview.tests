@@ -1,5 +1,6 @@
 import test_tabs { BrowserTab, css }
-import ../player { follow, hungry_route, open_game }
+import ../player { follow, hungry_route, jump, open_game }
+import ../rules/levels { Level }
 
 with test_tabs
 
@@ -9,4 +10,13 @@ test "at home, he has come the whole way" {
   tab = open_game()
   follow(tab, hungry_route)
   expect progress(tab) == "100% of the way home"
+}
+
+test "in any meadow, he has come none of the way until he's past where he began" {
+  tab = open_game()
+  tab.click("Meadows")
+  tab.click("Start {Level.all[each(0..Level.all.size)].title}")
+  expect progress(tab) == "0% of the way home"
+  jump(tab, -45, 100)
+  expect progress(tab) == "0% of the way home"
 }
