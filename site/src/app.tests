@@ -198,8 +198,8 @@ test "the overview shows how far he's come, and which stems still have seeds" {
   jump(tab, 30, 88)
   expect tab.count(css(".overview .ear")) == 10
 
-  // He's a little past the first stem, which is at 340 of 3520 mm.
-  expect tab.attribute(css(".overview"), "aria-label") == "11% of the way home"
+  // He's a little past the first stem, which is at 340 mm, on the way from 130 to 3450.
+  expect tab.attribute(css(".overview"), "aria-label") == "7% of the way home"
 }
 
 test "the figures and the controls leave room for the meadow on any screen" {

@@ -1,5 +1,6 @@
 // The whole meadow in miniature, for planning where the seeds will come from.
 import ../play
+import ../rules/meadow { start_x }
 import ../scene/pose { Pose }
 
 const ground = 30.0
@@ -10,7 +11,7 @@ fn up(y: F64) -> F64 { max(ground - y / 18.0, 4.0) }
 
 pub view Overview() {
   live here = Pose(play.current, :right).at
-  live percent = (100.0 * @here.x / play.field.home_x).to_fixed(0)
+  live percent = (100.0 * max(@here.x - start_x, 0.0) / (play.field.door_x() - start_x)).to_fixed(0)
 
   <svg class="overview" viewBox="0 0 400 37" role="img" aria-label="{@percent}% of the way home">
     <path class="ground" d="M8 {ground}H392"/>
