@@ -38,9 +38,11 @@ pub type Game {
   claim if @phase is :crossing(crossing, _) {
     @journey.is_standing(crossing.onto.stem) and crossing.onto.holds(@journey.load())
   }
-  // He walks only along a stem that has bowed into a bridge.
-  claim if @phase is :crossing(_, _) {
-    @journey.perch is :stem(grip) and grip.response(@journey.load()) == :bridges
+  // He walks only along a stem that has bowed into a bridge, and only to another stem.
+  claim if @phase is :crossing(crossing, _) {
+    @journey.perch is :stem(grip)
+      and grip.response(@journey.load()) == :bridges
+      and crossing.onto.stem.id != grip.stem.id
   }
   // The stems that lie kinked are just those that have folded.
   claim every id: Int { @kinks.has(id) == @journey.folded.has(id) }

@@ -73,6 +73,12 @@ pub fn Journey.position(self) -> Point? {
 
 // This is the percentage of a push that his perch would take.
 pub fn Journey.swallowed(self) -> Int {
+  claim if @perch is :stem(grip) {
+    result == strength.swallowed(grip.stem.thickness, grip.height, @load()) and 5 <= result <= 35
+  } else {
+    result == 0
+  }
+
   :stem(grip) = @perch else return 0
   strength.swallowed(grip.stem.thickness, grip.height, @load())
 }

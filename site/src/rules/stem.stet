@@ -62,6 +62,9 @@ pub fn Grip.strain(self, load: Load) -> Int { strength.strain(@stem.thickness, @
 pub fn Grip.response(self, load: Load) -> Response {
   claim (result == :folds) == not @holds(load)
   claim (result == :bends) == (@holds(load) and 3 * @height < 2 * @stem.length)
+  claim if result is :bridges | :shakes {
+    (result == :bridges) == ((10 + load) * @height >= 240 * @stem.thickness * @stem.thickness)
+  }
 
   strength.response(@stem.thickness, @stem.length, @height, load)
 }
