@@ -148,6 +148,9 @@ pub fn Game.advance(edit self, seconds: F64) -> Report? {
   claim keeps_spent_seeds(old @journey.harvest.places, @journey.harvest.places)
   claim if result is none { identical(@journey, old @journey) } else { @has_stirred_his_perch() }
 
+  // No stem bears more than its limit, even one that he's just leaving.
+  claim if old @journey.perch is :stem(grip) { grip.holds(@journey.load()) }
+
   // He waits no longer than his perch sways.
   claim if old @phase is :settling and @phase is :settling {
     @journey.perch is :stem(grip) and @sways.has(grip.stem.id)

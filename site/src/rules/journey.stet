@@ -192,6 +192,9 @@ pub fn Journey.cross(edit self, onto: Grip) -> Report {
   claim old @perch is :stem(from) and result.is_laden == @harvest.has_any_hanging(from.stem.seeds)
   claim if result.is_laden { not has_room(@load(), onto) }
 
+  // The bridge bears all that he has by the time that he steps off it.
+  claim old @perch is :stem(from) and from.holds(@load())
+
   :stem(bridge) = @perch else panic("he isn't on a bridge")
   before = copy @harvest
   is_laden = not gather(edit @harvest, bridge.stem.seeds, onto)
