@@ -16,17 +16,13 @@ been tried in Chromium.
 
 The spec leaves these open.
 
-1. **Should a bridge be weighed while he crosses it?** It isn't, and only the stem that he steps
-   onto limits what he picks. So in Dewdrop Bank, after leaps of 30° at 88% and 40° at 66%, he's
-   told that one more seed would fold his perch, and then picks three from it by crossing. If the
-   bridge set the limit too, he'd leave them, and the meadows might need more seeds.
-2. **Should a journey be harder to lose?** A reload ends it, and so does choosing a meadow, without
+1. **Should a journey be harder to lose?** A reload ends it, and so does choosing a meadow, without
    asking. That dialog opens on "Start Dewdrop Bank", so a second Enter is enough. The journey could
    be saved after each move, or the dialog could ask first.
-3. **Should a short hop catch his own stem?** For 0.45 seconds he can't grab a stem that he was
+2. **Should a short hop catch his own stem?** For 0.45 seconds he can't grab a stem that he was
    touching when he jumped. So a weak hop from low on a stem falls past it to the soil, and spills a
    seed. He could catch it on the way down instead.
-4. **Should the camera follow the aim?** On an upright phone a long leap, above all a backward one,
+3. **Should the camera follow the aim?** On an upright phone a long leap, above all a backward one,
    can end off the screen, though Dewdrop Bank promises every leap "to its end". Its label stays in
    view, and says what will happen.
 
@@ -38,7 +34,9 @@ Space. A slider that has the focus keeps the arrow keys, and a button that you t
 - **Green** holds him. He picks the seeds in reach, unless one more would fold his perch. A landing
   in the top third shakes the rest down to the ants, unless his new load bows the stem.
 - **Blue** bows into a bridge. If it touches a stem that will bear him, he can cross (C) without
-  spending a jump, and picks the bridge's seeds on the way.
+  spending a jump. The bridge is weighed while he crosses, at the height where he landed on it. He
+  picks its seeds from the tip down, until his pack is full or one more would fold the bridge or his
+  new perch. The rest stay hanging, and the news names the first of those three that stopped him.
 - **Dotted red** folds for good, and drops him and its seeds. The red creeps down as his load grows.
   Dropping a seed (D) is free, but the ants get it.
 - Landing on soil spills one seed, and in water three. Stones are safe.
@@ -59,7 +57,7 @@ from three fifths of that limit, and shakes below that.
 
 - Proved, with those numbers: a landing folds a stem exactly when it wouldn't hold, and otherwise
   bends, shakes or bows it by the load that he has after picking. He's never left on a stem that
-  can't bear his load, though a bridge isn't weighed while he crosses it. A folded stem stays
+  can't bear his load, and a bridge bears all that he picks while crossing it. A folded stem stays
   folded, and he never perches on it. He crosses only from a bridge, to another stem that stands and
   will bear him. A thicker stem, a lower grip or a lighter load never turns a hold into a fold, or
   loses more of his push. A stem takes 5% of a push, rising to 35% at its limit. The heights that
@@ -76,13 +74,14 @@ from three fifths of that limit, and shakes below that.
 - Proved of each move: a landing touches only the seeds that hang on that stem, and a crossing only
   those on the bridge. A fold or a shake leaves none hanging, and no other landing on a stem, nor a
   crossing, loses any. On a stem that holds, he picks just those within 38 mm, and on a crossing all
-  of the bridge's. He stops short only when his pack is full or one more would fold the stem that he
-  ends on. Soil spills one, water three, a stone none and a drop one, or as many as he has. A move's
-  report has just what was picked and lost, and after a landing on a stem or a crossing, it says
-  that he had to leave a seed exactly when he did.
-- Only tested: that the game makes the right one of those moves, and just once, which kind of
-  ground he hits, the figures, words and seeds that the page shows, and that only seeds brought
-  home earn stars, or count toward that meadow's best harvest.
+  of the bridge's. He stops short only when his pack is full, or one more would fold the bridge or
+  the stem that he ends on. Soil spills one, water three, a stone none and a drop one, or as many as
+  he has. A move's report has just what was picked and lost. After a landing on a stem or a
+  crossing, it says that he had to leave a seed exactly when he did, and gives the first of those
+  reasons that holds.
+- Only tested: that the game makes the right one of those moves, and just once, the order in which
+  he picks, which kind of ground he hits, the figures, words and seeds that the page shows, and that
+  only seeds brought home earn stars, or count toward that meadow's best harvest.
 
 **Aiming begins only after the perch has settled.**
 
@@ -93,7 +92,7 @@ from three fifths of that limit, and shakes below that.
 - Only tested: that a stem really moves, counts as swaying until it's still, and does come to rest,
   even on a slow screen or after the tab was hidden, and that the pointer, keys and sliders wait.
 
-It's also tested, by a search, that a full pack can be brought home in each meadow, and on generated
+It's also tested, by a search, that a full pack can be brought home in each meadow without crossing, and on generated
 moves, that a leap does what its forecast said. On fifteen sizes of screen, from 320 pixels up, it's
 tested that the figures hide no stem, and that the controls fit. That only the mouse's main button
 starts a pull was tried by hand. How the falling seeds, ants and snow move was checked only by eye,

@@ -167,7 +167,7 @@ test "landing on the red folds the stem, and an ant comes for each seed that fal
     == "Too heavy, too high! The stem folds. The ants get 3 seeds. " + "Thud! The ants get 1 seed."
 }
 
-test "he's told why he left a seed, and picks it by crossing the bridge" {
+test "he's told why he left a seed, and can cross the bridge by its button or its key" {
   tab = open_game()
   jump(tab, 30, 88)
   expect tab.is_disabled("Cross bridge")
@@ -177,8 +177,9 @@ test "he's told why he left a seed, and picks it by crossing the bridge" {
   if each(true, false) { tab.click("Cross bridge") } else { tab.press("c") }
   tab.press("c")
   wait(3s)
-  expect status(tab) == "Across, without spending a jump. You pick 3 seeds."
-  expect figures(tab) == "28 24 6/16 0 0"
+  expect status(tab)
+    == "Across, without spending a jump. One more seed would have folded the bridge."
+  expect figures(tab) == "28 27 3/16 0 0"
 }
 
 test "the colors are explained until the first leap, and after that in the help" {

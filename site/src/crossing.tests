@@ -11,6 +11,8 @@ fn cross(tab: BrowserTab) {
 
 test "he picks nothing from a bridge that one more seed would fold" {
   tab = open_game()
+  stalk = css("[data-stem='1'] .stalk")
+  upright = tab.attribute(stalk, "d")
   jump(tab, 30, 88)
   jump(tab, 40, 66)
   expect figures(tab) == "28 27 3/16 0 0"
@@ -19,6 +21,47 @@ test "he picks nothing from a bridge that one more seed would fold" {
   cross(tab)
   expect figures(tab) == "28 27 3/16 0 0"
   expect tab.count(css("[data-stem='1'] .seed")) == 3 and tab.count(css(".folded")) == 0
+  expect upright is not none and tab.attribute(stalk, "d") == upright
   expect status(tab)
     == "Across, without spending a jump. One more seed would have folded the bridge."
+}
+
+test "after dropping a seed, he picks one from that bridge" {
+  tab = open_game()
+  jump(tab, 30, 88)
+  jump(tab, 40, 66)
+  tab.click("Drop a seed")
+  wait(4s)
+
+  // 13 × 272 is 3,536.
+  cross(tab)
+  expect figures(tab) == "28 26 3/16 1 0"
+}
+
+test "a lower grip lets him pick two, and the lowest seed stays hanging" {
+  tab = open_game()
+  lowest = css("[data-stem='1'] > g:last-of-type")
+  hung_at = tab.attribute(lowest, "transform")
+  jump(tab, 30, 88)
+  jump(tab, 55, 60)
+
+  // He grips at 235 mm. 15 × 235 is 3,525, and 16 × 235 is 3,760.
+  cross(tab)
+  expect figures(tab) == "28 25 5/16 0 0"
+  expect tab.count(css("[data-stem='1'] .seed")) == 1
+  expect hung_at is not none and tab.attribute(lowest, "transform") == hung_at
+  expect status(tab)
+    == "Across, without spending a jump. You pick 2 seeds. "
+      + "One more seed would have folded the bridge."
+}
+
+test "he picks all of a bridge's seeds if it will bear them, and hears of none left" {
+  tab = open_game()
+  jump(tab, 45, 100)
+  jump(tab, 55, 72)
+
+  // He grips at 232 mm with two seeds, and 15 × 232 is 3,480.
+  cross(tab)
+  expect figures(tab) == "28 24 5/16 1 0"
+  expect status(tab) == "Across, without spending a jump. You pick 3 seeds."
 }

@@ -1,7 +1,6 @@
 // What the page says about a move.
-import ./rules/journey { Happening, Journey, Report, jumps_before_winter }
+import ./rules/journey { Happening, Journey, Limit, Report, jumps_before_winter }
 import ./rules/levels { star_seeds }
-import ./rules/strength { Load, full_pack }
 
 table story(happening: Happening) -> Str {
   :landed(:bends)   => "The stem bends, and holds."
@@ -29,6 +28,12 @@ table headline(happening: Happening) -> Str {
   :dropped          => "Dropped"
 }
 
+table excuse(limit: Limit) -> Str {
+  :pack   => "Your pack is full."
+  :bridge => "One more seed would have folded the bridge."
+  :perch  => "One more seed would fold your perch."
+}
+
 pub fn outlook(report: Report) -> Text {
   var text: Text = headline(report.happening)
   if report.picked > 0 { text.add(" · pick {report.picked}") }
@@ -38,19 +43,10 @@ pub fn outlook(report: Report) -> Text {
 
 pub fn seeds(count: Int) -> Text { count.with_noun("seed", "seeds") }
 
-pub fn news(report: Report, load: Load) -> Text {
+pub fn news(report: Report) -> Text {
   var text: Text = story(report.happening)
   if report.picked > 0 { text.add(" You pick {seeds(report.picked)}.") }
-  if report.is_laden {
-    text.add(
-      if load == full_pack {
-        " Your pack is full."
-      } else {
-        " One more seed would fold your perch."
-      }
-    )
-  }
-
+  if report.stopped_by is some(limit) { text.add(" {excuse(limit)}") }
   if report.lost.size > 0 { text.add(" The ants get {seeds(report.lost.size)}.") }
   text
 }

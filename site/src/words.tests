@@ -19,8 +19,14 @@ expect verdict(home_with(8)) == "Just enough"
 expect verdict(home_with(15)) == "A snug winter"
 expect summary(home_with(8)) == "You stored 8 seeds in 9 jumps. It takes 12 to earn another star."
 
-test "he's told whether it was his pack or his perch that had no room" {
-  report = Report { happening: :landed(:bends), picked: 0, lost: [], is_laden: true }
-  expect news(report, 16) == "The stem bends, and holds. Your pack is full."
-  expect news(report, 15) == "The stem bends, and holds. One more seed would fold your perch."
+fn news_of(happening: Happening, stopped_by: Limit) -> Text {
+  news(Report { happening, picked: 0, lost: [], stopped_by })
+}
+
+test "he's told whether it was his pack, the bridge or his perch that had no room" {
+  expect news_of(:landed(:bends), :pack) == "The stem bends, and holds. Your pack is full."
+  expect news_of(:landed(:bends), :perch)
+    == "The stem bends, and holds. One more seed would fold your perch."
+  expect news_of(:crossed, :bridge)
+    == "Across, without spending a jump. One more seed would have folded the bridge."
 }

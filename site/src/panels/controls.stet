@@ -10,7 +10,7 @@ pub view Controls() {
       if play.news.is_empty() {
         "Press anywhere, pull back, and let go to leap. Land among the seeds to pick them."
       } else {
-        {play.news.map(report => words.news(report, play.load)).join(" ")}
+        {play.news.map(words.news).join(" ")}
       }
       if play.crossing is not none { " You can cross from here." }
     </p>

@@ -20,7 +20,8 @@ pub view Help(on.close) {
         </li>
         <li class="blue">
           <b>"Blue bows into a bridge. "</b>
-          "If it touches a stem that will bear you, cross for free, picking seeds as you go."
+          "If it touches a stem that will bear you, cross for free. You pick its seeds as you go, "
+          "until your pack is full or one more would fold the bridge or your new perch."
         </li>
         <li class="red">
           <b>"Dotted red folds. "</b>

@@ -11,13 +11,16 @@ const reach = 38
 pub type Perch = ground(x: F64) | stem(Grip) | air | home
 pub type Happening = landed(Response) | grounded(Ground) | crossed | dropped
 
+// These can stop him from picking a seed. If several do, he's told of the first.
+pub type Limit = pack | bridge | perch
+
 // This says what a move did, and which seeds it gave to the ants.
 pub data Report {
   happening: Happening,
   picked: Int,
   lost: List<Int>,
-  // This is true if he had to leave a seed that he could reach.
-  is_laden: Bool = false,
+  // This says why, if he had to leave a seed that he could reach.
+  stopped_by: Limit? = none,
 }
 
 // The page tells the player these numbers, and sends an ant for each seed that's lost.
@@ -122,9 +125,14 @@ pub fn Journey.land(edit self, grip: Grip) -> Report {
     }
   }
 
-  claim result.is_laden
+  claim (result.stopped_by is not none)
     == (@perch is :stem(_) and leaves_any(reachable(grip), old @harvest, @harvest))
-  claim if result.is_laden { not has_room(@load(), grip) }
+  claim match result.stopped_by {
+    some(:pack) => @load() == 16
+    some(:bridge) => false
+    some(:perch) => @load() < 16 and not grip.holds(@load() + 1)
+    none => true
+  }
 
   before = copy @harvest
   if not grip.holds(@load()) {
@@ -133,11 +141,11 @@ pub fn Journey.land(edit self, grip: Grip) -> Report {
     return report(:landed(:folds), before, @harvest)
   }
 
-  is_laden = not gather(edit @harvest, within_reach(grip), grip)
+  stopped_by = gather(edit @harvest, within_reach(grip), grip)
   response = grip.response(@load())
   if response == :shakes { shake_down(edit @harvest, grip.stem.seeds) }
   @perch = :stem(grip)
-  Report { ..report(:landed(response), before, @harvest), is_laden }
+  Report { ..report(:landed(response), before, @harvest), stopped_by }
 }
 
 table spills(ground: Ground) -> Int {
@@ -189,17 +197,25 @@ pub fn Journey.cross(edit self, onto: Grip) -> Report {
     and touches_only(from.stem.seeds, old @harvest.places, @harvest.places)
   claim @harvest.count(:fallen) == old @harvest.count(:fallen)
   claim result.matches(old @harvest, @harvest)
-  claim old @perch is :stem(from) and result.is_laden == @harvest.has_any_hanging(from.stem.seeds)
-  claim if result.is_laden { not has_room(@load(), onto) }
+
+  // He leaves a seed only for want of room, and then he's told the first thing that had none.
+  claim old @perch is :stem(from)
+    and (result.stopped_by is not none) == @harvest.has_any_hanging(from.stem.seeds)
+  claim old @perch is :stem(from) and match result.stopped_by {
+    some(:pack) => @load() == 16
+    some(:bridge) => @load() < 16 and not from.holds(@load() + 1)
+    some(:perch) => @load() < 16 and from.holds(@load() + 1) and not onto.holds(@load() + 1)
+    none => true
+  }
 
   // The bridge bears all that he has by the time that he steps off it.
   claim old @perch is :stem(from) and from.holds(@load())
 
   :stem(bridge) = @perch else panic("he isn't on a bridge")
   before = copy @harvest
-  is_laden = not gather(edit @harvest, bridge.stem.seeds, onto)
+  stopped_by = gather(edit @harvest, bridge.stem.seeds, onto, bridge: bridge)
   @perch = :stem(onto)
-  Report { ..report(:crossed, before, @harvest), is_laden }
+  Report { ..report(:crossed, before, @harvest), stopped_by }
 }
 
 pub fn Journey.drop_seed(edit self) -> Report {
@@ -227,8 +243,6 @@ spec fn leaves_any(seeds: [Int], before: Harvest, after: Harvest) -> Bool {
   }
 }
 
-spec fn has_room(load: Load, perch: Grip) -> Bool { load < 16 and perch.holds(load + 1) }
-
 fn within_reach(grip: Grip) -> List<Int> {
   claim result == reachable(grip)
   claim every seed in result { grip.stem.seeds.has(seed) }
@@ -241,23 +255,32 @@ fn within_reach(grip: Grip) -> List<Int> {
   near
 }
 
-// He stops picking when his pack is full, or when one more seed would fold his perch.
-// Returns whether he got them all.
-fn gather(edit harvest: Harvest, seeds: [Int], perch: Grip) -> Bool {
+// This is what would stop him from picking one more seed, if anything would.
+fn limit(load: Load, perch: Grip, bridge: Grip?) -> Limit? {
+  if load == full_pack { return :pack }
+  if bridge is some(grip) and not grip.holds(load + 1) { return :bridge }
+  if not perch.holds(load + 1) { return :perch }
+  none
+}
+
+// He picks the seeds in order. If he has to leave any, this returns what stopped him.
+fn gather(edit harvest: Harvest, seeds: [Int], perch: Grip, bridge: Grip? = none) -> Limit? {
   proved require perch.holds(harvest.load())
+  proved require if bridge is some(grip) { grip.holds(harvest.load()) }
   claim touches_only(seeds, old harvest.places, harvest.places)
   claim harvest.count(:fallen) == old harvest.count(:fallen)
   claim perch.holds(harvest.load()) and harvest.count(:stored) == old harvest.count(:stored)
-  claim result == not leaves_any(seeds, old harvest, harvest)
-  claim result or not has_room(harvest.load(), perch)
+  claim if bridge is some(grip) { grip.holds(harvest.load()) }
+  claim (result is not none) == leaves_any(seeds, old harvest, harvest)
+  claim result is none or result == limit(harvest.load(), perch, bridge)
 
   for seed in seeds {
     if harvest.places[seed] != :on_stem { continue }
-    if harvest.load() == full_pack or not perch.holds(harvest.load() + 1) { return false }
+    if limit(harvest.load(), perch, bridge) is some(reason) { return reason }
     harvest.move(seed, :carried)
   }
 
-  true
+  none
 }
 
 fn shake_down(edit harvest: Harvest, seeds: [Int]) {
@@ -276,7 +299,9 @@ fn shake_down(edit harvest: Harvest, seeds: [Int]) {
 }
 
 fn report(happening: Happening, before: Harvest, after: Harvest) -> Report {
-  claim result.happening == happening and result.matches(before, after) and not result.is_laden
+  claim result.happening == happening
+    and result.matches(before, after)
+    and result.stopped_by is none
 
   var lost = List<Int>()
   for seed, place in after.places {

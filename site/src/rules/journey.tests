@@ -24,6 +24,37 @@ test "a bridge keeps the seeds that he can't reach, and he picks them as he cros
   expect journey.jumps_left == 29
 }
 
+// He lands with this many seeds on a 5 mm bridge that grew seeds 0 to 3, from the tip down.
+fn on_a_bridge(load: Size, height: strength.Height) -> Journey {
+  others: List<meadow.Sowing> = List.filled_by(load, i => (700 + i, 100, 6, 1))
+  var journey = Journey(Meadow([(400, 500, 5, 4), (600, 500, 5, 0)] + others, [], [], 2000))
+  for stem in copy journey.meadow.stems[2..] {
+    journey.take_off()
+    _ = journey.land(Grip { stem, height: 90, side: :right })
+  }
+
+  journey.take_off()
+  _ = journey.land(Grip { stem: journey.meadow.stems[0], height, side: :right })
+  journey
+}
+
+test "on a crossing he picks from the tip down, and is told the first thing that stops him" {
+  // Both stems bear 10,000. That's 16 seeds at 380 mm, and 15 at 400 mm. At 400 mm he's within
+  // reach of the lowest seed, so he lands with one more.
+  (load, from, to, hanging, stopped_by) = each(
+    (12, 380, 380, "", none),
+    (13, 380, 380, "3", some(Limit.pack)),
+    (12, 400, 380, "2", some(Limit.bridge)),
+    (13, 400, 400, "1 2", some(Limit.bridge)),
+    (13, 380, 400, "2 3", some(Limit.perch)),
+  )
+  var journey = on_a_bridge(load, from)
+  report = journey.cross(Grip { stem: journey.meadow.stems[1], height: to, side: :right })
+  expect report.stopped_by == stopped_by and report.lost.is_empty() and journey.folded.is_empty()
+  left = [0, 1, 2, 3].filter(seed => journey.harvest.places[seed] == :on_stem)
+  expect left.map(seed => "{seed}").join(" ") == hanging
+}
+
 test "he leaves the seed that would fold his perch" {
   var journey = Journey(small_meadow())
   expect hop(edit journey, 0, 256).picked == 4
@@ -74,5 +105,5 @@ test "he's told that he left a seed only if there was one to leave" {
   // A seventh seed would fold the tip, but he already has both of those that grew there.
   expect hop(edit journey, 1, 400) == Report { happening: :landed(:bridges), picked: 0, lost: [] }
   expect hop(edit journey, 1, 380)
-    == Report { happening: :landed(:bridges), picked: 0, lost: [], is_laden: true }
+    == Report { happening: :landed(:bridges), picked: 0, lost: [], stopped_by: :perch }
 }

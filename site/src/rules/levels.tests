@@ -5,9 +5,9 @@ import ./journey { Journey, jumps_before_winter }
 expect [7, 8, 11, 12, 15, 16].map(stars) == [0, 1, 1, 2, 2, 3]
 
 // These are where a coarse fan of leaps would take him without a fold, with or without a bridge.
-fn one_jump_on(journey: Journey) -> List<Journey> {
+fn one_jump_on(journey: Journey, may_cross: Bool) -> List<Journey> {
   var reached = List<Journey>()
-  for heading in 0..=70 by 10 {
+  for heading in -20..=70 by 10 {
     for push in [55, 70, 85, 100] {
       var next = copy journey
       next.take_off()
@@ -18,6 +18,7 @@ fn one_jump_on(journey: Journey) -> List<Journey> {
 
       if next.perch is :air { continue }
       reached.push(next)
+      if not may_cross { continue }
       crossing = bridge.find(next) else continue
       _ = next.cross(crossing.onto)
       reached.push(next)
@@ -28,11 +29,13 @@ fn one_jump_on(journey: Journey) -> List<Journey> {
 }
 
 // A search that keeps only the heaviest pack to have reached each small patch of the meadow.
-fn best_harvest(level: Level) -> (Int, Int) {
+fn best_harvest(level: Level, may_cross: Bool) -> (Int, Int) {
   var frontier: List<Journey> = [Journey(level.meadow())]
   var heaviest = Map<(Int, Int), Int>(), best = (0, 0)
   for jump in 1..=jumps_before_winter {
-    reached = frontier.flat_map(one_jump_on).sorted_by(journey => -Int(journey.load()))
+    reached = frontier
+      .flat_map(journey => one_jump_on(journey, may_cross))
+      .sorted_by(journey => -Int(journey.load()))
     frontier.clear()
     for journey in reached {
       stored = journey.harvest.count(:stored)
@@ -48,8 +51,8 @@ fn best_harvest(level: Level) -> (Int, Int) {
   best
 }
 
-test "a full pack can be brought home in every meadow, with jumps to spare" {
+test "a full pack can be brought home in every meadow, with jumps to spare, crossing or not" {
   set_time_limit(120s)
-  (stored, jumps) = best_harvest(each(Level.morning, Level.evening, Level.night))
+  (stored, jumps) = best_harvest(each(Level.morning, Level.evening, Level.night), each(true, false))
   expect stored == 16 and jumps <= 26
 }
