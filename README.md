@@ -16,13 +16,10 @@ been tried in Chromium.
 
 The spec leaves these open.
 
-1. **Should a journey be harder to lose?** A reload ends it, and so does choosing a meadow, without
-   asking. That dialog opens on "Start Dewdrop Bank", so a second Enter is enough. The journey could
-   be saved after each move, or the dialog could ask first.
-2. **Should a short hop catch his own stem?** For 0.45 seconds he can't grab a stem that he was
+1. **Should a short hop catch his own stem?** For 0.45 seconds he can't grab a stem that he was
    touching when he jumped. So a weak hop from low on a stem falls past it to the soil, and spills a
    seed. He could catch it on the way down instead.
-3. **Should the camera follow the aim?** On an upright phone a long leap, above all a backward one,
+2. **Should the camera follow the aim?** On an upright phone a long leap, above all a backward one,
    can end off the screen, though Dewdrop Bank promises every leap "to its end". Its label stays in
    view, and says what will happen.
 
@@ -41,8 +38,11 @@ Space. A slider that has the focus keeps the arrow keys, and a button that you t
   Dropping a seed (D) is free, but the ants get it.
 - Landing on soil spills one seed, and in water three. Stones are safe.
 
-Getting home ends the journey, even on the last jump. The browser keeps each meadow's best harvest
-and whether the sound is on, but not a journey that's under way.
+A journey is under way from its first leap until it's over. Getting home ends it, even on the last
+jump. While it's under way, choosing any meadow first asks whether to give it up. Enter and Escape
+keep it, and no game key acts while the question is open. A leap that's in the air still lands, and
+if that ends the journey, the question goes. The browser keeps each meadow's best harvest and
+whether the sound is on, but a reload ends a journey without asking.
 
 ## The rules, and how they're checked
 
@@ -91,6 +91,9 @@ from three fifths of that limit, and shakes below that.
   unless the game is ready to aim. A leap then costs exactly one jump, and nothing else costs any.
 - Only tested: that a stem really moves, counts as swaying until it's still, and does come to rest,
   even on a slow screen or after the tab was hidden, and that the pointer, keys and sliders wait.
+
+**Nothing that's pressed on the page gives up a journey unless the player has agreed.** This is
+only tested, on generated keys and clicks at each stage of a journey, and on double clicks.
 
 It's also tested, by a search, that a full pack can be brought home in each meadow without crossing, and on generated
 moves, that a leap does what its forecast said. On fifteen sizes of screen, from 320 pixels up, it's

@@ -1,5 +1,5 @@
-import test_tabs { BrowserTab, css, wait }
-import ./player { aim_at, figures, jump, open_game, shown_aim }
+import test_tabs { BrowserTab, css, role, wait }
+import ./player { aim_at, figures, follow, hungry_route, jump, open_game, pull_back, shown_aim }
 
 with test_tabs
 
@@ -11,6 +11,119 @@ test "Enter alone never loses a journey, however often it's pressed" {
     tab.press("enter")
     expect figures(tab) == "29 27 3/16 0 0" and shown_aim(tab) == ["30° right", "88%"]
   }
+}
+
+fn choose(tab: BrowserTab, title: Str) {
+  tab.click("Meadows")
+  tab.click("Start {title}")
+}
+
+fn stakes(tab: BrowserTab) -> Text { tab.texts(css("dialog p")).join("") }
+
+test "he's asked before he gives up a journey, but not before his first leap" {
+  tab = open_game()
+  jump(tab, 30, 88)
+  choose(tab, "Puddle Hollow")
+  expect stakes(tab)
+    == "You carry 3 seeds, and have 29 jumps left. If you give up, you start Puddle Hollow afresh."
+  expect tab.is_focused("Keep going")
+  tab.press("d")
+  expect figures(tab) == "29 27 3/16 0 0"
+  tab.click("Give it up")
+  expect figures(tab) == "30 25 0/16 0 0" and tab.count(css("dialog")) == 0
+  choose(tab, "Frost Edge")
+  expect figures(tab) == "30 20 0/16 0 0" and tab.count(css("dialog")) == 0
+}
+
+test "he can agree by the keyboard alone" {
+  tab = open_game()
+  jump(tab, 30, 88)
+  tab.press_in("Meadows", "enter")
+  for key in ["enter", "tab", each("enter", "space")] { tab.press(key) }
+  expect figures(tab) == "30 30 0/16 0 0" and tab.count(css("dialog")) == 0
+}
+
+test "keeping a journey changes nothing, and the next Space leaps" {
+  tab = open_game()
+  jump(tab, 30, 88)
+  aim_at(tab, -20, 40)
+  before = tab.screen()
+  tab.press_in("Meadows", "enter")
+  tab.click("Start Frost Edge")
+  tab.press(each("enter", "space", "escape"))
+  wait(100ms)
+  expect tab.screen() == before
+  tab.press("space")
+  expect figures(tab) == "28 27 3/16 0 0" and tab.count(css("dialog")) == 0
+}
+
+type Wandering = none_yet | click_words | click_outside | tab_away
+
+test "no game key acts while the question is open, wherever the focus has gone" {
+  set_time_limit(120s)
+  tab = open_game()
+  jump(tab, 30, 88)
+  jump(tab, 40, 66)
+  choose(tab, "Dewdrop Bank")
+  wandering = Wandering.all[each(0..4)]
+  match wandering {
+    :none_yet => {}
+    :click_words => tab.click(css("dialog p"))
+    :click_outside => {
+      tab.point_at(css("dialog"), -100.0, -100.0)
+      tab.pointer_down()
+      tab.pointer_up()
+    }
+    :tab_away => for _ in 0..2 { tab.press("tab") }
+  }
+
+  for key in ["left", "up", "d", "c"] { tab.press(key) }
+  if wandering is :click_words | :click_outside { tab.press("space") }
+  wait(2s)
+  expect tab.is_visible("Give up this journey?")
+  expect figures(tab) == "28 27 3/16 0 0" and shown_aim(tab) == ["40° right", "66%"]
+  tab.click("Keep going")
+  expect not tab.is_disabled("Cross bridge")
+}
+
+test "a pull that was being held doesn't leap behind the question" {
+  tab = open_game()
+  jump(tab, 30, 88)
+  pull_back(tab)
+  tab.press_in("Meadows", "enter")
+  tab.press("enter")
+  tab.point_at(css("dialog"), 5.0, 5.0)
+  tab.pointer_up()
+  expect figures(tab) == "29 27 3/16 0 0" and shown_aim(tab) == ["37° right", "67%"]
+}
+
+test "the question keeps up with a leap that lands behind it" {
+  tab = under_way(:flying)
+  choose(tab, "Frost Edge")
+  expect stakes(tab).starts_with("You carry 0 seeds, and have 29 jumps left.")
+  wait(4s)
+  expect stakes(tab).starts_with("You carry 3 seeds, and have 29 jumps left.")
+}
+
+test "if he gets home behind the question, it gives way to the ending" {
+  tab = open_game()
+  follow(tab, hungry_route[..7])
+  aim_at(tab, 30, 100)
+  tab.click("Leap")
+  choose(tab, "Frost Edge")
+  wait(4s)
+  expect tab.texts(css("dialog h2")) == ["A hungry winter"]
+  tab.click("Try again")
+  jump(tab, 30, 88)
+  expect figures(tab) == "29 27 3/16 0 0" and tab.count(css("dialog")) == 0
+}
+
+test "once the journey is over, a meadow starts at once" {
+  tab = open_game()
+  follow(tab, hungry_route)
+  tab.press("escape")
+  choose(tab, "Frost Edge")
+  expect figures(tab) == "30 20 0/16 0 0" and tab.count(css("dialog")) == 0
 }
 
 type Stage = flying | settling | aiming | crossing
@@ -35,6 +148,7 @@ fn under_way(stage: Stage) -> BrowserTab {
 
 type Key = enter | space | escape | tab | c | d
 type Press = key(Key) | button(index: u8) | pause
+type Presses = List<Press> where it.size <= 12
 
 // This is the one press by which he agrees.
 const agree = "Give it up"
@@ -42,12 +156,14 @@ const agree = "Give it up"
 fn perform(tab: BrowserTab, press: Press) {
   match press {
     :key(key) => {
-      is_on_agree = tab.count(css("button:focus", text: agree)) > 0
-      if not (is_on_agree and key is :enter | :space) { tab.press(key.name) }
+      // Sound would need a real browser, which is much slower.
+      is_off_limits = tab.count(css("button:focus", text: agree)) > 0
+        or tab.count(css("[aria-label=Sound]:focus")) > 0
+      if not (is_off_limits and key is :enter | :space) { tab.press(key.name) }
     }
     :button(index) => {
       buttons: List<Text> = if tab.count(css("dialog")) == 0 {
-        ["Meadows", "How to play"]
+        [role(:button, "Meadows"), role(:button, "How to play")]
       } else {
         tab.texts(css("dialog button"))
           .filter(label => label != agree)
@@ -66,7 +182,7 @@ fn jumps_left(tab: BrowserTab) -> Int {
 
 test "at any stage of a journey, no presses give it up unless one of them agrees to" (
   stage: Stage,
-  presses: List<Press>,
+  presses: Presses,
 ) {
   set_time_limit(120s)
   tab = under_way(stage)

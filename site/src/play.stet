@@ -18,6 +18,9 @@ pub var aim = first_aim
 pub var news: List<Report> = []
 pub var spills: List<Spill> = []
 
+// This meadow was chosen while a journey was under way, and waits for the player to agree.
+var next_level: Level? = none
+
 pub live field = @level.meadow()
 pub live trip = @current.journey
 pub live load = @trip.load()
@@ -25,6 +28,9 @@ pub live is_aiming = @current.phase is :aiming
 pub live is_flying = @current.phase is :flying(_, _)
 pub live outlook = if @is_aiming { some(Forecast(@trip, @aim)) } else { none }
 pub live crossing = @current.crossing()
+
+// A journey can end while the question is open, and then there's nothing left to ask.
+pub live question = if @current.is_under_way() { @next_level } else { none }
 
 task animate {
   run while not @current.is_still()
@@ -60,7 +66,19 @@ fn note(outcome: Report?) {
   sound.announce(report, @load)
 }
 
-pub fn start(chosen: Level) {
+pub fn choose(chosen: Level) {
+  if @current.is_under_way() { @next_level = chosen } else { start(chosen) }
+}
+
+pub fn keep_journey() { @next_level = none }
+
+pub fn give_up() {
+  if @question is some(chosen) { start(chosen) }
+}
+
+// This throws a journey away, so other files have to go through `choose`.
+fn start(chosen: Level) {
+  @next_level = none
   @level = chosen
   @current = Game(chosen.meadow())
   @aim = first_aim

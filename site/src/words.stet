@@ -51,6 +51,10 @@ pub fn news(report: Report) -> Text {
   text
 }
 
+pub fn stakes(trip: Journey) -> Text {
+  "You carry {seeds(trip.load())}, and have {trip.jumps_left.with_noun("jump", "jumps")} left."
+}
+
 pub fn verdict(trip: Journey) -> Text {
   if trip.perch is not :home { return "Winter came first" }
   match levels.stars(trip.harvest.count(:stored)) {

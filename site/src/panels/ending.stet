@@ -22,9 +22,9 @@ pub view Ending() {
       <p>{words.summary(play.trip)}</p>
       <div class="row">
         if levels.stars(stored) > 0 and play.level.next() is some(next) {
-          <button class="primary" on.click={play.start(next)}>"On to {next.title}"</button>
+          <button class="primary" on.click={play.choose(next)}>"On to {next.title}"</button>
         }
-        <button on.click={play.start(play.level)}>"Try again"</button>
+        <button on.click={play.choose(play.level)}>"Try again"</button>
       </div>
     </dialog.Dialog>
   }

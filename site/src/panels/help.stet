@@ -34,6 +34,9 @@ pub view Help(on.close) {
       </ul>
       <shortcuts.Sheet class="wide-only" commands={keys.commands}/>
     </div>
+    <p>
+      "Choosing a meadow after your first leap asks before it ends your journey. A reload just ends it."
+    </p>
     <button class="primary" on.click={on.close()}>"Back to the meadow"</button>
   </dialog.Dialog>
 }

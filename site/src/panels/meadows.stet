@@ -14,7 +14,7 @@ pub view Meadows(on.close) {
         class="plain choice {level.name}"
         aria-label="Start {level.title}"
         on.click={
-          play.start(level)
+          play.choose(level)
           on.close()
         }
       >

@@ -61,6 +61,7 @@ test "starting over forgets the last journey's aim and news" {
   jump(tab, 32, 88)
   tab.click("Meadows")
   tab.click("Start Dewdrop Bank")
+  tab.click("Give it up")
   expect shown_aim(tab) == ["30° right", "85%"] and status(tab).starts_with("Press anywhere")
 }
 
@@ -70,6 +71,7 @@ test "changing meadow in the middle of a leap starts afresh, with less to see by
   tab.click("Leap")
   tab.click("Meadows")
   tab.click("Start Frost Edge")
+  tab.click("Give it up")
   wait(4s)
   expect figures(tab) == "30 20 0/16 0 0"
   expect tab.count(css(".dot")) == 7 and tab.count(css(".marker")) == 0

@@ -7,9 +7,10 @@ data Pull { pointer: Int, x: F64, y: F64, dx: F64 = 0.0, dy: F64 = 0.0, earlier_
 
 var held: Pull? = none
 
-// A pull belongs to the perch that it began on, and a release in another window is never heard.
+// A pull belongs to the perch that it began on, and mustn't leap from behind a question.
+// A release in another window is never heard.
 task let_go {
-  restart on play.is_aiming
+  restart on play.is_aiming, play.question
 
   @held = none
   loop {

@@ -1,7 +1,9 @@
 import icons { Icon }
 import widgets/tooltips
 import ../keys
+import ../play
 import ../sound
+import ./giving_up { GivingUp }
 import ./help { Help }
 import ./meadows { Meadows }
 
@@ -44,4 +46,5 @@ pub view Tools() {
   <tooltips.Tooltips/>
   if @open == :help { <Help on.close={close()}/> }
   if @open == :meadows { <Meadows on.close={close()}/> }
+  if play.question is some(wanted) { <GivingUp wanted={wanted} on.close={close()}/> }
 }

@@ -2,7 +2,7 @@
 import ./bridge { Crossing }
 import ./flight { Aim, Flight }
 import ./harvest { keeps_spent_seeds }
-import ./journey { Journey, Report }
+import ./journey { Journey, Report, jumps_before_winter }
 import ./meadow { Meadow }
 import ./point { Curve }
 import ./stem { Grip, Stem }
@@ -70,6 +70,11 @@ spec fn Game.has_stirred_his_perch(self) -> Bool {
 pub fn Game.new(meadow: Meadow) -> Game { Game { journey: Journey(meadow) } }
 
 pub fn Game.is_still(self) -> Bool { @phase is :aiming | :over and @sways.size == 0 }
+
+// A journey is under way from its first leap until it's over.
+pub fn Game.is_under_way(self) -> Bool {
+  @journey.jumps_left < jumps_before_winter and @phase is not :over
+}
 
 fn resting_bend(journey: Journey, id: Int) -> F64 {
   if journey.perch is :stem(grip) and grip.stem.id == id { grip.bend(journey.load()) } else { 0.0 }

@@ -211,7 +211,9 @@ test "winter comes after the last jump, which can still take him home" {
 
   expect game.phase == :aiming
   game.leap(Aim { heading, push: 100 })
+  expect game.is_under_way()
   _ = play_out(edit game)
+  expect not game.is_under_way()
   expect game.phase == :over and (game.journey.perch == :home) == gets_home
 }
 
