@@ -16,10 +16,7 @@ been tried in Chromium.
 
 The spec leaves these open.
 
-1. **Should a short hop catch his own stem?** For 0.45 seconds he can't grab a stem that he was
-   touching when he jumped. So a weak hop from low on a stem falls past it to the soil, and spills a
-   seed. He could catch it on the way down instead.
-2. **Should the camera follow the aim?** On an upright phone a long leap, above all a backward one,
+1. **Should the camera follow the aim?** On an upright phone a long leap, above all a backward one,
    can end off the screen, though Dewdrop Bank promises every leap "to its end". Its label stays in
    view, and says what will happen.
 
@@ -37,6 +34,8 @@ Space. A slider that has the focus keeps the arrow keys, and a button that you t
 - **Dotted red** folds for good, and drops him and its seeds. The red creeps down as his load grows.
   Dropping a seed (D) is free, but the ants get it.
 - Landing on soil spills one seed, and in water three. Stones are safe.
+- For 0.45 seconds he can't grab a stem that he was touching when he jumped. So a weak hop from low
+  on a stem falls past it to the soil.
 
 A journey is under way from its first leap until it's over. Getting home ends it, even on the last
 jump. While it's under way, choosing any meadow first asks whether to give it up. Enter and Escape

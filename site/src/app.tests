@@ -182,6 +182,16 @@ test "he's told why he left a seed, and can cross the bridge by its button or it
   expect figures(tab) == "28 27 3/16 0 0"
 }
 
+test "a short hop falls past his own stem, as the help warns" {
+  tab = open_game()
+  jump(tab, 60, 60)
+  expect status(tab) == "The stem bends, and holds."
+  jump(tab, 0, 15)
+  expect status(tab) == "Thud!" and figures(tab) == "28 30 0/16 0 0"
+  tab.click("How to play")
+  expect tab.has_text(css("dialog"), "For 0.45 seconds you can't grab a stem")
+}
+
 test "the colors are explained until the first leap, and after that in the help" {
   tab = open_game()
   expect tab.is_visible("Red folds")

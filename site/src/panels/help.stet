@@ -1,6 +1,7 @@
 import widgets/dialog
 import widgets/shortcuts
 import ../keys
+import ../rules/flight { clearing_time }
 import ../rules/journey { jumps_before_winter }
 import ../rules/levels { star_seeds }
 
@@ -29,7 +30,8 @@ pub view Help(on.close) {
         </li>
         <li class="gray">
           <b>"Stones are safe. "</b>
-          "Landing on soil spills one seed, and water spills three."
+          "Landing on soil spills one seed, and water spills three. "
+          "For {clearing_time} seconds you can't grab a stem that you were touching when you jumped."
         </li>
       </ul>
       <shortcuts.Sheet class="wide-only" commands={keys.commands}/>

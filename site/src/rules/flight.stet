@@ -13,7 +13,7 @@ const grasp = 12.0
 const left_edge = 20.0
 
 // For this long, he can't grab a stem that he was touching when he jumped.
-const clearing_time = 0.45
+pub const clearing_time = 0.45
 
 // The heading is in degrees clockwise from straight up, and the push is a percentage.
 pub const widest_heading = 135
