@@ -75,3 +75,24 @@ test "on any screen, the forecast is clear of the figures, however high he'll la
     expect box(tab, ".marker rect").y >= bottom(box(tab, ".board"))
   }
 }
+
+// These are the parts of a leap that are off the screen, or behind the figures or the controls.
+fn out_of_sight(tab: BrowserTab, width: Int, height: Int) -> List<BoundingBox> {
+  panels = tab.bounding_boxes(css(".board, .tools, .moves"))
+  tab.bounding_boxes(css(".hopper, .dot, .ring, .marker rect")).filter(part => {
+    is_across = part.x >= 0.0 and part.x + part.width <= F64(width)
+    is_down = part.y >= 0.0 and bottom(part) <= F64(height)
+    not (is_across and is_down) or panels.any(panel => panel.overlaps(part))
+  })
+}
+
+test "on an upright phone, a backward leap is seen to its end" {
+  (push, label) = each((60, "Stone"), (100, "Soil · 1 to the ants"))
+  tab = open_game()
+  tab.resize(390, 800)
+  jump(tab, 30, 88)
+  aim_at(tab, -45, push)
+  wait(3s)
+  expect tab.texts(css(".marker")) == [label] and tab.count(css(".ring")) == 1
+  expect out_of_sight(tab, 390, 800) == []
+}
