@@ -96,3 +96,35 @@ test "on an upright phone, a backward leap is seen to its end" {
   expect tab.texts(css(".marker")) == [label] and tab.count(css(".ring")) == 1
   expect out_of_sight(tab, 390, 800) == []
 }
+
+type Stance = first_stem | tallest_stem | left_end | puddle_hollow
+
+fn stand(tab: BrowserTab, stance: Stance) {
+  match stance {
+    :first_stem => jump(tab, 30, 88)
+    :tallest_stem => follow(tab, feast_route[..8])
+    :left_end => jump(tab, -60, 100)
+    :puddle_hollow => {
+      tab.click("Meadows")
+      tab.click("Start Puddle Hollow")
+      follow(tab, [(15, 85), (15, 85), (15, 100)])
+    }
+  }
+}
+
+test "on any screen, he and all of the guide come into sight, wherever he aims" {
+  set_time_limit(120s)
+  tab = open_game()
+  stand(tab, Stance.all[each(0..4)])
+
+  // Only the camera moves from here on, and it goes by the clock.
+  tab.set_frame_rate(2)
+  for (width, height) in screens {
+    tab.resize(width, height)
+    for heading in [-60, -15, 15, 70] {
+      aim_at(tab, heading, 100)
+      wait(3s)
+      expect out_of_sight(tab, width, height) == []
+    }
+  }
+}
