@@ -1,29 +1,22 @@
 // The dotted arc of the leap that he's aiming, for as far as he can see.
-import ../rules/forecast { Forecast }
 import ../rules/journey { Report }
 import ../rules/point { Point }
 import ../words
 import ./camera { Frame }
+import ./glimpse { Glimpse, ring_radius }
 import ./paths
 
-const seconds_between_dots = 0.035
-
-pub view Guide(forecast: Forecast, sight: F64, frame: Frame) {
-  (arc, seconds) = (forecast.course.arc, forecast.course.seconds())
-  dots = (min(seconds, sight) / seconds_between_dots).to_int_clamped(0, 100)
-
+pub view Guide(glimpse: Glimpse, frame: Frame) {
   <g class="guide">
-    for dot in 1..=dots {
-      time = F64(dot) * seconds_between_dots
-      point = arc.at(time / seconds)
-      <circle class="dot" cx={point.x} cy={-point.y} r={4.2 - 2.2 * time / sight}/>
+    for index, dot in glimpse.dots key index {
+      <circle class="dot" cx={dot.at.x} cy={-dot.at.y} r={dot.radius}/>
     }
-    if seconds <= sight {
+    if glimpse.outcome is some(forecast) {
       // His own stem will have straightened by the time that he lands on it.
       if forecast.course.landing is :stem(grip) {
         <path class="ghost" d={paths.line(grip.stem.shape(), 0.0, grip.share())}/>
       }
-      <Marker at={arc.at(1.0)} report={forecast.report} frame={frame}/>
+      <Marker at={forecast.course.arc.at(1.0)} report={forecast.report} frame={frame}/>
     }
   </g>
 }
@@ -36,7 +29,7 @@ view Marker(at: Point, report: Report, frame: Frame) {
   corner = frame.keep_inside(Point { x: at.x, y: at.y + 92.0 }, half + 6.0, 16.0)
 
   <g class="marker {tone(report)}">
-    <circle class="ring" cx={at.x} cy={-at.y} r="17"/>
+    <circle class="ring" cx={at.x} cy={-at.y} r={ring_radius}/>
     <g transform="translate({paths.xy(corner)}) scale({1.0 / frame.scale})">
       <rect x={-half} y="-14" width={2.0 * half} height="28" rx="14"/>
       <text y="5">{label}</text>

@@ -4,6 +4,7 @@ import ../rules/point { Point }
 import ./ants { FallenSeed }
 import ./backdrop { Backdrop }
 import ./camera { Frame }
+import ./glimpse { Glimpse }
 import ./guide { Guide }
 import ./hopper { Hopper }
 import ./land { Land }
@@ -14,6 +15,7 @@ var window_size = Window.size()
 var focus = Point { x: 0.0, y: 0.0 }
 
 live hopper_pose = Pose(play.current, play.aim.side())
+live in_sight = play.outlook.map(forecast => Glimpse(forecast, play.level.sight))
 live frame = Frame(@window_size, @focus, play.field.home_x)
 
 task follow_window {
@@ -46,9 +48,7 @@ pub view Scene() {
     <g transform={@frame.shift(1.0)}>
       for stem in play.field.stems { <Stalk stem={stem}/> }
       <Land meadow={play.field}/>
-      if play.outlook is some(forecast) {
-        <Guide forecast={forecast} sight={play.level.sight} frame={@frame}/>
-      }
+      if @in_sight is some(seen) { <Guide glimpse={seen} frame={@frame}/> }
       <Hopper pose={@hopper_pose} load={play.load} is_leaping={play.is_flying}/>
       for spill in play.spills { <FallenSeed seed={spill.seed} from={spill.from}/> }
     </g>
