@@ -12,18 +12,14 @@ been tried in Chromium.
     stet test    # needs Node 22.15 or later, and Chromium
     stet prove
 
-## Questions for the owner
-
-The spec leaves these open.
-
-1. **Should the camera follow the aim?** On an upright phone a long leap, above all a backward one,
-   can end off the screen, though Dewdrop Bank promises every leap "to its end". Its label stays in
-   view, and says what will happen.
-
 ## Playing
 
 Press anywhere but on the controls, pull back and let go. Or use the sliders, or the arrow keys and
 Space. A slider that has the focus keeps the arrow keys, and a button that you tab to keeps Space.
+
+While he aims, the view slides or widens until he and all of the guide are on the screen, clear of
+the figures and the controls. It stays as it is if they already are, and goes back once he leaps. It
+makes room only for what the guide shows, so it doesn't give away where a hidden leap ends.
 
 - **Green** holds him. He picks the seeds in reach, unless one more would fold his perch. A landing
   in the top third shakes the rest down to the ants, unless his new load bows the stem.
@@ -93,6 +89,11 @@ from three fifths of that limit, and shakes below that.
 
 **Nothing that's pressed on the page gives up a journey unless the player has agreed.** This is
 only tested, on generated keys and clicks at each stage of a journey, and on double clicks.
+
+**Whatever the guide shows of a leap can be seen.** This is only tested, on fifteen sizes of screen:
+in Chromium from four places, and by the camera's own sums for generated perches and aims. So is
+that the view moves smoothly, stays put for a leap that fits or whose end is hidden, and leaves a
+held pull's aim alone.
 
 It's also tested, by a search, that a full pack can be brought home in each meadow without crossing, and on generated
 moves, that a leap does what its forecast said. On fifteen sizes of screen, from 320 pixels up, it's

@@ -48,3 +48,9 @@ pub const feast_route = [
 pub fn follow(tab: BrowserTab, route: [(Int, Int)]) {
   for (heading, push) in route { jump(tab, heading, push) }
 }
+
+// These are phones both ways up, a tablet, laptops, and each side of the style sheets' breakpoints.
+pub const screens = [
+  (320, 568), (360, 640), (390, 800), (480, 320), (568, 320), (667, 375), (720, 500), (720, 501),
+  (721, 500), (721, 501), (740, 360), (844, 390), (768, 1024), (1366, 640), (2560, 1080),
+]

@@ -37,6 +37,7 @@ pub view Help(on.close) {
       <shortcuts.Sheet class="wide-only" commands={keys.commands}/>
     </div>
     <p>
+      "While you aim, the view makes room for as much of the leap as you can see. "
       "Choosing a meadow after your first leap asks before it ends your journey. A reload just ends it."
     </p>
     <button class="primary" on.click={on.close()}>"Back to the meadow"</button>

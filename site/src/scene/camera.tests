@@ -1,6 +1,52 @@
+import ../player { screens }
+import ../rules/flight { Aim }
+import ../rules/forecast { Forecast }
+import ../rules/journey { Journey }
+import ../rules/levels { Level }
+import ../rules/stem { Grip, Side }
+import ./glimpse { Glimpse }
+import ./paths { scenery_from, scenery_to, soil_depth }
+
 test "the camera keeps him in the window, from the first stone to the door" {
   focus = Point { x: each(20.0, 1500.0, 3450.0), y: each(0.0, 700.0) }
   frame = Frame(each((360, 640), (844, 390), (2560, 1080)), focus, 3520.0)
   expect 0.0 < focus.x - frame.corner.x < frame.width
   expect 0.0 <= focus.y - frame.corner.y < frame.sky
+}
+
+fn expect_room(level: Level, stem_choice: u8, below_tip: u8, side: Side, aim: Aim) {
+  var trip = Journey(level.meadow())
+  (home_x, stems) = (trip.meadow.home_x, copy trip.meadow.stems)
+  stem = stems[Int(stem_choice) % stems.size]
+  trip.take_off()
+  _ = trip.land(Grip { stem, height: max(stem.length - below_tip, 0), side })
+  if trip.perch is :air { _ = trip.come_down(stem.x) }
+  feet = trip.position() else panic("he's still in the air")
+  parts = [Area.around(feet, 50.0)] + Glimpse(Forecast(trip, aim), level.sight).areas()
+  for window in screens {
+    figures = Rect { x: 0.0, y: 0.0, width: F64(window.0), height: margins(window.0, window.1).0 }
+    frame = Frame(window, feet, home_x, leeway: make_room(window, feet, home_x, parts, [figures]))
+    (left, right) = (frame.corner.x, frame.corner.x + frame.width)
+    for part in parts {
+      expect left <= part.left and part.right <= right
+      expect part.top <= frame.corner.y + frame.sky - figures.height / frame.scale
+    }
+
+    expect scenery_from <= left and right <= scenery_to
+    expect frame.height - frame.sky <= soil_depth
+  }
+}
+
+test "from any perch, the view makes room for any leap, and shows no end to the scenery" (
+  level: Level,
+  stem_choice: u8,
+  below_tip: u8,
+  side: Side,
+  aim: Aim,
+) {
+  expect_room(level, stem_choice, below_tip, side, aim)
+}
+
+test "the soil is deep enough for the widest view, which is from the tip of the tallest stem" {
+  expect_room(:evening, 7, 0, :right, Aim { heading: 0, push: each(97, 100) })
 }

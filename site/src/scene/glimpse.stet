@@ -1,6 +1,7 @@
 // As much of a leap as he can see while he aims. What's drawn from this can't give the rest away.
 import ../rules/forecast { Forecast }
 import ../rules/point { Point }
+import ./camera { Area }
 
 const seconds_between_dots = 0.035
 pub const ring_radius = 17.0
@@ -19,4 +20,16 @@ pub fn Glimpse.new(forecast: Forecast, sight: F64) -> Glimpse {
   })
 
   Glimpse { dots, outcome: if seconds <= sight { some(forecast) } else { none } }
+}
+
+// These are the boxes round the dots and the ring. The label keeps itself in sight.
+pub fn Glimpse.areas(self) -> List<Area> {
+  // This allows for an outline, and for the camera, which stops within a millimeter of him.
+  rim = 2.5
+  var areas = @dots.map(dot => Area.around(dot.at, dot.radius + rim))
+  if @outcome is some(forecast) {
+    areas.push(Area.around(forecast.course.arc.at(1.0), ring_radius + rim))
+  }
+
+  areas
 }

@@ -1,3 +1,5 @@
+import math { pi }
+import ./camera { Area }
 import ./paths
 import ./pose { Pose }
 import ./stems { Seed }
@@ -27,6 +29,17 @@ pub view Hopper(pose: Pose, load: Int, is_leaping: Bool) {
       <path class="thigh" d="M1-17Q-6-31-28-40Q-20-15-5-10Z"/>
     }
   </g>
+}
+
+// This is a box round him as he sits, from his wing to his feelers, and up to the top of a full
+// pack.
+pub fn area(pose: Pose) -> Area {
+  corners = [(-42.0, -3.0), (-42.0, 68.0), (50.0, -3.0), (50.0, 68.0)].map(
+    ((ahead, up)) => pose.at
+      .step(pose.tilt + pi / 2.0, ahead * pose.facing.sign)
+      .step(pose.tilt, up)
+  )
+  Area.joined(corners.map(corner => Area.around(corner, 0.0)))
 }
 
 // The seeds are piled on his back in rows of four, so a heavy load looks it.

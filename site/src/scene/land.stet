@@ -1,6 +1,6 @@
 // The ground that he can land on: soil, stones, puddles and home.
 import ../rules/meadow { Meadow, Span }
-import ./paths { scenery_from, scenery_to }
+import ./paths { scenery_from, scenery_to, soil_depth }
 
 pub view Land(meadow: Meadow) {
   live turf = paths.grass(3, 30.0, 13.0)
@@ -8,7 +8,7 @@ pub view Land(meadow: Meadow) {
   <path class="turf" d={@turf}/>
   <Home x={meadow.home_x}/>
   for stone in meadow.stones key stone.from.to_int_clamped() { <Stone span={stone}/> }
-  <rect class="soil" x={scenery_from} width={scenery_to - scenery_from} height="900"/>
+  <rect class="soil" x={scenery_from} width={scenery_to - scenery_from} height={soil_depth}/>
   <path class="topsoil" d="M{scenery_from} 4H{scenery_to}"/>
   <path
     class="grit"

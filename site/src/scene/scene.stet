@@ -1,9 +1,10 @@
 // The picture of the meadow, which fills the window.
+import page { Rect }
 import ../play
 import ../rules/point { Point }
 import ./ants { FallenSeed }
 import ./backdrop { Backdrop }
-import ./camera { Frame }
+import ./camera { Area, Frame, Leeway }
 import ./glimpse { Glimpse }
 import ./guide { Guide }
 import ./hopper { Hopper }
@@ -13,10 +14,23 @@ import ./stems { Stalk }
 
 var window_size = Window.size()
 var focus = Point { x: 0.0, y: 0.0 }
+var leeway = Leeway {}
+var panels: List<Rect> = []
 
 live hopper_pose = Pose(play.current, play.aim.side())
 live in_sight = play.outlook.map(forecast => Glimpse(forecast, play.level.sight))
-live frame = Frame(@window_size, @focus, play.field.home_x)
+live frame = Frame(@window_size, @focus, play.field.home_x, leeway: @leeway)
+
+// While he aims, these have to be in sight once the camera has caught up with him.
+live must_show: List<Area> = match @in_sight {
+  some(seen) => [hopper.area(@hopper_pose)] + seen.areas()
+  none => []
+}
+
+live usual_frame = Frame(@window_size, @hopper_pose.at, play.field.home_x)
+
+live needed_leeway =
+  camera.make_room(@window_size, @hopper_pose.at, play.field.home_x, @must_show, @panels)
 
 task follow_window {
   loop {
@@ -32,9 +46,33 @@ task follow_hopper {
   var last_frame = await Window.next_frame()
   loop {
     now = await Window.next_frame()
-    @focus = @focus.toward(@hopper_pose.at, 1.0 - ((last_frame - now) / 330.0).exp())
+    @focus = @focus.toward(@hopper_pose.at, easing(now - last_frame))
     last_frame = now
   }
+}
+
+task follow_aim {
+  run while @leeway != @needed_leeway
+
+  var last_frame = await Window.next_frame()
+  loop {
+    now = await Window.next_frame()
+    @leeway = @leeway.toward(@needed_leeway, easing(now - last_frame))
+    last_frame = now
+  }
+}
+
+// This is the share of the way that the camera goes in so many milliseconds.
+fn easing(elapsed: F64) -> F64 { 1.0 - (-elapsed / 330.0).exp() }
+
+// There's open sky beside the figures, and how much depends on the fonts. Measuring it needs a real
+// browser, which is much slower in tests, so that waits until a leap goes as high.
+task measure_panels {
+  run while not @must_show.all(area => @usual_frame.is_well_below_figures(area))
+  restart on @window_size
+
+  await next_draw()
+  @panels = [".board", ".tools"].filter_map(page.rect)
 }
 
 pub view Scene() {

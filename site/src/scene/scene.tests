@@ -1,5 +1,5 @@
 import test_tabs { BoundingBox, BrowserTab, css, wait }
-import ../player { aim_at, feast_route, follow, jump, open_game }
+import ../player { aim_at, feast_route, follow, jump, open_game, screens, shown_aim }
 
 with test_tabs
 
@@ -21,12 +21,6 @@ test "the figures don't hide the forecast of a high landing" {
   aim_at(tab, 0, 100)
   expect not box(tab, ".marker rect").overlaps(box(tab, ".board"))
 }
-
-// These are phones both ways up, a tablet, laptops, and each side of the style sheets' breakpoints.
-const screens = [
-  (320, 568), (360, 640), (390, 800), (480, 320), (568, 320), (667, 375), (720, 500), (720, 501),
-  (721, 500), (721, 501), (740, 360), (844, 390), (768, 1024), (1366, 640), (2560, 1080),
-]
 
 test "on any screen, every stem stands clear between the figures and the controls" {
   set_time_limit(120s)
@@ -78,11 +72,11 @@ test "on any screen, the forecast is clear of the figures, however high he'll la
 
 // These are the parts of a leap that are off the screen, or behind the figures or the controls.
 fn out_of_sight(tab: BrowserTab, width: Int, height: Int) -> List<BoundingBox> {
-  panels = tab.bounding_boxes(css(".board, .tools, .moves"))
+  covers = tab.bounding_boxes(css(".board, .tools, .moves"))
   tab.bounding_boxes(css(".hopper, .dot, .ring, .marker rect")).filter(part => {
     is_across = part.x >= 0.0 and part.x + part.width <= F64(width)
     is_down = part.y >= 0.0 and bottom(part) <= F64(height)
-    not (is_across and is_down) or panels.any(panel => panel.overlaps(part))
+    not (is_across and is_down) or covers.any(cover => cover.overlaps(part))
   })
 }
 
@@ -97,17 +91,17 @@ test "on an upright phone, a backward leap is seen to its end" {
   expect out_of_sight(tab, 390, 800) == []
 }
 
-type Stance = first_stem | tallest_stem | left_end | puddle_hollow
+type Stance = first_stem | high_stem | left_end | puddle_hollow
 
 fn stand(tab: BrowserTab, stance: Stance) {
   match stance {
     :first_stem => jump(tab, 30, 88)
-    :tallest_stem => follow(tab, feast_route[..8])
+    :high_stem => follow(tab, [(20, 100), (15, 100), (15, 100)])
     :left_end => jump(tab, -60, 100)
     :puddle_hollow => {
       tab.click("Meadows")
       tab.click("Start Puddle Hollow")
-      follow(tab, [(15, 85), (15, 85), (15, 100)])
+      follow(tab, [(20, 85), (20, 100)])
     }
   }
 }
@@ -127,4 +121,97 @@ test "on any screen, he and all of the guide come into sight, wherever he aims" 
       expect out_of_sight(tab, width, height) == []
     }
   }
+}
+
+fn view_of(tab: BrowserTab) -> (Text?, Text?) {
+  (
+    tab.attribute(css(".scene"), "viewBox"),
+    tab.attribute(css(".scene > g:last-child"), "transform"),
+  )
+}
+
+// The weakest hop is always in sight, so the view that it gets is the usual one.
+fn is_usual_view(tab: BrowserTab, heading: Int, push: Int) -> Bool {
+  aim_at(tab, heading, push)
+  wait(4s)
+  aimed = view_of(tab)
+  aim_at(tab, 0, 15)
+  wait(4s)
+  view_of(tab) == aimed
+}
+
+test "the view stays as it is for a leap that fits, and comes back after one that doesn't" {
+  tab = open_game()
+  tab.resize(390, 800)
+  jump(tab, 30, 88)
+  before = view_of(tab)
+  expect is_usual_view(tab, 40, 66) and view_of(tab) == before
+  expect not is_usual_view(tab, -45, 60) and view_of(tab) == before
+}
+
+test "a leap into the open sky beside the figures fits, but one behind them doesn't" {
+  set_time_limit(120s)
+  tab = open_game()
+  stand(tab, :high_stem)
+  aim_at(tab, -10, 100)
+  wait(4s)
+  expect tab.bounding_boxes(css(".dot")).any(dot => dot.y < bottom(box(tab, ".board")))
+  expect is_usual_view(tab, -10, 100) and not is_usual_view(tab, 15, 100)
+}
+
+test "the view moves a little in each frame" {
+  set_time_limit(120s)
+  tab = open_game()
+  tab.resize(390, 800)
+  jump(tab, 30, 88)
+  aim_at(tab, -45, 100)
+  var places = List<F64>()
+  for _ in 0..=40 {
+    places.push(box(tab, ".hopper").x)
+    wait(50ms)
+  }
+
+  whole_way = places[40] - places[0]
+  expect whole_way > 100.0
+  for step in 1..=40 {
+    expect 0.0 <= places[step] - places[step - 1] < whole_way / 5.0
+  }
+}
+
+test "a moving view leaves the aim of a held pull alone" {
+  tab = open_game()
+  tab.resize(390, 800)
+  jump(tab, 30, 88)
+  before = view_of(tab)
+  tab.point_at(css("#pad"), 100.0, 300.0)
+  tab.pointer_down()
+  tab.point_at(css("#pad"), 190.0, 390.0)
+  expect shown_aim(tab) == ["45° left", "85%"]
+  wait(3s)
+  expect view_of(tab) != before and shown_aim(tab) == ["45° left", "85%"]
+  tab.point_at(css("#pad"), 190.0, 390.1)
+  expect shown_aim(tab) == ["45° left", "85%"]
+}
+
+// This is how far to the right an element's transform moves it.
+fn translation(tab: BrowserTab, selector: Str) -> F64 {
+  transform = tab.attribute(css(selector), "transform") else ""
+  transform.strip_prefix("translate(")?.cut(' ').0.to_float() else panic("it isn't translated")
+}
+
+test "the view makes no room for the part of a leap that's hidden" {
+  (title, out, back, dots) = each(("Puddle Hollow", 45, -20, 12), ("Frost Edge", 15, -14, 7))
+  tab = open_game()
+  tab.resize(390, 800)
+  tab.click("Meadows")
+  tab.click("Start {title}")
+  jump(tab, out, 100)
+  expect is_usual_view(tab, back, 100)
+  left_edge = -translation(tab, ".scene > g:last-child")
+  aim_at(tab, back, 100)
+  expect tab.count(css(".dot")) == dots and tab.count(css(".marker")) == 0
+
+  // It did end off the screen.
+  jump(tab, back, 100)
+  expect translation(tab, ".hopper") < left_edge
 }
