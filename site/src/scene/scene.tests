@@ -215,3 +215,18 @@ test "the view makes no room for the part of a leap that's hidden" {
   jump(tab, back, 100)
   expect translation(tab, ".hopper") < left_edge
 }
+
+test "on any screen, the label doesn't cover the ring, however high or low he'll land" {
+  set_time_limit(120s)
+  tab = open_game()
+  follow(tab, feast_route[..8])
+  tab.set_frame_rate(2)
+  for (width, height) in screens {
+    tab.resize(width, height)
+    for heading in [0, 15, 135] {
+      aim_at(tab, heading, 100)
+      wait(3s)
+      expect not box(tab, ".marker rect").overlaps(box(tab, ".ring"))
+    }
+  }
+}
