@@ -92,7 +92,7 @@ only tested, on generated keys and clicks at each stage of a journey, and on dou
 
 **Whatever the guide shows of a leap can be seen.** This is only tested, on fifteen sizes of screen:
 in Chromium from four places, and by the camera's own sums for generated perches and aims. So is
-that the view moves smoothly, stays put for a leap that fits or whose end is hidden, and leaves a
+that the label stays off the ring, and that the view moves smoothly, stays put for a leap that fits or whose end is hidden, and leaves a
 held pull's aim alone.
 
 It's also tested, by a search, that a full pack can be brought home in each meadow without crossing, and on generated

@@ -26,7 +26,15 @@ view Marker(at: Point, report: Report, frame: Frame) {
 
   // The label is sized in pixels, so that it can be read on any screen.
   half = F64(label.char_count()) * 3.9 + 12.0
-  corner = frame.keep_inside(Point { x: at.x, y: at.y + 92.0 }, half + 6.0, 16.0)
+  clearance = ring_radius + 16.0 / frame.scale
+  above = frame.keep_inside(Point { x: at.x, y: at.y + max(92.0, clearance) }, half + 6.0, 16.0)
+
+  // If the figures would push it down onto the ring, it goes under the ring instead.
+  corner = if above.y >= at.y + clearance {
+    above
+  } else {
+    Point { ..above, y: min(above.y, at.y - clearance) }
+  }
 
   <g class="marker {tone(report)}">
     <circle class="ring" cx={at.x} cy={-at.y} r={ring_radius}/>
