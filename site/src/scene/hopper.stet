@@ -31,13 +31,11 @@ pub view Hopper(pose: Pose, load: Int, is_leaping: Bool) {
   </g>
 }
 
-// This is a box round him as he sits, from his wing to his feelers, and up to the top of a full
-// pack.
+// This is a box round him as he sits, from his wing to his feelers and the top of a full pack.
 pub fn area(pose: Pose) -> Area {
+  forward = pose.tilt + pose.facing.sign * pi / 2.0
   corners = [(-42.0, -3.0), (-42.0, 68.0), (50.0, -3.0), (50.0, 68.0)].map(
-    ((ahead, up)) => pose.at
-      .step(pose.tilt + pi / 2.0, ahead * pose.facing.sign)
-      .step(pose.tilt, up)
+    ((ahead, up)) => pose.at.step(forward, ahead).step(pose.tilt, up)
   )
   Area.joined(corners.map(corner => Area.around(corner, 0.0)))
 }

@@ -1,5 +1,5 @@
 import test_tabs { BrowserTab, css, role, wait }
-import ./player { aim_at, figures, follow, hungry_route, jump, open_game, pull_back, shown_aim }
+import ../player { aim_at, figures, follow, hungry_route, jump, open_game, pull_back, shown_aim }
 
 with test_tabs
 
