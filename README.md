@@ -90,22 +90,25 @@ from three fifths of that limit, and shakes below that.
 **Nothing that's pressed on the page gives up a journey unless the player has agreed.** This is
 only tested, on generated keys and clicks at each stage of a journey, and on double clicks.
 
-**Whatever the guide shows of a leap can be seen.** This is only tested, on fifteen sizes of screen:
-in Chromium from four places, and by the camera's own sums for generated perches and aims. So is
-that the label stays off the ring, and that the view moves smoothly, stays put for a leap that fits or whose end is hidden, and leaves a
-held pull's aim alone.
+**He and all of the guide come onto the screen, clear of the figures and the controls.** This is
+only tested, on fifteen sizes of screen: in Chromium from four places, and by the camera's own sums
+for generated perches and aims. It's also tested that the label stays off the ring, though it can
+lie over a few dots, and that the view moves smoothly, leaves a held pull's aim alone, and makes no
+room for a leap that fits or for the hidden part of one.
 
-It's also tested, by a search, that a full pack can be brought home in each meadow without crossing, and on generated
-moves, that a leap does what its forecast said. On fifteen sizes of screen, from 320 pixels up, it's
-tested that the figures hide no stem, and that the controls fit. That only the mouse's main button
-starts a pull was tried by hand. How the falling seeds, ants and snow move was checked only by eye,
-and nobody has listened to the sounds.
+It's also tested, by a search, that a full pack can be brought home in each meadow without crossing,
+and on generated moves, that a leap does what its forecast said. On fifteen sizes of screen, from
+320 pixels up, it's tested that the figures hide no stem, and that the controls fit. That only the
+mouse's main button starts a pull was tried by hand. How the falling seeds, ants and snow move was
+checked only by eye, and nobody has listened to the sounds.
 
 ## The code
 
 In site/src, rules/ is the whole game, with no vars or views. play.stet holds the game in progress,
 scene/ draws it, and panels/ has the controls and dialogs.
 
-The page uses Stet's look, icons, dialog, tooltips and shortcuts. It leaves out toasts, since there's
-news after every jump and they'd pile up over the meadow. It leaves out extra/zoomable, since a drag
-and the arrow keys aim here, and the camera follows him by itself.
+The page uses Stet's look, icons, dialog, tooltips and shortcuts. It leaves out toasts, since
+there's news after every jump and they'd pile up over the meadow. It leaves out extra/zoomable,
+since a drag and the arrow keys aim here, and the camera follows him by itself. The question about
+giving up is an AlertDialog and not `dialog.confirm`, whose words couldn't keep up with a leap that
+lands behind it.
