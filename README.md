@@ -1,9 +1,9 @@
 # Grasshopper on Bending Stems
 
 The grasshopper has left the harvest late. He has 30 jumps to cross a meadow, picking seeds from
-stems that bend under him and whip away when he leaps. Every seed makes him heavier. Eight will
-last the winter, twelve earn a second star, and a full pack of sixteen earns a third. There are
-three meadows, and in each you can see less of a leap before you make it.
+stems that bend under him and whip away when he leaps. Every seed makes him heavier, and his
+pack holds sixteen. At home he can unload, and then stay for the winter or gamble on another trip.
+There are three meadows, and in each you can see less of a leap before you make it.
 
 It's a page of HTML and SVG, written in Stet. Stet's pages are experimental, and this one has only
 been tried in Chromium.
@@ -21,23 +21,52 @@ While he aims, the view slides or widens until he and all of the guide are on th
 the figures and the controls. It stays as it is if they already are, and goes back once he leaps. It
 makes room only for what the guide shows, so it doesn't give away where a hidden leap ends.
 
+The view has most of its room on his right. From his first homecoming, it turns smoothly to give
+that room to the side that he aims toward, short of the meadow's ends. Straight up keeps the last
+side.
+
 - **Green** holds him. He picks the seeds in reach, unless one more would fold his perch. A landing
   in the top third shakes the rest down to the ants, unless his new load bows the stem.
 - **Blue** bows into a bridge. If it touches a stem that will bear him, he can cross (C) without
   spending a jump. The bridge is weighed while he crosses, at the height where he landed on it. He
   picks its seeds from the tip down, until his pack is full or one more would fold the bridge or his
   new perch. The rest stay hanging, and the news names the first of those three that stopped him.
+  While he aims at a bridge that will offer no crossing, its label adds "dead end". That's judged by
+  the load that he'll have once he has landed, and on his last jump it's true of every bridge.
 - **Dotted red** folds for good, and drops him and its seeds. The red creeps down as his load grows.
   Dropping a seed (D) is free, but the ants get it.
 - Landing on soil spills one seed, and in water three. Stones are safe.
 - For 0.45 seconds he can't grab a stem that he was touching when he jumped. So a weak hop from low
   on a stem falls past it to the soil.
 
-A journey is under way from its first leap until it's over. Getting home ends it, even on the last
-jump. While it's under way, choosing any meadow first asks whether to give it up. Enter and Escape
-keep it, and no game key acts while the question is open. A leap that's in the air still lands, and
-if that ends the journey, the question goes. The browser keeps each meadow's best harvest and
-whether the sound is on, but a reload ends a journey without asking.
+**Home.** Getting home adds his pack to what's stored. He stands at the door, aiming 30° left at
+85%, and may leap out again into the meadow as he left it. A hop that lands at home costs a jump
+like any other. Stored seeds weigh nothing, and can't be spilled or dropped.
+
+**Staying.** While he's ready to aim at home, "Stay for winter" (S) ends the journey for free. He
+stays without being asked if he gets home with fewer than two jumps left, or with no seed left on
+any stem. Only staying earns stars or a best harvest. If his last jump ends anywhere else, winter
+came first. That jump lands like any other, and then no seed moves and he earns nothing, whatever he
+has stored. Once the ending has been closed, "Show the ending" brings it back.
+
+**Being late.** He's late when he's away from home, and the level distance to the door is more than
+200 mm × (jumps left − 2). While he's ready to aim and late, and only then, the news adds "Time to
+head home." and the jumps figure turns red. It's a rule of thumb, and promises nothing.
+
+**Stars.** Eight stored seeds last the winter and earn a star, twelve a second, and sixteen a third.
+The fourth takes 22 in Dewdrop Bank, 20 in Puddle Hollow and 18 in Frost Edge. The news at home, and
+the ending once he stays, say what's stored and how many more the next star takes.
+
+**Best harvests.** More seeds is better, and then fewer jumps spent by the time that he stays.
+Meadows shows both, unless he stayed with no seeds at all. A best harvest from before jumps were
+kept shows none, until one at least as large replaces it.
+
+**Giving up.** A journey is under way from its first leap until he stays or winter comes. While it's
+under way, choosing any meadow first asks whether to give it up, which earns nothing, even at the
+door. The question says how many seeds are stored, if any. Enter and Escape keep the journey, and no
+game key acts while the question is open. A leap that's in the air still lands, and if that ends the
+journey, the question goes. The browser keeps each meadow's best harvest and whether the sound is
+on, but a reload ends a journey without asking.
 
 ## The rules, and how they're checked
 
