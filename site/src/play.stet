@@ -40,9 +40,19 @@ task animate {
     now = await Window.next_frame()
 
     // A hidden tab gets no frames, so a long gap counts as a short one.
-    note(@current.advance(min(now - last_frame, 50.0) / 1000.0))
+    advance(min(now - last_frame, 50.0) / 1000.0)
     last_frame = now
   }
+}
+
+fn advance(seconds: F64) {
+  was_under_way = @current.is_under_way()
+  note(@current.advance(seconds))
+  if was_under_way { enter_score() }
+}
+
+fn enter_score() {
+  if @current.score() is some(earned) { records.enter(@level, earned) }
 }
 
 fn note(outcome: Report?) {
@@ -57,8 +67,6 @@ fn note(outcome: Report?) {
 
     if origin is some(from) { @spills.push(Spill { seed, from }) }
   }
-
-  if report.happening == :grounded(:home) { records.enter(@level, @trip.harvest.count(:stored)) }
 
   // A fold is over in a moment, so it stays in the news beside the fall that follows it.
   if @news.last()?.happening != :landed(:folds) { @news.clear() }

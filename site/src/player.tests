@@ -54,3 +54,11 @@ pub const screens = [
   (320, 568), (360, 640), (390, 800), (480, 320), (568, 320), (667, 375), (720, 500), (720, 501),
   (721, 500), (721, 501), (740, 360), (844, 390), (768, 1024), (1366, 640), (2560, 1080),
 ]
+
+// These are the best harvests that Meadows shows.
+pub fn best_harvests(tab: BrowserTab) -> List<Text> {
+  tab.click("Meadows")
+  shown = tab.texts(css(".best small"))
+  tab.click("Stay here")
+  shown
+}

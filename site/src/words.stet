@@ -1,6 +1,7 @@
 // What the page says about a move.
 import ./rules/journey { Happening, Journey, Limit, Report, jumps_before_winter }
 import ./rules/levels { star_seeds }
+import ./rules/score { Score }
 
 table story(happening: Happening) -> Str {
   :landed(:bends)   => "The stem bends, and holds."
@@ -43,6 +44,13 @@ pub fn outlook(report: Report) -> Text {
 
 pub fn seeds(count: Int) -> Text { count.with_noun("seed", "seeds") }
 
+fn jumps(count: Int) -> Text { count.with_noun("jump", "jumps") }
+
+pub fn harvest(earned: Score) -> Text {
+  spent = earned.jumps else return seeds(earned.seeds)
+  "{seeds(earned.seeds)} in {jumps(spent)}"
+}
+
 pub fn news(report: Report) -> Text {
   var text: Text = story(report.happening)
   if report.picked > 0 { text.add(" You pick {seeds(report.picked)}.") }
@@ -52,7 +60,7 @@ pub fn news(report: Report) -> Text {
 }
 
 pub fn stakes(trip: Journey) -> Text {
-  "You carry {seeds(trip.load())}, and have {trip.jumps_left.with_noun("jump", "jumps")} left."
+  "You carry {seeds(trip.load())}, and have {jumps(trip.jumps_left)} left."
 }
 
 pub fn verdict(trip: Journey) -> Text {

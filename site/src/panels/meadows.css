@@ -13,7 +13,7 @@
 .choice:hover { background: white }
 b { font: 700 1.15rem var(--font-heading) }
 small { display: block }
-.best { text-align: center }
+.best { max-width: 5.5rem; text-align: center }
 
 .swatch {
   width: 58px;

@@ -13,6 +13,7 @@ pub view Meadows(on.close) {
       <button
         class="plain choice {level.name}"
         aria-label="Start {level.title}"
+        aria-describedby="best-{level.name}"
         on.click={
           play.choose(level)
           on.close()
@@ -20,9 +21,10 @@ pub view Meadows(on.close) {
       >
         <span class="swatch"></span>
         <span><b>{level.title}</b><small>{level.weather}</small></span>
-        <span class="best">
-          <Stars stored={best}/>
-          if best > 0 { <small>{words.seeds(best)}</small> }
+        <span class="best" id="best-{level.name}">
+          <span class="sr-only">"Best harvest: "</span>
+          <Stars stored={best?.seeds else 0}/>
+          if best is some(earned) { <small>{words.harvest(earned)}</small> }
         </span>
       </button>
     }

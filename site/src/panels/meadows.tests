@@ -11,7 +11,7 @@ test "the best harvest outlasts a worse one, and a reload" {
   follow(tab, hungry_route)
   tab.reload()
   tab.click("Meadows")
-  expect tab.texts(css(".best small")) == ["16 seeds"]
+  expect tab.texts(css(".best small")) == ["16 seeds in 12 jumps"]
   expect tab.count(css(".earned")) == 3 and tab.count(css(".choice.morning .earned")) == 3
 }
 
@@ -41,8 +41,8 @@ test "each meadow keeps its own best harvest" {
   tab.reload()
   tab.click("Meadows")
   expect tab.count(css(".choice.morning .best small")) == 0
-  expect tab.texts(css(".choice.evening .best small")) == ["1 seed"]
-  expect tab.texts(css(".choice.night .best small")) == ["2 seeds"]
+  expect tab.texts(css(".choice.evening .best small")) == ["1 seed in 11 jumps"]
+  expect tab.texts(css(".choice.night .best small")) == ["2 seeds in 12 jumps"]
 }
 
 test "looking at the meadows leaves the journey alone" {

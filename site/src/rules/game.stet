@@ -5,6 +5,7 @@ import ./harvest { keeps_spent_seeds }
 import ./journey { Journey, Report, jumps_before_winter }
 import ./meadow { Meadow }
 import ./point { Curve }
+import ./score { Score }
 import ./stem { Grip, Stem }
 import ./sway { Sway }
 
@@ -74,6 +75,17 @@ pub fn Game.is_still(self) -> Bool { @phase is :aiming | :over and @sways.size =
 // A journey is under way from its first leap until it's over.
 pub fn Game.is_under_way(self) -> Bool {
   @journey.jumps_left < jumps_before_winter and @phase is not :over
+}
+
+// This is all that stars and best harvests are judged by. There's none unless he ended at home.
+pub fn Game.score(self) -> Score? {
+  claim (result is not none) == (@phase is :over and @journey.perch is :home)
+  claim if result is some(earned) {
+    earned.seeds == @journey.harvest.count(:stored) and earned.jumps == 30 - @journey.jumps_left
+  }
+
+  if @phase is not :over or @journey.perch is not :home { return none }
+  Score { seeds: @journey.harvest.count(:stored), jumps: jumps_before_winter - @journey.jumps_left }
 }
 
 fn resting_bend(journey: Journey, id: Int) -> F64 {
