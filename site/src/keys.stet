@@ -3,7 +3,7 @@ import ./panels/pull_pad
 import ./play
 import ./rules/sling
 
-pub type Move = left | right | harder | softer | leap | cross | drop | cancel
+pub type Move = left | right | harder | softer | leap | cross | drop | stay | cancel
 
 pub const commands: List<Command<Move>> = [
   Command { id: Move.left, label: "Aim left", keys: "left" },
@@ -13,6 +13,7 @@ pub const commands: List<Command<Move>> = [
   Command { id: Move.leap, label: "Leap", keys: "space" },
   Command { id: Move.cross, label: "Cross a bridge", keys: "c" },
   Command { id: Move.drop, label: "Drop a seed", keys: "d" },
+  Command { id: Move.stay, label: "Stay for winter", keys: "s" },
   Command { id: Move.cancel, label: "Call off a pull", keys: "escape" },
 ]
 
@@ -22,8 +23,8 @@ pub fn press(event: KeyEvent) {
   if is_for_a_control(event.key) { return }
   move = @listener.press(event, commands) else return
 
-  // Holding a key sweeps the aim, but never spends jumps or seeds.
-  if event.repeat and move is :leap | :cross | :drop { return }
+  // Holding a key sweeps the aim, but never spends jumps or seeds, or ends a journey.
+  if event.repeat and move is :leap | :cross | :drop | :stay { return }
   match move {
     :left => nudge(-2, 0)
     :right => nudge(2, 0)
@@ -32,6 +33,7 @@ pub fn press(event: KeyEvent) {
     :leap => play.leap()
     :cross => play.cross()
     :drop => play.drop_seed()
+    :stay => play.stay()
     :cancel => pull_pad.cancel()
   }
 }

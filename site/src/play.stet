@@ -9,6 +9,7 @@ import ./rules/point { Point }
 import ./sound
 
 const first_aim = Aim { heading: 30, push: 85 }
+const aim_from_home = Aim { heading: -30, push: 85 }
 
 pub data Spill { key seed: Int, from: Point }
 
@@ -27,6 +28,7 @@ pub live load = @trip.load()
 pub live is_aiming = @current.phase is :aiming
 pub live is_flying = @current.phase is :flying(_, _)
 pub live outlook = if @is_aiming { some(Forecast(@trip, @aim)) } else { none }
+pub live can_stay = @current.can_stay()
 pub live crossing = @current.crossing()
 
 // A journey can end while the question is open, and then there's nothing left to ask.
@@ -68,6 +70,8 @@ fn note(outcome: Report?) {
     if origin is some(from) { @spills.push(Spill { seed, from }) }
   }
 
+  if report.happening == :grounded(:home) { @aim = aim_from_home }
+
   // A fold is over in a moment, so it stays in the news beside the fall that follows it.
   if @news.last()?.happening != :landed(:folds) { @news.clear() }
   @news.push(report)
@@ -101,6 +105,11 @@ pub fn take_aim(wanted: Aim) {
 pub fn leap() {
   if @is_aiming { sound.leap() }
   @current.leap(@aim)
+}
+
+pub fn stay() {
+  @current.stay()
+  enter_score()
 }
 
 pub fn cross() { @current.cross() }

@@ -62,3 +62,16 @@ pub fn best_harvests(tab: BrowserTab) -> List<Text> {
   tab.click("Stay here")
   shown
 }
+
+pub fn hop(tab: BrowserTab, times: Int) {
+  for _ in 0..times { jump(tab, 0, 15) }
+}
+
+// This waits for the ending too.
+pub fn stay(tab: BrowserTab) {
+  tab.click("Stay for winter")
+  wait(1s)
+}
+
+// These are the ending's heading and its words, or nothing if it isn't open.
+pub fn ending(tab: BrowserTab) -> List<Text> { tab.texts(css(".ending h2, .ending p")) }

@@ -1,5 +1,5 @@
 import test_tabs { css }
-import ./player { best_harvests, follow, hungry_route, open_game }
+import ./player { best_harvests, feast_route, follow, hop, hungry_route, open_game, stay }
 
 with test_tabs
 
@@ -8,8 +8,34 @@ test "a best harvest from before jumps were kept outlasts a smaller one, but not
   tab = open_game()
   tab.store(:local, "records", `{"best":{"night":9,"morning":` + "{kept}}}")
   follow(tab, hungry_route)
+  stay(tab)
   tab.reload()
   expect best_harvests(tab) == [shown, "9 seeds"]
+}
+
+test "of two harvests of the same size, the best is the one that took fewer jumps" {
+  set_time_limit(120s)
+  tab = open_game()
+  tab.store(:local, "records", `{"best":{"morning":16}}`)
+  expect best_harvests(tab) == ["16 seeds"]
+  for (hops, jumps) in [(2, 14), (0, 12), (1, 12)] {
+    follow(tab, feast_route)
+    hop(tab, hops)
+    stay(tab)
+    tab.click("Try again")
+    expect best_harvests(tab) == ["16 seeds in {jumps} jumps"]
+  }
+}
+
+test "of two tabs that are both at the door, the better harvest is kept, whichever stays first" {
+  set_time_limit(120s)
+  (quick, slow) = (open_game(), open_game())
+  follow(quick, hungry_route)
+  follow(slow, hungry_route)
+  hop(slow, 1)
+  for tab in each([quick, slow], [slow, quick]) { tab.press("s") }
+  slow.reload()
+  expect best_harvests(slow) == ["2 seeds in 8 jumps"]
 }
 
 test "a screen reader is given each meadow's best harvest" {

@@ -26,10 +26,9 @@ b { color: var(--cream) }
 small { margin-left: 0.3em; color: #ffb99c }
 input { width: 100%; accent-color: var(--gold); appearance: auto; color-scheme: dark }
 input::-webkit-slider-thumb, input::-webkit-slider-runnable-track { all: revert }
-.buttons { display: flex; gap: 8px }
+.buttons { display: grid; grid-template-columns: auto auto auto; gap: 8px }
 
 button {
-  flex: auto;
   height: 44px;
   border: 1px solid #ffffff40;
   background: #ffffff18;
@@ -39,6 +38,12 @@ button {
 button:enabled:hover { filter: brightness(1.07) }
 .leap { min-width: 7rem; background: var(--gold); color: #3a2606; font-weight: 700 }
 .cross:enabled { background: var(--bridges); color: #06283a }
+
+/* Staying takes the place of two moves that are no use at home, so Leap stays under the pointer. */
+.cross { grid-area: 1 / 2 }
+.drop { grid-area: 1 / 3 }
+.stay { grid-area: 1 / 2 / auto / span 2; background: var(--cream); color: #33290f; font-weight: 700 }
+.at-home .cross, .at-home .drop { visibility: hidden }
 
 @media (max-width: 720px) {
   p { font-size: 1rem }

@@ -16,16 +16,23 @@ pub view Controls() {
     </p>
     <div class="moves">
       <Sliders/>
-      <div class="buttons" on.mousedown={keys.leave_focus(event)}>
+      <div class="buttons" class.at-home={play.can_stay} on.mousedown={keys.leave_focus(event)}>
         <button class="leap" disabled={not play.is_aiming} on.click={play.leap()}>
           if play.current.phase is :settling { "Settling…" } else { "Leap" }
         </button>
         <button class="cross" disabled={play.crossing is none} on.click={play.cross()}>
           "Cross bridge"
         </button>
-        <button disabled={not play.is_aiming or play.load == 0} on.click={play.drop_seed()}>
+        <button
+          class="drop"
+          disabled={not play.is_aiming or play.load == 0}
+          on.click={play.drop_seed()}
+        >
           "Drop a seed"
         </button>
+        if play.can_stay {
+          <button class="stay" on.click={play.stay()}>"Stay for winter"</button>
+        }
       </div>
     </div>
   </footer>

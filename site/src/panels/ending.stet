@@ -13,7 +13,7 @@ pub view Ending() {
     @is_open = true
   }
 
-  stored = play.trip.harvest.count(:stored)
+  stored = play.current.score()?.seeds else 0
 
   if @is_open {
     <dialog.Dialog class="ending" aria-label="The journey is over" on.close={@is_open = false}>

@@ -1,5 +1,5 @@
 import test_tabs { css, wait }
-import ../player { feast_route, figures, follow, hungry_route, jump, open_game }
+import ../player { feast_route, figures, follow, hungry_route, jump, open_game, stay }
 
 with test_tabs
 
@@ -7,6 +7,7 @@ test "a full pack is stored at home, and leads on to the next meadow" {
   set_time_limit(120s)
   tab = open_game()
   follow(tab, feast_route)
+  stay(tab)
   expect figures(tab) == "18 12 0/16 2 16"
   expect tab.texts(css("dialog h2, dialog p"))
     == ["A feast until spring!", "You stored 16 seeds in 12 jumps."]
@@ -18,6 +19,7 @@ test "a full pack is stored at home, and leads on to the next meadow" {
 test "getting home with too little isn't a win" {
   tab = open_game()
   follow(tab, hungry_route)
+  stay(tab)
   expect tab.texts(css("dialog h2, dialog p, dialog button")) == [
     "A hungry winter",
     "You stored 2 seeds in 8 jumps. It takes 8 to last the winter.",

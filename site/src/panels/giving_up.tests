@@ -1,5 +1,7 @@
 import test_tabs { BrowserTab, css, role, wait }
-import ../player { aim_at, figures, follow, hungry_route, jump, open_game, pull_back, shown_aim }
+import ../player {
+  aim_at, figures, follow, hop, hungry_route, jump, open_game, pull_back, shown_aim, stay,
+}
 
 with test_tabs
 
@@ -105,10 +107,12 @@ test "the question keeps up with a leap that lands behind it" {
   expect stakes(tab).starts_with("You carry 3 seeds, and have 29 jumps left.")
 }
 
-test "if he gets home behind the question, it gives way to the ending" {
+test "if he has to stay behind the question, it gives way to the ending" {
+  set_time_limit(120s)
   tab = open_game()
-  follow(tab, hungry_route[..7])
-  aim_at(tab, 30, 100)
+  follow(tab, hungry_route)
+  hop(tab, 20)
+  aim_at(tab, 0, 15)
   tab.click("Leap")
   choose(tab, "Frost Edge")
   wait(4s)
@@ -121,6 +125,7 @@ test "if he gets home behind the question, it gives way to the ending" {
 test "once the journey is over, a meadow starts at once" {
   tab = open_game()
   follow(tab, hungry_route)
+  stay(tab)
   tab.press("escape")
   choose(tab, "Frost Edge")
   expect figures(tab) == "30 20 0/16 0 0" and tab.count(css("dialog")) == 0

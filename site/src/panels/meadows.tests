@@ -1,5 +1,7 @@
 import test_tabs { css, wait }
-import ../player { feast_route, figures, follow, hungry_route, jump, open_game, shown_aim, status }
+import ../player {
+  feast_route, figures, follow, hungry_route, jump, open_game, shown_aim, status, stay,
+}
 
 with test_tabs
 
@@ -7,8 +9,10 @@ test "the best harvest outlasts a worse one, and a reload" {
   set_time_limit(120s)
   tab = open_game()
   follow(tab, feast_route)
+  stay(tab)
   tab.click("Try again")
   follow(tab, hungry_route)
+  stay(tab)
   tab.reload()
   tab.click("Meadows")
   expect tab.texts(css(".best small")) == ["16 seeds in 12 jumps"]
@@ -32,10 +36,12 @@ test "each meadow keeps its own best harvest" {
   tab.click("Meadows")
   tab.click("Start Puddle Hollow")
   follow(tab, evening_route)
+  stay(tab)
   tab.click("Try again")
   tab.click("Meadows")
   tab.click("Start Frost Edge")
   follow(tab, night_route)
+  stay(tab)
   tab.click("Try again")
   expect figures(tab) == "30 20 0/16 0 0"
   tab.reload()

@@ -10,6 +10,7 @@ import ./stem { Grip, Stem }
 import ./sway { Sway }
 
 const fold_angle = 1.8
+const jumps_for_a_trip = 2
 pub const crossing_seconds = 0.7
 
 pub type Phase =
@@ -28,9 +29,9 @@ pub type Game {
 }
   // He aims only from a perch that has settled, and only before winter.
   claim if @phase is :aiming and @journey.perch is :stem(grip) { not @sways.has(grip.stem.id) }
-  claim if @phase is :aiming {
-    @journey.perch is :stem(_) | :ground(_) and @journey.jumps_left > 0
-  }
+  claim if @phase is :aiming { @journey.perch is not :air and @journey.jumps_left > 0 }
+  // He's never let out of his door without a jump each way and a seed to go for.
+  claim if @phase is :aiming and @journey.perch is :home { has_another_trip(@journey) }
   claim (@phase is :flying(_, _)) == (@journey.perch is :air)
   // Neither a leap nor a bridge leads to a folded stem.
   claim if @phase is :flying(course, _) and course.landing is :stem(grip) {
@@ -57,7 +58,19 @@ fn is_settled(journey: Journey, sways: Map<Int, Sway>) -> Bool {
   }
 }
 
-fn has_ended(journey: Journey) -> Bool { journey.perch is :home or journey.jumps_left == 0 }
+fn has_ended(journey: Journey) -> Bool {
+  if journey.perch is not :home { return journey.jumps_left == 0 }
+  journey.jumps_left < jumps_for_a_trip or journey.harvest.count(:on_stem) == 0
+}
+
+spec fn has_another_trip(journey: Journey) -> Bool {
+  journey.jumps_left >= 2 and journey.harvest.count(:on_stem) > 0
+}
+
+// The larder grows only as he arrives at home, and then by just what he carried there.
+spec fn stores_what_he_brings(before: Journey, after: Journey) -> Bool {
+  after.stored() == before.stored() + if after.perch is :home { before.load() } else { 0 }
+}
 
 // This is how every move leaves him: if he's on a stem, it's swaying and he has to wait for it.
 spec fn Game.has_stirred_his_perch(self) -> Bool {
@@ -77,15 +90,15 @@ pub fn Game.is_under_way(self) -> Bool {
   @journey.jumps_left < jumps_before_winter and @phase is not :over
 }
 
-// This is all that stars and best harvests are judged by. There's none unless he ended at home.
+// This is all that stars and best harvests are judged by. There's none unless he stayed at home.
 pub fn Game.score(self) -> Score? {
   claim (result is not none) == (@phase is :over and @journey.perch is :home)
   claim if result is some(earned) {
-    earned.seeds == @journey.harvest.count(:stored) and earned.jumps == 30 - @journey.jumps_left
+    earned.seeds == @journey.stored() and earned.jumps == 30 - @journey.jumps_left
   }
 
   if @phase is not :over or @journey.perch is not :home { return none }
-  Score { seeds: @journey.harvest.count(:stored), jumps: jumps_before_winter - @journey.jumps_left }
+  Score { seeds: @journey.stored(), jumps: jumps_before_winter - @journey.jumps_left }
 }
 
 fn resting_bend(journey: Journey, id: Int) -> F64 {
@@ -130,6 +143,18 @@ pub fn Game.leap(edit self, aim: Aim) {
   @journey.take_off()
 }
 
+pub fn Game.can_stay(self) -> Bool { @phase is :aiming and @journey.perch is :home }
+
+pub fn Game.stay(edit self) {
+  claim if old @phase is :aiming and old @journey.perch is :home {
+    identical(self, Game { ..old self, phase: :over })
+  } else {
+    identical(self, old self)
+  }
+
+  if @can_stay() { @phase = :over }
+}
+
 pub fn Game.crossing(self) -> Crossing? {
   if @phase is :aiming { bridge.find(@journey) } else { none }
 }
@@ -144,6 +169,7 @@ pub fn Game.cross(edit self) {
 pub fn Game.drop_seed(edit self) -> Report? {
   claim @journey.jumps_left == old @journey.jumps_left
   claim keeps_spent_seeds(old @journey.harvest.places, @journey.harvest.places)
+  claim @journey.stored() == old @journey.stored()
   claim (result is not none) == (old @phase is :aiming and old @journey.load() > 0)
   claim if result is none { identical(self, old self) } else { @has_stirred_his_perch() }
 
@@ -164,6 +190,14 @@ pub fn Game.advance(edit self, seconds: F64) -> Report? {
   claim @journey.jumps_left == old @journey.jumps_left
   claim keeps_spent_seeds(old @journey.harvest.places, @journey.harvest.places)
   claim if result is none { identical(@journey, old @journey) } else { @has_stirred_his_perch() }
+  claim stores_what_he_brings(old @journey, @journey)
+
+  // He's never made to stay while there's another trip to make, and an ending is final.
+  claim if old @phase is not :over and @phase is :over and @journey.perch is :home {
+    not has_another_trip(@journey)
+  }
+
+  claim if old @phase is :over { @phase is :over and result is none }
 
   // No stem bears more than its limit, even one that he's just leaving.
   claim if old @journey.perch is :stem(grip) { grip.holds(@journey.load()) }
@@ -199,6 +233,7 @@ fn Game.touch_down(edit self, course: Flight) -> Report {
   proved require if course.landing is :stem(grip) { @journey.is_standing(grip.stem) }
   claim @journey.jumps_left == old @journey.jumps_left
   claim keeps_spent_seeds(old @journey.harvest.places, @journey.harvest.places)
+  claim stores_what_he_brings(old @journey, @journey)
 
   match course.landing {
     :stem(grip) => @catch_hold(grip)
@@ -214,6 +249,7 @@ fn Game.catch_hold(edit self, grip: Grip) -> Report {
   proved require @journey.is_standing(grip.stem)
   claim @journey.jumps_left == old @journey.jumps_left
   claim keeps_spent_seeds(old @journey.harvest.places, @journey.harvest.places)
+  claim stores_what_he_brings(old @journey, @journey)
 
   (id, sign) = (grip.stem.id, grip.side.sign)
   report = @journey.land(grip)
@@ -233,6 +269,7 @@ fn Game.step_off(edit self, onto: Grip) -> Report {
   proved require @journey.is_standing(onto.stem) and onto.holds(@journey.load())
   claim @journey.jumps_left == old @journey.jumps_left
   claim keeps_spent_seeds(old @journey.harvest.places, @journey.harvest.places)
+  claim stores_what_he_brings(old @journey, @journey)
 
   if @journey.perch is :stem(grip) {
     jolt(edit @sways, grip.stem.id, grip.bend(@journey.load()), 0.0)

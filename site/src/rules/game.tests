@@ -251,3 +251,51 @@ test "in any meadow, a leap does what was forecast" (
     if game.journey.perch is :stem(grip) { expect not game.journey.folded.has(grip.stem.id) }
   }
 }
+
+// He has brought home two of the three seeds that hung on one stem, and has 28 jumps left.
+fn home_with_two() -> Game {
+  var trip = Journey(Meadow([(400, 400, 4, 3)], [], [], 900))
+  trip.take_off()
+  _ = trip.land(Grip { stem: trip.meadow.stems[0], height: 400, side: :right })
+  trip.take_off()
+  _ = trip.come_down(830.0)
+  Game { journey: trip }
+}
+
+test "he earns nothing at the door until he stays, which is free" {
+  var game = home_with_two()
+  expect game.score() is none and game.is_under_way() and game.drop_seed() is none
+  game.stay()
+  expect game.score() == Score { seeds: 2, jumps: 2 } and not game.is_under_way()
+}
+
+test "each hop at home costs a jump, until there are too few for a trip" {
+  var game = home_with_two()
+  for _ in 0..27 {
+    expect game.can_stay()
+    game.leap(Aim { heading: 0, push: 15 })
+    game.stay()
+    _ = play_out(edit game)
+  }
+
+  expect game.score() == Score { seeds: 2, jumps: 29 }
+}
+
+test "on any trips from home, he stores just what he brings, and earns it only by staying" (
+  moves: List<(Aim, Bool)>,
+) {
+  var game = home_with_two(), brought = 2
+  for (aim, stays) in moves {
+    if game.phase == :over { break }
+    expect game.score() is none
+    carried = game.journey.load()
+    game.leap(aim)
+    if play_out(edit game).last()?.happening == :grounded(:home) { brought += carried }
+    expect game.journey.stored() == brought
+    if stays { game.stay() }
+  }
+
+  if game.score() is some(earned) {
+    expect earned.seeds == brought and game.journey.perch == :home
+  }
+}

@@ -66,6 +66,7 @@ pub fn Harvest.spill(edit self) {
   claim only_unpacks(:fallen, old @places, @places)
   claim @load() == max(old @load() - 1, 0)
   claim @load() + @count(:fallen) == old @load() + old @count(:fallen)
+  claim @count(:stored) == old @count(:stored)
 
   seed = @places.find(:carried) else return
   @move(seed, :fallen)

@@ -48,12 +48,13 @@ pub type Journey {
   claim every stem in @meadow.stems {
     if @folded.has(stem.id) { not @harvest.has_any_hanging(stem.seeds) }
   }
-  // Nothing is stored until he's home, and then nothing is left in the pack.
-  claim if @perch is :home { @harvest.load() == 0 } else { @harvest.count(:stored) == 0 }
+  // At home, nothing is left in the pack.
+  claim if @perch is :home { @harvest.load() == 0 }
 
 pub fn Journey.new(meadow: Meadow) -> Journey {
   claim result.perch is :ground(_) and result.jumps_left == jumps_before_winter
   claim result.harvest.count(:on_stem) == meadow.seed_count and result.folded.is_empty()
+  claim result.stored() == 0
 
   Journey { meadow, harvest: Harvest(meadow.seed_count) }
 }
@@ -63,6 +64,8 @@ pub spec fn Journey.is_standing(self, stem: Stem) -> Bool {
 }
 
 pub fn Journey.load(self) -> Load { @harvest.load() }
+
+pub fn Journey.stored(self) -> Int { @harvest.count(:stored) }
 
 // This is where he rests once his perch has settled. In the air, that's nowhere.
 pub fn Journey.position(self) -> Point? {
@@ -87,7 +90,7 @@ pub fn Journey.swallowed(self) -> Int {
 }
 
 pub fn Journey.take_off(edit self) {
-  require @jumps_left > 0 and @perch is not :home
+  require @jumps_left > 0
   claim identical(self, Journey { ..old self, perch: :air, jumps_left: old @jumps_left - 1 })
 
   @jumps_left -= 1
@@ -105,6 +108,7 @@ pub fn Journey.land(edit self, grip: Grip) -> Report {
   }
 
   claim result.happening == :landed(grip.response(@load()))
+  claim @stored() == old @stored()
   claim keeps_spent_seeds(old @harvest.places, @harvest.places)
   claim touches_only(grip.stem.seeds, old @harvest.places, @harvest.places)
 
@@ -158,7 +162,7 @@ pub fn Journey.come_down(edit self, x: F64) -> Report {
   require @perch is :air
   claim identical(self, Journey { ..old self, harvest: @harvest, perch: @perch })
   claim @perch is :ground(_) | :home
-  claim if @perch is :home { @harvest.count(:stored) == old @load() }
+  claim @stored() == old @stored() + if @perch is :home { old @load() } else { 0 }
   claim keeps_spent_seeds(old @harvest.places, @harvest.places)
   claim only_unpacks(
     if @perch is :home { :stored } else { :fallen },
@@ -195,7 +199,7 @@ pub fn Journey.cross(edit self, onto: Grip) -> Report {
   claim keeps_spent_seeds(old @harvest.places, @harvest.places)
   claim old @perch is :stem(from)
     and touches_only(from.stem.seeds, old @harvest.places, @harvest.places)
-  claim @harvest.count(:fallen) == old @harvest.count(:fallen)
+  claim @harvest.count(:fallen) == old @harvest.count(:fallen) and @stored() == old @stored()
   claim result.matches(old @harvest, @harvest)
 
   // He leaves a seed only for want of room, and then he's told the first thing that had none.
@@ -222,7 +226,7 @@ pub fn Journey.drop_seed(edit self) -> Report {
   claim identical(self, Journey { ..old self, harvest: @harvest })
   claim keeps_spent_seeds(old @harvest.places, @harvest.places)
   claim only_unpacks(:fallen, old @harvest.places, @harvest.places)
-  claim @load() == max(old @load() - 1, 0)
+  claim @load() == max(old @load() - 1, 0) and @stored() == old @stored()
   claim result.matches(old @harvest, @harvest)
 
   before = copy @harvest

@@ -1,0 +1,101 @@
+// Getting home, going back out, and staying.
+import test_tabs { css, wait }
+import ./player {
+  aim_at, best_harvests, ending, feast_route, figures, follow, hop, hungry_route, jump, open_game,
+  shown_aim, status, stay,
+}
+
+with test_tabs
+
+test "getting home stores his pack, and the journey goes on until he stays" {
+  set_time_limit(120s)
+  tab = open_game()
+  for (heading, push) in feast_route {
+    tab.press("s")
+    expect not tab.is_visible("Stay for winter")
+    jump(tab, heading, push)
+  }
+
+  expect figures(tab) == "18 12 0/16 2 16" and shown_aim(tab) == ["30° left", "85%"]
+  expect tab.count(css("dialog")) == 0 and best_harvests(tab) == []
+  stay(tab)
+  expect ending(tab) == ["A feast until spring!", "You stored 16 seeds in 12 jumps."]
+  expect figures(tab) == "18 12 0/16 2 16" and not tab.is_visible("Stay for winter")
+}
+
+test "a second trip adds to what's stored, and the ground spills none of that" {
+  set_time_limit(120s)
+  tab = open_game()
+  follow(tab, feast_route)
+  jump(tab, -70, 70)
+  expect figures(tab) == "17 12 0/16 2 16" and status(tab) == "Thud!"
+  tab.press("d")
+  follow(tab, [(-10, 100), (-60, 100), (-40, 100), (0, 100)])
+  expect figures(tab) == "13 6 6/16 2 16"
+  follow(tab, [(50, 100), (30, 100), (20, 85)])
+  expect figures(tab) == "10 6 0/16 2 22" and shown_aim(tab) == ["30° left", "85%"]
+  tab.press("s")
+  tab.reload()
+  expect best_harvests(tab) == ["22 seeds in 20 jumps"]
+}
+
+test "an S that's held from before he gets home doesn't make him stay" {
+  tab = open_game()
+  follow(tab, hungry_route[..7])
+  aim_at(tab, 30, 100)
+  tab.click("Leap")
+  tab.key_down("s")
+  wait(4s)
+  tab.key_repeat("s")
+  tab.key_up("s")
+  expect tab.is_visible("Stay for winter")
+}
+
+test "a reload at the door earns nothing" {
+  tab = open_game()
+  follow(tab, hungry_route)
+  tab.reload()
+  expect figures(tab) == "30 30 0/16 0 0" and best_harvests(tab) == []
+}
+
+test "home on his last jump, he stays without being asked" {
+  set_time_limit(120s)
+  tab = open_game()
+  follow(tab, feast_route)
+  hop(tab, 14)
+  follow(tab, [(-50, 100), (-20, 100)])
+  expect figures(tab) == "2 9 3/16 2 16"
+  follow(tab, [(20, 100), (20, 85)])
+  expect figures(tab) == "0 7 0/16 2 21" and tab.count(css(".ending .earned")) == 3
+  tab.press("escape")
+  expect best_harvests(tab) == ["21 seeds in 30 jumps"]
+}
+
+// A push of 0 stands for a crossing.
+const frost_route = [
+  (50, 80), (-45, 100), (40, 100), (0, 0), (-10, 60), (10, 60), (50, 100), (0, 0), (30, 60),
+  (10, 100), (20, 80), (0, 100), (50, 80), (0, 0), (30, 100), (0, 80), (0, 90), (0, 0), (50, 100),
+  (60, 80), (50, 100), (0, 100), (0, 0), (40, 100),
+]
+
+test "with no seed left on any stem, he stays as soon as he's home, and not before" {
+  set_time_limit(120s)
+  tab = open_game()
+  tab.click("Meadows")
+  tab.click("Start Frost Edge")
+  for (heading, push) in frost_route {
+    if push == 0 {
+      tab.click("Cross bridge")
+      wait(4s)
+    } else {
+      jump(tab, heading, push)
+    }
+  }
+
+  expect figures(tab) == "11 4 0/16 0 16"
+  follow(tab, [(-35, 100), (-30, 80), (-50, 100), (-60, 100)])
+  expect figures(tab) == "7 0 4/16 0 16" and ending(tab) == []
+  follow(tab, [(35, 100), (30, 100), (40, 100), (20, 90)])
+  expect figures(tab) == "3 0 0/16 0 20"
+  expect ending(tab) == ["A feast until spring!", "You stored 20 seeds in 27 jumps."]
+}
