@@ -60,7 +60,9 @@ pub fn news(report: Report) -> Text {
 }
 
 pub fn stakes(trip: Journey) -> Text {
-  "You carry {seeds(trip.load())}, and have {jumps(trip.jumps_left)} left."
+  told = "You carry {seeds(trip.load())}, and have {jumps(trip.jumps_left)} left."
+  if trip.stored() == 0 { return told }
+  "{told} The {seeds(trip.stored())} that you've stored won't count unless you stay for winter."
 }
 
 pub fn verdict(trip: Journey) -> Text {
@@ -74,11 +76,15 @@ pub fn verdict(trip: Journey) -> Text {
 }
 
 pub fn summary(trip: Journey) -> Text {
+  stored = trip.stored()
   if trip.perch is not :home {
+    if stored > 0 {
+      return "You never got back to the {seeds(stored)} that you had stored."
+    }
+
     return "Your jumps ran out before you got home. Thick stems throw you further, and bridges are free."
   }
 
-  stored = trip.harvest.count(:stored)
   told = "You stored {seeds(stored)} in {jumps_before_winter - trip.jumps_left} jumps."
   goal = star_seeds.first_where(needed => needed > stored) else return told
   prize = if goal == star_seeds[0] { "last the winter" } else { "earn another star" }

@@ -1,5 +1,7 @@
 import test_tabs { css, wait }
-import ../player { feast_route, figures, follow, hungry_route, jump, open_game, stay }
+import ../player {
+  best_harvests, ending, feast_route, figures, follow, hop, hungry_route, jump, open_game, stay,
+}
 
 with test_tabs
 
@@ -56,4 +58,20 @@ test "a heavy pack that never gets home earns no star and no record" {
   tab.click("Try again")
   tab.click("Meadows")
   expect tab.count(css(".best")) == 3 and tab.count(css(".best small")) == 0
+}
+
+test "caught out on a second trip, he earns nothing for what he had stored" {
+  set_time_limit(120s)
+  tab = open_game()
+  follow(tab, feast_route)
+  hop(tab, 14)
+  follow(tab, [(-50, 100), (-20, 100), (-60, 100), (-30, 100)])
+  wait(1s)
+  expect figures(tab) == "0 9 3/16 2 16"
+  expect ending(tab)
+    == ["Winter came first", "You never got back to the 16 seeds that you had stored."]
+  expect tab.count(css("dialog .earned")) == 0 and tab.texts(css("dialog button")) == ["Try again"]
+  tab.press("escape")
+  tab.press("s")
+  expect best_harvests(tab) == []
 }

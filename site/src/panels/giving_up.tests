@@ -1,6 +1,7 @@
 import test_tabs { BrowserTab, css, role, wait }
 import ../player {
-  aim_at, figures, follow, hop, hungry_route, jump, open_game, pull_back, shown_aim, stay,
+  aim_at, best_harvests, feast_route, figures, follow, hop, hungry_route, jump, open_game,
+  pull_back, shown_aim, stay,
 }
 
 with test_tabs
@@ -35,6 +36,36 @@ test "he's asked before he gives up a journey, but not before his first leap" {
   expect figures(tab) == "30 25 0/16 0 0" and tab.count(css("dialog")) == 0
   choose(tab, "Frost Edge")
   expect figures(tab) == "30 20 0/16 0 0" and tab.count(css("dialog")) == 0
+}
+
+test "giving up at the door earns nothing, and S doesn't act behind the question" {
+  set_time_limit(120s)
+  tab = open_game()
+  follow(tab, feast_route)
+  choose(tab, "Puddle Hollow")
+  expect stakes(tab)
+    == "You carry 0 seeds, and have 18 jumps left. "
+      + "The 16 seeds that you've stored won't count unless you stay for winter. "
+      + "If you give up, you start Puddle Hollow afresh."
+  tab.press("s")
+  tab.click(css("dialog p"))
+  tab.press("s")
+  wait(1s)
+  tab.click("Give it up")
+  expect figures(tab) == "30 25 0/16 0 0" and best_harvests(tab) == []
+}
+
+test "if he gets home behind the question, it stays, and counts what he has stored" {
+  tab = open_game()
+  follow(tab, hungry_route[..7])
+  aim_at(tab, 30, 100)
+  tab.click("Leap")
+  choose(tab, "Frost Edge")
+  wait(4s)
+  expect stakes(tab).contains("The 2 seeds that you've stored won't count")
+  tab.press("s")
+  tab.click("Keep going")
+  expect tab.is_visible("Stay for winter")
 }
 
 test "he can agree by the keyboard alone" {
