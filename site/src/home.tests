@@ -1,11 +1,13 @@
 // Getting home, going back out, and staying.
-import test_tabs { css, wait }
+import test_tabs { BrowserTab, css, wait }
 import ./player {
   aim_at, best_harvests, ending, feast_route, figures, follow, hop, hungry_route, jump, open_game,
   shown_aim, status, stay,
 }
 
 with test_tabs
+
+fn stars(tab: BrowserTab) -> Text { tab.name_of(css(".ending .stars")) }
 
 test "getting home stores his pack, and the journey goes on until he stays" {
   set_time_limit(120s)
@@ -17,9 +19,15 @@ test "getting home stores his pack, and the journey goes on until he stays" {
   }
 
   expect figures(tab) == "18 12 0/16 2 16" and shown_aim(tab) == ["30° left", "85%"]
+  expect status(tab)
+    == "Home at last! You have 16 seeds stored. It takes 6 more to earn another star."
   expect tab.count(css("dialog")) == 0 and best_harvests(tab) == []
   stay(tab)
-  expect ending(tab) == ["A feast until spring!", "You stored 16 seeds in 12 jumps."]
+  expect ending(tab) == [
+    "A feast until spring!",
+    "You stored 16 seeds in 12 jumps. It takes 6 more to earn another star.",
+  ]
+  expect stars(tab) == "3 of 4 stars"
   expect figures(tab) == "18 12 0/16 2 16" and not tab.is_visible("Stay for winter")
 }
 
@@ -34,9 +42,14 @@ test "a second trip adds to what's stored, and the ground spills none of that" {
   expect figures(tab) == "13 6 6/16 2 16"
   follow(tab, [(50, 100), (30, 100), (20, 85)])
   expect figures(tab) == "10 6 0/16 2 22" and shown_aim(tab) == ["30° left", "85%"]
+  expect status(tab) == "Home at last! You have 22 seeds stored."
   tab.press("s")
+  wait(1s)
+  expect stars(tab) == "4 of 4 stars" and tab.count(css(".ending .bumper.earned")) == 1
   tab.reload()
   expect best_harvests(tab) == ["22 seeds in 20 jumps"]
+  tab.click("Meadows")
+  expect tab.name_of(css(".choice.morning .stars")) == "4 of 4 stars"
 }
 
 test "an S that's held from before he gets home doesn't make him stay" {
@@ -66,7 +79,7 @@ test "home on his last jump, he stays without being asked" {
   follow(tab, [(-50, 100), (-20, 100)])
   expect figures(tab) == "2 9 3/16 2 16"
   follow(tab, [(20, 100), (20, 85)])
-  expect figures(tab) == "0 7 0/16 2 21" and tab.count(css(".ending .earned")) == 3
+  expect figures(tab) == "0 7 0/16 2 21" and stars(tab) == "3 of 4 stars"
   tab.press("escape")
   expect best_harvests(tab) == ["21 seeds in 30 jumps"]
 }
@@ -96,6 +109,6 @@ test "with no seed left on any stem, he stays as soon as he's home, and not befo
   follow(tab, [(-35, 100), (-30, 80), (-50, 100), (-60, 100)])
   expect figures(tab) == "7 0 4/16 0 16" and ending(tab) == []
   follow(tab, [(35, 100), (30, 100), (40, 100), (20, 90)])
-  expect figures(tab) == "3 0 0/16 0 20"
-  expect ending(tab) == ["A feast until spring!", "You stored 20 seeds in 27 jumps."]
+  expect figures(tab) == "3 0 0/16 0 20" and stars(tab) == "4 of 4 stars"
+  expect ending(tab) == ["A bumper crop!", "You stored 20 seeds in 27 jumps."]
 }

@@ -44,5 +44,5 @@ test "a screen reader is given each meadow's best harvest" {
   tab.click("Meadows")
   id = tab.attribute("Start Puddle Hollow", "aria-describedby") else panic("it has no description")
   expect tab.texts(css("#{id} .sr-only, #{id} small")) == ["Best harvest:", "13 seeds in 21 jumps"]
-  expect tab.name_of(css("#{id} .stars")) == "2 of 3 stars"
+  expect tab.name_of(css("#{id} .stars")) == "2 of 4 stars"
 }

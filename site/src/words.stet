@@ -1,6 +1,6 @@
 // What the page says about a move.
 import ./rules/journey { Happening, Journey, Limit, Report, jumps_before_winter }
-import ./rules/levels { star_seeds }
+import ./rules/levels { Level }
 import ./rules/score { Score }
 
 table story(happening: Happening) -> Str {
@@ -65,17 +65,18 @@ pub fn stakes(trip: Journey) -> Text {
   "{told} The {seeds(trip.stored())} that you've stored won't count unless you stay for winter."
 }
 
-pub fn verdict(trip: Journey) -> Text {
+pub fn verdict(level: Level, trip: Journey) -> Text {
   if trip.perch is not :home { return "Winter came first" }
-  match levels.stars(trip.harvest.count(:stored)) {
+  match level.stars(trip.stored()) {
     0 => "A hungry winter"
     1 => "Just enough"
     2 => "A snug winter"
-    else => "A feast until spring!"
+    3 => "A feast until spring!"
+    else => "A bumper crop!"
   }
 }
 
-pub fn summary(trip: Journey) -> Text {
+pub fn summary(level: Level, trip: Journey) -> Text {
   stored = trip.stored()
   if trip.perch is not :home {
     if stored > 0 {
@@ -85,8 +86,16 @@ pub fn summary(trip: Journey) -> Text {
     return "Your jumps ran out before you got home. Thick stems throw you further, and bridges are free."
   }
 
-  told = "You stored {seeds(stored)} in {jumps_before_winter - trip.jumps_left} jumps."
-  goal = star_seeds.first_where(needed => needed > stored) else return told
-  prize = if goal == star_seeds[0] { "last the winter" } else { "earn another star" }
-  "{told} It takes {goal} to {prize}."
+  told = harvest(Score { seeds: stored, jumps: jumps_before_winter - trip.jumps_left })
+  with_next_star("You stored {told}.", level, stored)
+}
+
+pub fn larder(level: Level, trip: Journey) -> Text {
+  with_next_star("You have {seeds(trip.stored())} stored.", level, trip.stored())
+}
+
+fn with_next_star(told: Str, level: Level, stored: Size) -> Text {
+  more = level.to_next_star(stored) else return told
+  prize = if level.stars(stored) == 0 { "a star, and last the winter" } else { "another star" }
+  "{told} It takes {more} more to earn {prize}."
 }

@@ -14,10 +14,18 @@ fn home_with(count: Size) -> Journey {
   trip
 }
 
-expect verdict(home_with(7)) == "A hungry winter"
-expect verdict(home_with(8)) == "Just enough"
-expect verdict(home_with(15)) == "A snug winter"
-expect summary(home_with(8)) == "You stored 8 seeds in 9 jumps. It takes 12 to earn another star."
+expect verdict(:morning, home_with(7)) == "A hungry winter"
+expect verdict(:morning, home_with(8)) == "Just enough"
+expect verdict(:morning, home_with(15)) == "A snug winter"
+
+expect summary(:morning, home_with(8))
+  == "You stored 8 seeds in 9 jumps. It takes 4 more to earn another star."
+
+expect larder(:night, home_with(16))
+  == "You have 16 seeds stored. It takes 2 more to earn another star."
+
+expect larder(:night, home_with(1))
+  == "You have 1 seed stored. It takes 7 more to earn a star, and last the winter."
 
 fn news_of(happening: Happening, stopped_by: Limit) -> Text {
   news(Report { happening, picked: 0, lost: [], stopped_by })

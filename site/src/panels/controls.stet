@@ -12,6 +12,7 @@ pub view Controls() {
       } else {
         {play.news.map(words.news).join(" ")}
       }
+      if play.trip.perch is :home { " {words.larder(play.level, play.trip)}" }
       if play.crossing is not none { " You can cross from here." }
     </p>
     <div class="moves">

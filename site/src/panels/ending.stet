@@ -1,6 +1,5 @@
 import widgets/dialog
 import ../play
-import ../rules/levels
 import ../words
 import ./stars { Stars }
 
@@ -13,15 +12,15 @@ pub view Ending() {
     @is_open = true
   }
 
-  stored = play.current.score()?.seeds else 0
+  stars = play.level.stars(play.current.score()?.seeds else 0)
 
   if @is_open {
     <dialog.Dialog class="ending" aria-label="The journey is over" on.close={@is_open = false}>
-      <Stars stored={stored}/>
-      <h2>{words.verdict(play.trip)}</h2>
-      <p>{words.summary(play.trip)}</p>
+      <Stars earned={stars}/>
+      <h2>{words.verdict(play.level, play.trip)}</h2>
+      <p>{words.summary(play.level, play.trip)}</p>
       <div class="row">
-        if levels.stars(stored) > 0 and play.level.next() is some(next) {
+        if stars > 0 and play.level.next() is some(next) {
           <button class="primary" on.click={play.choose(next)}>"On to {next.title}"</button>
         }
         <button on.click={play.choose(play.level)}>"Try again"</button>

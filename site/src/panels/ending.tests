@@ -11,8 +11,10 @@ test "a full pack is stored at home, and leads on to the next meadow" {
   follow(tab, feast_route)
   stay(tab)
   expect figures(tab) == "18 12 0/16 2 16"
-  expect tab.texts(css("dialog h2, dialog p"))
-    == ["A feast until spring!", "You stored 16 seeds in 12 jumps."]
+  expect tab.texts(css("dialog h2, dialog p")) == [
+    "A feast until spring!",
+    "You stored 16 seeds in 12 jumps. It takes 6 more to earn another star.",
+  ]
   expect tab.count(css("dialog .earned")) == 3
   tab.click("On to Puddle Hollow")
   expect figures(tab) == "30 25 0/16 0 0" and tab.count(css(".spill, dialog")) == 0
@@ -24,7 +26,7 @@ test "getting home with too little isn't a win" {
   stay(tab)
   expect tab.texts(css("dialog h2, dialog p, dialog button")) == [
     "A hungry winter",
-    "You stored 2 seeds in 8 jumps. It takes 8 to last the winter.",
+    "You stored 2 seeds in 8 jumps. It takes 6 more to earn a star, and last the winter.",
     "Try again",
   ]
 }
@@ -53,7 +55,7 @@ test "a heavy pack that never gets home earns no star and no record" {
   for _ in 0..20 { jump(tab, 0, 15) }
   wait(1s)
   expect figures(tab) == "0 14 14/16 2 0"
-  expect tab.attribute(css("dialog .stars"), "aria-label") == "0 of 3 stars"
+  expect tab.attribute(css("dialog .stars"), "aria-label") == "0 of 4 stars"
   expect tab.texts(css("dialog button")) == ["Try again"]
   tab.click("Try again")
   tab.click("Meadows")

@@ -23,7 +23,7 @@ pub view Meadows(on.close) {
         <span><b>{level.title}</b><small>{level.weather}</small></span>
         <span class="best" id="best-{level.name}">
           <span class="sr-only">"Best harvest: "</span>
-          <Stars stored={best?.seeds else 0}/>
+          <Stars earned={level.stars(best?.seeds else 0)}/>
           if best is some(earned) { <small>{words.harvest(earned)}</small> }
         </span>
       </button>

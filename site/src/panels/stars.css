@@ -1,2 +1,6 @@
 .stars { color: #00000026; font-size: var(--star-size, 1.3rem); line-height: 1; white-space: nowrap }
 .earned { color: #f0a500 }
+
+/* The fourth star is larger and violet, and shines once it's earned. */
+.bumper { color: #8a3ffc38; font-size: 1.3em; line-height: 0.75 }
+.bumper.earned { color: #8a3ffc; text-shadow: 0 0 0.12em var(--gold), 0 0 0.35em var(--gold) }

@@ -1,9 +1,9 @@
-import ../rules/levels { star_seeds }
+import ../rules/levels { most_stars }
 
-pub view Stars(stored: Int) {
-  earned = levels.stars(stored)
-
-  <span class="stars" role="img" aria-label="{earned} of {star_seeds.size} stars">
-    for star in 0..star_seeds.size { <span class.earned={star < earned}>"★"</span> }
+pub view Stars(earned: Int) {
+  <span class="stars" role="img" aria-label="{earned} of {most_stars} stars">
+    for star in 1..=most_stars {
+      <span class.earned={star <= earned} class.bumper={star == most_stars}>"★"</span>
+    }
   </span>
 }

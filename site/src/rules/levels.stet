@@ -2,17 +2,42 @@
 import ./meadow { Meadow }
 import ./strength { full_pack }
 
-// Sight is how many seconds of a flight he can see while he aims.
-pub table Level | title: Str      | sight: F64 | weather: Str {
-  morning       | "Dewdrop Bank"  | 3.0        | "A clear morning. You can see every leap to its end."
-  evening       | "Puddle Hollow" | 0.45       | "A low sun and wide water. Long leaps end out of sight."
-  night         | "Frost Edge"    | 0.25       | "Moonlight, frail stems and few seeds to spare."
+// Sight is how many seconds of a flight he can see while he aims. A bumper crop is the number of
+// seeds that earns the fourth star.
+pub table Level | title: Str      | sight: F64 | bumper_crop: Int | weather: Str {
+  morning       | "Dewdrop Bank"  | 3.0        | 22               | "A clear morning. You can see every leap to its end."
+  evening       | "Puddle Hollow" | 0.45       | 20               | "A low sun and wide water. Long leaps end out of sight."
+  night         | "Frost Edge"    | 0.25       | 18               | "Moonlight, frail stems and few seeds to spare."
 }
 
-// He gets a star for storing each of these. The first is enough to last the winter.
+// In any meadow, he gets a star for storing each of these. The first is enough to last the winter.
 pub const star_seeds = [8, 12, full_pack]
 
-pub fn stars(stored: Int) -> Int { star_seeds.count(needed => stored >= needed) }
+pub const most_stars = star_seeds.size + 1
+
+fn Level.goals(self) -> List<Int> { star_seeds + [@bumper_crop] }
+
+pub fn Level.stars(self, stored: Int) -> Int {
+  spec fourth = match self {
+    :morning => 22
+    :evening => 20
+    :night => 18
+  }
+
+  claim result == [8, 12, 16, fourth].count(needed => stored >= needed)
+
+  @goals().count(needed => stored >= needed)
+}
+
+// This is how many more seeds the next star takes, if there's one.
+pub fn Level.to_next_star(self, stored: Size) -> Int? {
+  claim (result is none) == (@stars(stored) == 4)
+  claim if result is some(more) {
+    @stars(stored + more - 1) == @stars(stored) and @stars(stored + more) == @stars(stored) + 1
+  }
+
+  @goals().first_where(needed => needed > stored).map(needed => needed - stored)
+}
 
 pub fn Level.next(self) -> Level? { Level.all.get(Int(self) + 1) }
 

@@ -1,8 +1,16 @@
 import ./bridge
 import ./flight { Aim }
+import ./game { Game }
 import ./journey { Journey, jumps_before_winter }
+import ./score { Score }
 
-expect [7, 8, 11, 12, 15, 16].map(stars) == [0, 1, 1, 2, 2, 3]
+test "three stars are the same in every meadow, and the fourth is its own" {
+  (level, fourth) = each((Level.morning, 22), (Level.evening, 20), (Level.night, 18))
+  harvests = [7, 8, 11, 12, 15, 16, fourth - 1, fourth]
+  expect harvests.map(stored => level.stars(stored)) == [0, 1, 1, 2, 2, 3, 3, 4]
+  expect harvests.map(stored => level.to_next_star(stored) else 0)
+    == [1, 4, 1, 4, 1, fourth - 16, 1, 0]
+}
 
 // These are where a coarse fan of leaps would take him without a fold, with or without a bridge.
 fn one_jump_on(journey: Journey, may_cross: Bool) -> List<Journey> {
@@ -55,4 +63,22 @@ test "a full pack can be brought home in every meadow, with jumps to spare, cros
   set_time_limit(120s)
   (stored, jumps) = best_harvest(each(Level.morning, Level.evening, Level.night), each(true, false))
   expect stored == 16 and jumps <= 26
+}
+
+// A push of 0 stands for a crossing. The other meadows' fourth stars are earned in home.tests.
+const two_trips = [
+  (30, 85), (0, 0), (20, 100), (0, 0), (30, 100), (40, 100), (20, 100), (30, 85), (50, 100),
+  (0, 70), (50, 100), (0, 0), (10, 70), (10, 70), (20, 85), (30, 100), (20, 100), (-70, 85),
+  (-30, 100), (0, 100), (-70, 85), (10, 55), (30, 100), (40, 100),
+]
+
+test "the fourth star can be earned in Puddle Hollow" {
+  var game = Game(Level.evening.meadow())
+  for (heading, push) in two_trips {
+    if push == 0 { game.cross() } else { game.leap(Aim { heading, push }) }
+    while not game.is_still() { _ = game.advance(0.05) }
+  }
+
+  game.stay()
+  expect game.score() == Score { seeds: 20, jumps: 21 }
 }
