@@ -7,6 +7,20 @@ import ./player {
 
 with test_tabs
 
+// The news and the jumps figure have to agree.
+fn is_warned(tab: BrowserTab) -> Bool {
+  stands_out = tab.count(css(".jumps.late")) == 1
+  expect status(tab).ends_with(" Time to head home.") == stands_out
+  stands_out
+}
+
+fn follow_unwarned(tab: BrowserTab, route: [(Int, Int)]) {
+  for (heading, push) in route {
+    jump(tab, heading, push)
+    expect not is_warned(tab)
+  }
+}
+
 fn stars(tab: BrowserTab) -> Text { tab.name_of(css(".ending .stars")) }
 
 test "getting home stores his pack, and the journey goes on until he stays" {
@@ -34,13 +48,13 @@ test "getting home stores his pack, and the journey goes on until he stays" {
 test "a second trip adds to what's stored, and the ground spills none of that" {
   set_time_limit(120s)
   tab = open_game()
-  follow(tab, feast_route)
-  jump(tab, -70, 70)
+  follow_unwarned(tab, feast_route)
+  follow_unwarned(tab, [(-70, 70)])
   expect figures(tab) == "17 12 0/16 2 16" and status(tab) == "Thud!"
   tab.press("d")
-  follow(tab, [(-10, 100), (-60, 100), (-40, 100), (0, 100)])
+  follow_unwarned(tab, [(-10, 100), (-60, 100), (-40, 100), (0, 100)])
   expect figures(tab) == "13 6 6/16 2 16"
-  follow(tab, [(50, 100), (30, 100), (20, 85)])
+  follow_unwarned(tab, [(50, 100), (30, 100), (20, 85)])
   expect figures(tab) == "10 6 0/16 2 22" and shown_aim(tab) == ["30° left", "85%"]
   expect status(tab) == "Home at last! You have 22 seeds stored."
   tab.press("s")
@@ -69,6 +83,40 @@ test "a reload at the door earns nothing" {
   follow(tab, hungry_route)
   tab.reload()
   expect figures(tab) == "30 30 0/16 0 0" and best_harvests(tab) == []
+}
+
+test "he's warned while he's late, and stays unasked with one jump left, but not with two" {
+  set_time_limit(120s)
+  tab = open_game()
+  follow(tab, feast_route)
+  hop(tab, 12)
+  expect figures(tab) == "6 12 0/16 2 16"
+
+  // These leave him 283, 544 and 253 mm from the door, with 5, 4 and 3 jumps.
+  follow_unwarned(tab, [(-50, 100)])
+  for heading in [-20, 20] {
+    jump(tab, heading, 100)
+    expect is_warned(tab)
+  }
+
+  follow_unwarned(tab, [(20, 85)])
+  expect figures(tab) == "2 7 0/16 2 21" and tab.is_visible("Stay for winter")
+  hop(tab, 1)
+  expect stars(tab) == "3 of 4 stars"
+  expect ending(tab)[1] == "You stored 21 seeds in 29 jumps. It takes 1 more to earn another star."
+}
+
+test "he's warned on his first trip too, but only while he's ready to aim" {
+  set_time_limit(120s)
+  tab = open_game()
+
+  // He starts 3,320 mm from the door, which is too far with 18 jumps, but not with 19.
+  hop(tab, 11)
+  expect not is_warned(tab)
+  hop(tab, 1)
+  expect is_warned(tab)
+  tab.click("Leap")
+  expect not is_warned(tab)
 }
 
 test "home on his last jump, he stays without being asked" {

@@ -14,6 +14,7 @@ pub view Controls() {
       }
       if play.trip.perch is :home { " {words.larder(play.level, play.trip)}" }
       if play.crossing is not none { " You can cross from here." }
+      if play.is_late { " Time to head home." }
     </p>
     <div class="moves">
       <Sliders/>

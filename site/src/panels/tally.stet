@@ -6,7 +6,7 @@ pub view Tally() {
   harvest = play.trip.harvest
 
   <dl>
-    <div class="jumps" class.late={play.trip.jumps_left <= 5}>
+    <div class="jumps" class.late={play.is_late}>
       <dt>"Jumps left"</dt>
       <dd>{play.trip.jumps_left}</dd>
     </div>

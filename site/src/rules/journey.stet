@@ -8,6 +8,10 @@ import ./strength { Load, Response, full_pack }
 pub const jumps_before_winter = 30
 const reach = 38
 
+// By a rule of thumb, he covers this many millimeters a jump, and should keep two jumps to spare.
+const usual_jump = 200
+const spare_jumps = 2
+
 pub type Perch = ground(x: F64) | stem(Grip) | air | home
 pub type Happening = landed(Response) | grounded(Ground) | crossed | dropped
 
@@ -75,6 +79,12 @@ pub fn Journey.position(self) -> Point? {
     :home => Point { x: @meadow.door_x(), y: 0.0 }
     :air => none
   }
+}
+
+pub fn Journey.is_late(self) -> Bool {
+  if @perch is :home { return false }
+  here = @position() else return false
+  (@meadow.door_x() - here.x).abs() > F64(usual_jump * (@jumps_left - spare_jumps))
 }
 
 // This is the percentage of a push that his perch would take.

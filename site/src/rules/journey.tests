@@ -107,3 +107,17 @@ test "he's told that he left a seed only if there was one to leave" {
   expect hop(edit journey, 1, 380)
     == Report { happening: :landed(:bridges), picked: 0, lost: [], stopped_by: :perch }
 }
+
+test "he's late beyond 200 mm for each jump but two, and never at home" {
+  // The door is at 1730.
+  (jumps_left, perch, is_late) = each(
+    (5, Perch.ground(1130.0), false),
+    (5, Perch.ground(1129.0), true),
+    (10, Perch.ground(130.0), false),
+    (9, Perch.ground(130.0), true),
+    (2, Perch.ground(1689.0), true),
+    (1, Perch.ground(1689.0), true),
+    (1, Perch.home, false),
+  )
+  expect Journey { ..Journey(small_meadow()), jumps_left, perch }.is_late() == is_late
+}
