@@ -6,6 +6,7 @@ import ./rules/game { Game }
 import ./rules/journey { Report }
 import ./rules/levels { Level }
 import ./rules/point { Point }
+import ./rules/stem { Side }
 import ./sound
 
 const first_aim = Aim { heading: 30, push: 85 }
@@ -18,6 +19,10 @@ pub var current = Game(Level.morning.meadow())
 pub var aim = first_aim
 pub var news: List<Report> = []
 pub var spills: List<Spill> = []
+
+// The view looks to the right until he has been home, and from then on to the side that he aims at.
+pub var looking = Side.right
+var has_been_home = false
 
 // This meadow was chosen while a journey was under way, and waits for the player to agree.
 var next_level: Level? = none
@@ -71,7 +76,10 @@ fn note(outcome: Report?) {
     if origin is some(from) { @spills.push(Spill { seed, from }) }
   }
 
-  if report.happening == :grounded(:home) { @aim = aim_from_home }
+  if report.happening == :grounded(:home) {
+    @has_been_home = true
+    set_aim(aim_from_home)
+  }
 
   // A fold is over in a moment, so it stays in the news beside the fall that follows it.
   if @news.last()?.happening != :landed(:folds) { @news.clear() }
@@ -97,10 +105,17 @@ fn start(chosen: Level) {
   @aim = first_aim
   @news = []
   @spills = []
+  @looking = :right
+  @has_been_home = false
 }
 
 pub fn take_aim(wanted: Aim) {
-  if @is_aiming { @aim = wanted }
+  if @is_aiming { set_aim(wanted) }
+}
+
+fn set_aim(wanted: Aim) {
+  @aim = wanted
+  if @has_been_home and wanted.heading != 0 { @looking = wanted.side() }
 }
 
 pub fn leap() {

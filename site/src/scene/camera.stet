@@ -1,11 +1,15 @@
 // Which part of the meadow the window shows.
 import page { Rect }
 import ../rules/point { Point }
+import ../rules/stem { Side }
 
 // The window shows at least this much of the meadow, in millimeters. The height is that of the
 // tallest stem and its awns, which have to stand clear of the figures.
 const least_width = 620.0
 const least_height = 490.0
+
+// This share of the window is behind him, and the rest is on the side that it looks to.
+const behind = 0.3
 
 // When the view has to make room for something, it leaves this many pixels to spare.
 const padding = 10.0
@@ -16,8 +20,9 @@ const padding = 10.0
 pub data Frame { width: F64, height: F64, sky: F64, ceiling: F64, scale: F64, corner: Point }
 
 // This is how the view differs from the usual one: how many times as much it shows, and how many
-// millimeters further to the right. The soil stays where it is, under the controls.
-pub data Leeway { widening: F64 = 1.0, slide: F64 = 0.0 }
+// millimeters further to the right. The soil stays where it is, under the controls. The turn
+// runs from 0, looking right, to 1, looking left.
+pub data Leeway { widening: F64 = 1.0, slide: F64 = 0.0, turn: F64 = 0.0 }
 
 // This is a box round something in the meadow.
 pub data Area { left: F64, right: F64, bottom: F64, top: F64 }
@@ -64,31 +69,35 @@ pub fn Frame.new(
   clear = max(down - figures - soil, 120.0)
   scale = min(across / least_width, clear / least_height) / leeway.widening
   (width, ceiling) = (across / scale, clear / scale)
-  left = max(min(focus.x - width * 0.3, home_x + 220.0 - width), 0.0)
+  on_his_left = behind + (1.0 - 2.0 * behind) * leeway.turn
+  left = max(min(focus.x - width * on_his_left, home_x + 220.0 - width), 0.0)
   corner = Point { x: left + leeway.slide, y: max(focus.y + 40.0 - ceiling, 0.0) }
   Frame { width, height: down / scale, sky: (down - soil) / scale, ceiling, scale, corner }
 }
 
-// Finds the leeway that brings these parts into sight, which is none if they already are.
+// Finds the leeway that looks to this side and brings these parts into sight. It's only a turn if
+// that's enough.
 pub fn make_room(
   window: (Int, Int),
   focus: Point,
   home_x: F64,
+  looking: Side,
   parts: [Area],
   panels: [Rect],
 ) -> Leeway {
-  usual = Frame(window, focus, home_x)
-  if parts.all(part => usual.shows(part, panels)) { return Leeway {} }
+  turn = if looking == :left { 1.0 } else { 0.0 }
+  usual = Frame(window, focus, home_x, leeway: Leeway { turn })
+  if parts.all(part => usual.shows(part, panels)) { return Leeway { turn } }
 
   whole = Area.joined(parts)
   spare = padding / usual.scale
   across = (whole.right - whole.left) / (usual.width - 2.0 * spare)
   widening = max(max(across, whole.top / (usual.ceiling - spare)), 1.0)
 
-  wide = Frame(window, focus, home_x, leeway: Leeway { widening })
+  wide = Frame(window, focus, home_x, leeway: Leeway { widening, turn })
   margin = padding / wide.scale
   left = min(max(wide.corner.x, whole.right + margin - wide.width), whole.left - margin)
-  Leeway { widening, slide: left - wide.corner.x }
+  Leeway { widening, slide: left - wide.corner.x, turn }
 }
 
 // The controls are well down in the soil, so only the panels along the top can be in the way.
@@ -110,9 +119,13 @@ pub fn Frame.is_well_below_figures(self, area: Area) -> Bool {
 
 // This takes a share of the way to the goal, or all of it once what's left is too little to see.
 pub fn Leeway.toward(self, goal: Leeway, share: F64) -> Leeway {
-  (widening, slide) = (goal.widening - @widening, goal.slide - @slide)
-  if widening.abs() < 0.0005 and slide.abs() < 0.5 { return goal }
-  Leeway { widening: @widening + widening * share, slide: @slide + slide * share }
+  (widening, slide, turn) = (goal.widening - @widening, goal.slide - @slide, goal.turn - @turn)
+  if widening.abs() < 0.0005 and slide.abs() < 0.5 and turn.abs() < 0.0005 { return goal }
+  Leeway {
+    widening: @widening + widening * share,
+    slide: @slide + slide * share,
+    turn: @turn + turn * share,
+  }
 }
 
 // A depth of 1 moves with the stems, and a depth of 0 stays put.

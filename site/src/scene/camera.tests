@@ -14,7 +14,17 @@ test "the camera keeps him in the window, from the first stone to the door" {
   expect 0.0 <= focus.y - frame.corner.y < frame.sky
 }
 
-fn expect_room(level: Level, stem_choice: u8, below_tip: u8, side: Side, aim: Aim) {
+test "looking left, he has as much room there as he otherwise has on the right, short of the ends" {
+  window = screens[each(0..screens.size)]
+  (middle, turned) = (Point { x: 2300.0, y: 0.0 }, Leeway { turn: 1.0 })
+  (ahead, back) = (Frame(window, middle, 4600.0), Frame(window, middle, 4600.0, leeway: turned))
+  expect (middle.x - back.corner.x).is_near(ahead.corner.x + ahead.width - middle.x, 0.001)
+  expect Frame(window, Point { x: 130.0, y: 0.0 }, 4600.0, leeway: turned).corner.x == 0.0
+  at_door = Frame(window, Point { x: 4530.0, y: 0.0 }, 4600.0, leeway: turned)
+  expect at_door.corner.x + at_door.width < 4820.001
+}
+
+fn expect_room(level: Level, stem_choice: u8, below_tip: u8, side: Side, looking: Side, aim: Aim) {
   var trip = Journey(level.meadow())
   (home_x, stems) = (trip.meadow.home_x, copy trip.meadow.stems)
   stem = stems[Int(stem_choice) % stems.size]
@@ -25,7 +35,8 @@ fn expect_room(level: Level, stem_choice: u8, below_tip: u8, side: Side, aim: Ai
   parts = [Area.around(feet, 50.0)] + Glimpse(Forecast(trip, aim), level.sight).areas()
   for window in screens {
     figures = Rect { x: 0.0, y: 0.0, width: F64(window.0), height: margins(window.0, window.1).0 }
-    frame = Frame(window, feet, home_x, leeway: make_room(window, feet, home_x, parts, [figures]))
+    leeway = make_room(window, feet, home_x, looking, parts, [figures])
+    frame = Frame(window, feet, home_x, leeway: leeway)
     (left, right) = (frame.corner.x, frame.corner.x + frame.width)
     for part in parts {
       expect left <= part.left and part.right <= right
@@ -42,11 +53,15 @@ test "from any perch, the view makes room for any leap, and shows no end to the 
   stem_choice: u8,
   below_tip: u8,
   side: Side,
+  looking: Side,
   aim: Aim,
 ) {
-  expect_room(level, stem_choice, below_tip, side, aim)
+  expect_room(level, stem_choice, below_tip, side, looking, aim)
 }
 
 test "the soil is deep enough for the widest view, which is from the tip of the tallest stem" {
-  expect_room(:evening, 7, 0, :right, Aim { heading: 0, push: each(97, 100) })
+  expect_room(:evening, 7, 0, :right, each(Side.left, Side.right), Aim {
+    heading: 0,
+    push: each(97, 100),
+  })
 }

@@ -29,8 +29,9 @@ live must_show: List<Area> = match @in_sight {
 
 live usual_frame = Frame(@window_size, @hopper_pose.at, play.field.home_x)
 
-live needed_leeway =
-  camera.make_room(@window_size, @hopper_pose.at, play.field.home_x, @must_show, @panels)
+live needed_leeway = camera.make_room(
+  @window_size, @hopper_pose.at, play.field.home_x, play.looking, @must_show, @panels,
+)
 
 task follow_window {
   loop {

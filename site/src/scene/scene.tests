@@ -1,5 +1,5 @@
 import test_tabs { BoundingBox, BrowserTab, css, wait }
-import ../player { aim_at, feast_route, follow, jump, open_game, screens, shown_aim }
+import ../player { aim_at, feast_route, follow, hungry_route, jump, open_game, screens, shown_aim }
 
 with test_tabs
 
@@ -91,7 +91,7 @@ test "on an upright phone, a backward leap is seen to its end" {
   expect out_of_sight(tab, 390, 800) == []
 }
 
-type Stance = first_stem | high_stem | left_end | puddle_hollow
+type Stance = first_stem | high_stem | left_end | puddle_hollow | door | back_out
 
 fn stand(tab: BrowserTab, stance: Stance) {
   match stance {
@@ -103,13 +103,15 @@ fn stand(tab: BrowserTab, stance: Stance) {
       tab.click("Start Puddle Hollow")
       follow(tab, [(20, 85), (20, 100)])
     }
+    :door => follow(tab, hungry_route)
+    :back_out => follow(tab, feast_route + [(-50, 100), (-20, 100)])
   }
 }
 
 test "on any screen, he and all of the guide come into sight, wherever he aims" {
   set_time_limit(120s)
   tab = open_game()
-  stand(tab, Stance.all[each(0..4)])
+  stand(tab, Stance.all[each(0..Stance.all.size)])
 
   // Only the camera moves from here on, and it goes by the clock.
   tab.set_frame_rate(2)
@@ -176,6 +178,48 @@ test "the view moves a little in each frame" {
   for step in 1..=40 {
     expect 0.0 <= places[step] - places[step - 1] < whole_way / 5.0
   }
+}
+
+// This is where he is across an upright phone, as a share of its width.
+fn place_across(tab: BrowserTab) -> F64 {
+  him = box(tab, ".hopper")
+  (him.x + him.width / 2.0) / 390.0
+}
+
+fn place_when_aiming(tab: BrowserTab, heading: Int) -> F64 {
+  aim_at(tab, heading, 40)
+  wait(4s)
+  place_across(tab)
+}
+
+test "once he has been home, the view turns smoothly to the side that he aims toward" {
+  set_time_limit(120s)
+  tab = open_game()
+  tab.resize(390, 800)
+  stand(tab, :back_out)
+  for heading in [-10, 0] { expect place_when_aiming(tab, heading) > 0.6 }
+  for heading in [10, 0] { expect place_when_aiming(tab, heading) < 0.4 }
+
+  aim_at(tab, -10, 40)
+  var last = place_across(tab)
+  for _ in 0..40 {
+    wait(50ms)
+    expect 0.0 <= place_across(tab) - last < 0.08
+    last = place_across(tab)
+  }
+
+  expect last > 0.6
+}
+
+test "the view doesn't turn before he has been home, even if he was on his last journey" {
+  set_time_limit(120s)
+  tab = open_game()
+  tab.resize(390, 800)
+  stand(tab, :door)
+  expect place_across(tab) > 0.6
+  for button in ["Meadows", "Start Dewdrop Bank", "Give it up"] { tab.click(button) }
+  follow(tab, hungry_route[..3])
+  expect place_when_aiming(tab, -10) < 0.4
 }
 
 test "a moving view leaves the aim of a held pull alone" {
