@@ -1,6 +1,6 @@
 // The bridge here is the second stem of Dewdrop Bank, which is 3 mm thick and so bears 3,600.
 import test_tabs { BrowserTab, css, wait }
-import ./player { figures, jump, open_game, status }
+import ./player { aim_at, feast_route, figures, follow, jump, open_game, status }
 
 with test_tabs
 
@@ -64,4 +64,17 @@ test "he picks all of a bridge's seeds if it will bear them, and hears of none l
   cross(tab)
   expect figures(tab) == "28 24 5/16 1 0"
   expect status(tab) == "Across, without spending a jump. You pick 3 seeds."
+}
+
+test "the label of a bridge says if it will be a dead end" {
+  set_time_limit(120s)
+  (leaps, label, is_dead_end) =
+    each((4, "Bridges · pick 3", false), (8, "Bridges · pick 3 · dead end", true))
+  tab = open_game()
+  follow(tab, feast_route[..leaps])
+  (heading, push) = feast_route[leaps]
+  aim_at(tab, heading, push)
+  expect tab.texts(css(".marker")) == [label]
+  jump(tab, heading, push)
+  expect tab.is_disabled("Cross bridge") == is_dead_end
 }

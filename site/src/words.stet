@@ -1,4 +1,5 @@
 // What the page says about a move.
+import ./rules/forecast { Forecast }
 import ./rules/journey { Happening, Journey, Limit, Report, jumps_before_winter }
 import ./rules/levels { Level }
 import ./rules/score { Score }
@@ -35,10 +36,12 @@ table excuse(limit: Limit) -> Str {
   :perch  => "One more seed would fold your perch."
 }
 
-pub fn outlook(report: Report) -> Text {
+pub fn outlook(forecast: Forecast) -> Text {
+  report = forecast.report
   var text: Text = headline(report.happening)
   if report.picked > 0 { text.add(" · pick {report.picked}") }
   if report.lost.size > 0 { text.add(" · {report.lost.size} to the ants") }
+  if forecast.is_dead_end { text.add(" · dead end") }
   text
 }
 

@@ -201,6 +201,20 @@ test "a bridge doesn't lead onto a stem that would fold" {
   expect game.crossing() is none
 }
 
+test "a bridge is a dead end if its neighbor would fold, or if it takes his last jump" {
+  (thickness, hops, is_dead_end) = each((5, 28, false), (2, 0, true), (5, 29, true))
+  var game = Game(Meadow([(400, 340, 3, 0), (580, 340, thickness, 0)], [(30, 230)], [], 1000))
+  for _ in 0..hops {
+    game.leap(Aim { heading: 0, push: 20 })
+    _ = play_out(edit game)
+  }
+
+  expect Forecast(game.journey, to_first_stem).is_dead_end == is_dead_end
+  game.leap(to_first_stem)
+  expect play_out(edit game).map(report => report.happening) == [:landed(:bridges)]
+  expect (game.crossing() is none) == is_dead_end
+}
+
 test "winter comes after the last jump, which can still take him home" {
   (heading, gets_home) = each((0, false), (45, true))
   var game = Game(Meadow([], [], [], 600))
@@ -243,9 +257,11 @@ test "in any meadow, a leap does what was forecast" (
 
     // Most of these headings are forward, so that he gets somewhere.
     aim = Aim { heading: Int(turn) % 80 - 20, push }
-    expected = Forecast(game.journey, aim).report
+    expected = Forecast(game.journey, aim)
     game.leap(aim)
-    expect play_out(edit game).first() == expected
+    expect play_out(edit game).first() == expected.report
+    is_bridge = expected.report.happening == :landed(:bridges)
+    expect expected.is_dead_end == (is_bridge and game.crossing() is none)
     if drops { _ = game.drop_seed() } else { game.cross() }
     _ = play_out(edit game)
     if game.journey.perch is :stem(grip) { expect not game.journey.folded.has(grip.stem.id) }

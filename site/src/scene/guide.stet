@@ -1,4 +1,5 @@
 // The dotted arc of the leap that he's aiming, for as far as he can see.
+import ../rules/forecast { Forecast }
 import ../rules/journey { Report }
 import ../rules/point { Point }
 import ../words
@@ -16,13 +17,14 @@ pub view Guide(glimpse: Glimpse, frame: Frame) {
       if forecast.course.landing is :stem(grip) {
         <path class="ghost" d={paths.line(grip.stem.shape(), 0.0, grip.share())}/>
       }
-      <Marker at={forecast.course.arc.at(1.0)} report={forecast.report} frame={frame}/>
+      <Marker forecast={forecast} frame={frame}/>
     }
   </g>
 }
 
-view Marker(at: Point, report: Report, frame: Frame) {
-  label = words.outlook(report)
+view Marker(forecast: Forecast, frame: Frame) {
+  at = forecast.course.arc.at(1.0)
+  label = words.outlook(forecast)
 
   // The label is sized in pixels, so that it can be read on any screen.
   half = F64(label.char_count()) * 3.9 + 12.0
@@ -36,7 +38,7 @@ view Marker(at: Point, report: Report, frame: Frame) {
     Point { ..above, y: min(above.y, at.y - clearance) }
   }
 
-  <g class="marker {tone(report)}">
+  <g class="marker {tone(forecast.report)}">
     <circle class="ring" cx={at.x} cy={-at.y} r={ring_radius}/>
     <g transform="translate({paths.xy(corner)}) scale({1.0 / frame.scale})">
       <rect x={-half} y="-14" width={2.0 * half} height="28" rx="14"/>
