@@ -26,6 +26,6 @@ view Page() {
     </header>
     if play.news.is_empty() and play.is_aiming { <Legend/> }
     <Controls/>
-    if play.current.phase is :over { <Ending/> }
+    if play.is_over { <Ending/> }
   </main>
 }

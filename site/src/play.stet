@@ -32,6 +32,7 @@ pub live trip = @current.journey
 pub live load = @trip.load()
 pub live is_aiming = @current.phase is :aiming
 pub live is_flying = @current.phase is :flying(_, _)
+pub live is_over = @current.phase is :over
 pub live outlook = if @is_aiming { some(Forecast(@trip, @aim)) } else { none }
 pub live is_late = @is_aiming and @trip.is_late()
 pub live can_stay = @current.can_stay()

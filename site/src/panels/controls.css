@@ -39,11 +39,11 @@ button:enabled:hover { filter: brightness(1.07) }
 .leap { min-width: 7rem; background: var(--gold); color: #3a2606; font-weight: 700 }
 .cross:enabled { background: var(--bridges); color: #06283a }
 
-/* Staying takes the place of two moves that are no use at home, so Leap stays under the pointer. */
+/* At home and at the end, one button covers two that are no use there, so that Leap doesn't move. */
 .cross { grid-area: 1 / 2 }
 .drop { grid-area: 1 / 3 }
-.stay { grid-area: 1 / 2 / auto / span 2; background: var(--cream); color: #33290f; font-weight: 700 }
-.at-home .cross, .at-home .drop { visibility: hidden }
+.instead { grid-area: 1 / 2 / 2 / 4; background: var(--cream); color: #33290f; font-weight: 700 }
+.buttons:has(.instead) :is(.cross, .drop) { visibility: hidden }
 
 @media (max-width: 720px) {
   p { font-size: 1rem }

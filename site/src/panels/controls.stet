@@ -3,6 +3,7 @@ import ../keys
 import ../play
 import ../rules/flight { Aim, least_push, widest_heading }
 import ../words
+import ./ending
 
 pub view Controls() {
   <footer>
@@ -18,7 +19,7 @@ pub view Controls() {
     </p>
     <div class="moves">
       <Sliders/>
-      <div class="buttons" class.at-home={play.can_stay} on.mousedown={keys.leave_focus(event)}>
+      <div class="buttons" on.mousedown={keys.leave_focus(event)}>
         <button class="leap" disabled={not play.is_aiming} on.click={play.leap()}>
           if play.current.phase is :settling { "Settling…" } else { "Leap" }
         </button>
@@ -33,7 +34,10 @@ pub view Controls() {
           "Drop a seed"
         </button>
         if play.can_stay {
-          <button class="stay" on.click={play.stay()}>"Stay for winter"</button>
+          <button class="instead" on.click={play.stay()}>"Stay for winter"</button>
+        }
+        if ending.has_appeared {
+          <button class="instead" on.click={ending.show()}>"Show the ending"</button>
         }
       </div>
     </div>

@@ -3,19 +3,30 @@ import ../play
 import ../words
 import ./stars { Stars }
 
+type Showing = not_yet | open | closed
+
+var showing = Showing.not_yet
+
+// This stays true once the ending is open again, so that the focus can go back to its button.
+pub live has_appeared = play.is_over and @showing != :not_yet
+
+pub fn show() { @showing = :open }
+
+// The last landing gets a moment to itself before anything covers it.
+task appear {
+  restart on play.is_over
+
+  @showing = :not_yet
+  if not play.is_over { return }
+  await sleep(700ms)
+  show()
+}
+
 pub view Ending() {
-  var is_open = false
-
-  // The last landing gets a moment to itself before anything covers it.
-  task appear {
-    await sleep(700ms)
-    @is_open = true
-  }
-
   stars = play.level.stars(play.current.score()?.seeds else 0)
 
-  if @is_open {
-    <dialog.Dialog class="ending" aria-label="The journey is over" on.close={@is_open = false}>
+  if @showing == :open {
+    <dialog.Dialog class="ending" aria-label="The journey is over" on.close={@showing = :closed}>
       <Stars earned={stars}/>
       <h2>{words.verdict(play.level, play.trip)}</h2>
       <p>{words.summary(play.level, play.trip)}</p>

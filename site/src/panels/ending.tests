@@ -76,4 +76,32 @@ test "caught out on a second trip, he earns nothing for what he had stored" {
   tab.press("escape")
   tab.press("s")
   expect best_harvests(tab) == []
+  tab.click("Show the ending")
+  expect ending(tab)[0] == "Winter came first"
+}
+
+test "once Escape has closed the ending, its button brings it back, until the next journey" {
+  set_time_limit(120s)
+  tab = open_game()
+  follow(tab, feast_route)
+  expect not tab.is_visible("Show the ending")
+  stay(tab)
+  told = ending(tab)
+  expect told.size == 2
+  tab.press("escape")
+  wait(2s)
+  expect ending(tab) == []
+  tab.click("Show the ending")
+  expect ending(tab) == told
+  tab.press("escape")
+  tab.press_in("Show the ending", each("enter", "space"))
+  expect ending(tab) == told
+  tab.press("escape")
+  expect tab.is_focused("Show the ending")
+  tab.press("enter")
+  tab.click("Try again")
+  wait(2s)
+  expect ending(tab) == [] and not tab.is_visible("Show the ending")
+  tab.press("space")
+  expect figures(tab) == "29 30 0/16 0 0"
 }
