@@ -203,6 +203,22 @@ test "the colors are explained until the first leap, and after that in the help"
   expect tab.count(css("dialog")) == 0
 }
 
+test "the help gives the rules of going back out" {
+  tab = open_game()
+  tab.click("How to play")
+  for rule in [
+    "A fourth star takes 22 in Dewdrop Bank, 20 in Puddle Hollow and 18 in Frost Edge.",
+    "Home stores your pack, which holds 16.",
+    "Only staying counts.",
+    "more than 200 mm away for each jump that you have beyond 2.",
+    "dead end",
+  ] {
+    expect tab.has_text(css("dialog"), rule)
+  }
+
+  expect tab.is_visible("Stay for winter")
+}
+
 test "the overview shows how far he's come, and which stems still have seeds" {
   tab = open_game()
   expect tab.count(css(".overview .ear")) == 11

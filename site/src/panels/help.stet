@@ -2,8 +2,15 @@ import widgets/dialog
 import widgets/shortcuts
 import ../keys
 import ../rules/flight { clearing_time }
-import ../rules/journey { jumps_before_winter }
-import ../rules/levels { star_seeds }
+import ../rules/journey { jumps_before_winter, spare_jumps, usual_jump }
+import ../rules/levels { Level, star_seeds }
+import ../rules/strength { full_pack }
+
+fn bumper_crops() -> Text {
+  each_meadow = Level.all.map(level => "{level.bumper_crop} in {level.title}")
+  last = each_meadow.size - 1
+  "{each_meadow[..last].join(", ")} and {each_meadow[last]}"
+}
 
 pub view Help(on.close) {
   <dialog.Dialog class="help" aria-label="How to play" on.close={on.close()}>
@@ -11,7 +18,8 @@ pub view Help(on.close) {
     <p>
       "Now winter is {jumps_before_winter} jumps away, and home is across the meadow. "
       "Store {star_seeds[0]} seeds to last until spring, {star_seeds[1]} to be snug, "
-      "or {star_seeds[2]} for a feast. Press anywhere, pull back, and let go to leap."
+      "or {star_seeds[2]} for a feast. A fourth star takes {bumper_crops()}. "
+      "Press anywhere, pull back, and let go to leap."
     </p>
     <div class="sides">
       <ul>
@@ -22,7 +30,8 @@ pub view Help(on.close) {
         <li class="blue">
           <b>"Blue bows into a bridge. "</b>
           "If it touches a stem that will bear you, cross for free. You pick its seeds as you go, "
-          "until your pack is full or one more would fold the bridge or your new perch."
+          "until your pack is full or one more would fold the bridge or your new perch. "
+          "The label says “dead end” if there will be no crossing."
         </li>
         <li class="red">
           <b>"Dotted red folds. "</b>
@@ -37,7 +46,21 @@ pub view Help(on.close) {
       <shortcuts.Sheet class="wide-only" commands={keys.commands}/>
     </div>
     <p>
+      <b>"Home stores your pack, "</b>
+      "which holds {full_pack}. Then leap out for more, into the meadow as you left it, or stay for "
+      "winter, which is free. You stay without being asked if you get home with fewer than two jumps, "
+      "or with no seed left on any stem."
+    </p>
+    <p>
+      <b>"Only staying counts. "</b>
+      "If your last jump ends anywhere else, or you give up, you earn nothing, whatever you've stored. "
+      "“Time to head home” means that the door is more than {usual_jump} mm away for each jump that you "
+      "have beyond {spare_jumps}. It's a rule of thumb, and promises nothing. "
+      "Your best harvest is the one with the most seeds, and then the fewest jumps."
+    </p>
+    <p>
       "While you aim, the view makes room for as much of the leap as you can see. "
+      "Once you've been home, it looks the way that you aim. "
       "Choosing a meadow after your first leap asks before it ends your journey. A reload just ends it."
     </p>
     <button class="primary" on.click={on.close()}>"Back to the meadow"</button>

@@ -9,8 +9,8 @@ pub const jumps_before_winter = 30
 const reach = 38
 
 // By a rule of thumb, he covers this many millimeters a jump, and should keep two jumps to spare.
-const usual_jump = 200
-const spare_jumps = 2
+pub const usual_jump = 200
+pub const spare_jumps = 2
 
 pub type Perch = ground(x: F64) | stem(Grip) | air | home
 pub type Happening = landed(Response) | grounded(Ground) | crossed | dropped
