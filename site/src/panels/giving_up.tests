@@ -246,3 +246,19 @@ test "a double click on any part of a meadow's button doesn't give up the journe
     }
   }
 }
+
+test "nor does a double click on just the spot where the button that agrees will appear" {
+  tab = under_way(:aiming)
+  tab.resize(390, 800)
+  choose(tab, "Puddle Hollow")
+  wait(1s)
+  danger = tab.bounding_box(agree)
+  tab.press("escape")
+  tab.click("Meadows")
+  wait(1s)
+  choice = tab.bounding_box("Start Puddle Hollow")
+  (x, y) = (danger.x + danger.width / 2.0 - choice.x, danger.y + danger.height / 2.0 - choice.y)
+  tab.point_at("Start Puddle Hollow", x, y)
+  tab.double_click("Start Puddle Hollow")
+  expect figures(tab) == "29 27 3/16 0 0" and tab.is_visible(agree)
+}

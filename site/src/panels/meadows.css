@@ -13,7 +13,7 @@
 .choice:hover { background: white }
 b { font: 700 1.15rem var(--font-heading) }
 small { display: block }
-.best { max-width: 5.5rem; text-align: center }
+.best { max-width: 5.5rem; text-align: center; text-wrap: balance }
 
 .swatch {
   width: 58px;
@@ -22,4 +22,11 @@ small { display: block }
   background:
     radial-gradient(circle at 68% 30%, var(--sun) 8px, transparent 9px),
     linear-gradient(var(--sky-top), var(--sky-low) 62%, var(--near-grass) 62% 80%, var(--turf) 80%);
+}
+
+/* An upright phone has no room for a third column. */
+@media (max-width: 440px) {
+  .choice { grid-template-columns: auto 1fr; row-gap: 6px }
+  .swatch { grid-row: span 2 }
+  .best { max-width: none; text-align: start }
 }

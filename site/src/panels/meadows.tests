@@ -1,6 +1,6 @@
 import test_tabs { css, wait }
 import ../player {
-  feast_route, figures, follow, hungry_route, jump, open_game, shown_aim, status, stay,
+  feast_route, figures, follow, hungry_route, jump, open_game, screens, shown_aim, status, stay,
 }
 
 with test_tabs
@@ -81,4 +81,18 @@ test "changing meadow in the middle of a leap starts afresh, with less to see by
   wait(4s)
   expect figures(tab) == "30 20 0/16 0 0"
   expect tab.count(css(".dot")) == 7 and tab.count(css(".marker")) == 0
+}
+
+test "on any screen, a meadow's button has room for its best harvest" {
+  set_time_limit(120s)
+  tab = open_game()
+  tab.store(:local, "harvests", `{"best":{"morning":{"seeds":22,"jumps":20}}}`)
+  tab.click("Meadows")
+  for (width, height) in screens {
+    tab.resize(width, height)
+    (choice, best) =
+      (tab.bounding_box(css(".choice.morning")), tab.bounding_box(css(".choice.morning .best")))
+    expect best.x + best.width <= choice.x + choice.width - 10.0
+    expect choice.x + choice.width <= F64(width) and not tab.overflows_horizontally(css(".choice"))
+  }
 }

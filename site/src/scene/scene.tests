@@ -1,5 +1,7 @@
 import test_tabs { BoundingBox, BrowserTab, css, wait }
-import ../player { aim_at, feast_route, follow, hungry_route, jump, open_game, screens, shown_aim }
+import ../player {
+  aim_at, feast_route, follow, hop, hungry_route, jump, open_game, screens, shown_aim, status, stay,
+}
 
 with test_tabs
 
@@ -38,13 +40,7 @@ test "on any screen, every stem stands clear between the figures and the control
   }
 }
 
-test "on any screen, every control is whole and has its place to itself" {
-  set_time_limit(120s)
-  tab = open_game()
-
-  // On a stem, the sliders' labels are at their longest.
-  jump(tab, 30, 88)
-  aim_at(tab, -135, 100)
+fn expect_controls_to_fit(tab: BrowserTab) {
   for (width, height) in screens {
     tab.resize(width, height)
     wait(100ms)
@@ -53,7 +49,44 @@ test "on any screen, every control is whole and has its place to itself" {
       expect part.x >= 0.0 and part.x + part.width <= F64(width) and bottom(part) <= F64(height)
       expect not parts[..index].any(other => other.overlaps(part))
     }
+
+    expect not tab.overflows_horizontally(css("footer button"))
+    expect box(tab, ".soil").y <= box(tab, "footer").y
   }
+}
+
+test "on any screen, every control is whole and has its place to itself" {
+  set_time_limit(120s)
+  tab = open_game()
+
+  // On a stem, the sliders' labels are at their longest.
+  jump(tab, 30, 88)
+  aim_at(tab, -135, 100)
+  expect_controls_to_fit(tab)
+}
+
+test "on any screen, the controls fit at home and after the ending, and Leap hasn't moved" {
+  set_time_limit(120s)
+  tab = open_game()
+  leap = box(tab, ".leap")
+  follow(tab, hungry_route)
+  expect box(tab, ".leap") == leap and tab.is_visible("Stay for winter")
+  expect_controls_to_fit(tab)
+  stay(tab)
+  tab.press("escape")
+  expect tab.is_visible("Show the ending")
+  expect_controls_to_fit(tab)
+}
+
+test "on any screen, long news stays on the soil, even with the warning" {
+  set_time_limit(120s)
+  tab = open_game()
+  hop(tab, 14)
+  follow(tab, [(10, 100), (15, 100)])
+  expect status(tab)
+    == "The stem bows into a bridge. You pick 2 seeds. One more seed would fold your perch. "
+      + "You can cross from here. Time to head home."
+  expect_controls_to_fit(tab)
 }
 
 test "on any screen, the forecast is clear of the figures, however high he'll land" {
