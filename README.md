@@ -94,7 +94,8 @@ from three fifths of that limit, and shakes below that.
 
 - Proved: each seed starts on just one stem, and the four counts always add up to the seeds that
   the meadow began with. No move or frame changes a fallen or stored seed. He carries at most
-  sixteen. Nothing is stored until he's home, and then just what he carried.
+  sixteen. What's stored starts at none, never shrinks, and grows only as he gets home, by just
+  what he carried there. So no seed is stored twice.
 - Proved of each move: a landing touches only the seeds that hang on that stem, and a crossing only
   those on the bridge. A fold or a shake leaves none hanging, and no other landing on a stem, nor a
   crossing, loses any. On a stem that holds, he picks just those within 38 mm, and on a crossing all
@@ -104,13 +105,30 @@ from three fifths of that limit, and shakes below that.
   crossing, it says that he had to leave a seed exactly when he did, and gives the first of those
   reasons that holds.
 - Only tested: that the game makes the right one of those moves, and just once, the order in which
-  he picks, which kind of ground he hits, the figures, words and seeds that the page shows, and that
-  only seeds brought home earn stars, or count toward that meadow's best harvest.
+  he picks, which kind of ground he hits, and the figures, words and seeds that the page shows.
+
+**A journey earns stars or a best harvest only when he stays at home.**
+
+- Proved: a journey has a score exactly when it has ended with him at home, and the score is what's
+  stored and the jumps spent. Staying by choice works exactly when he's ready to aim at home, and
+  moves no seed and costs no jump. He's made to stay only with fewer than two jumps or no seed on
+  any stem, and then he's never ready to aim at home. Away from home, a journey ends only with no
+  jumps left. Nothing changes it once it has ended. The stars for a number of seeds, and how many
+  more the next takes, follow the numbers above.
+- Only tested: that the page gives stars and best harvests for that score alone, and so none for
+  giving up, a reload or being caught out.
+
+**A best harvest never gets worse.**
+
+- Proved: of two harvests, the one that's chosen is at least as good as both.
+- Only tested: that the browser keeps that one, for the right meadow, with two tabs open, and beside
+  a harvest from before jumps were kept. Two tabs that stay within a few milliseconds of each other
+  could lose one harvest, since a browser has no lock on its storage.
 
 **Aiming begins only after the perch has settled.**
 
-- Proved: the game is never ready to aim while his stem counts as swaying, while he's in the air or
-  at home, or with no jumps left. After any landing, crossing or drop that leaves him on a stem, it
+- Proved: the game is never ready to aim while his stem counts as swaying, while he's in the air,
+  or with no jumps left. After any landing, crossing or drop that leaves him on a stem, it
   counts as swaying, and he waits only as long as it does. A leap, a crossing or a drop does nothing
   unless the game is ready to aim. A leap then costs exactly one jump, and nothing else costs any.
 - Only tested: that a stem really moves, counts as swaying until it's still, and does come to rest,
@@ -120,16 +138,18 @@ from three fifths of that limit, and shakes below that.
 only tested, on generated keys and clicks at each stage of a journey, and on double clicks.
 
 **He and all of the guide come onto the screen, clear of the figures and the controls.** This is
-only tested, on fifteen sizes of screen: in Chromium from four places, and by the camera's own sums
-for generated perches and aims. It's also tested that the label stays off the ring, though it can
-lie over a few dots, and that the view moves smoothly, leaves a held pull's aim alone, and makes no
-room for a leap that fits or for the hidden part of one.
+only tested, on fifteen sizes of screen: in Chromium from six places, and by the camera's own sums
+for generated perches and aims, looking either way. It's also tested that the label stays off the
+ring, though it can lie over a few dots, and that the view moves smoothly, leaves a held pull's aim
+alone, and makes no room for a leap that fits or for the hidden part of one.
 
 It's also tested, by a search, that a full pack can be brought home in each meadow without crossing,
-and on generated moves, that a leap does what its forecast said. On fifteen sizes of screen, from
-320 pixels up, it's tested that the figures hide no stem, and that the controls fit. That only the
-mouse's main button starts a pull was tried by hand. How the falling seeds, ants and snow move was
-checked only by eye, and nobody has listened to the sounds.
+by a route in each that its fourth star can be earned, and on generated moves, that a leap does what
+its forecast said, dead ends included. The warning that he's late and the turning of the view are
+only tested. On fifteen sizes of screen, from 320 pixels up, it's tested that the figures hide no
+stem, and that the controls fit. That only the mouse's main button starts a pull was tried by hand.
+How the falling seeds, ants and snow move was checked only by eye, and nobody has listened to the
+sounds.
 
 ## The code
 

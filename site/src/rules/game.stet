@@ -161,7 +161,7 @@ pub fn Game.crossing(self) -> Crossing? {
 
 pub fn Game.cross(edit self) {
   claim identical(@journey, old @journey)
-  claim if old @phase is not :aiming { identical(self, old self) }
+  claim if old @phase is not :aiming { identical(self, old self) } else { @phase is not :over }
 
   if @crossing() is some(crossing) { @phase = :crossing(crossing, 0.0) }
 }
@@ -169,7 +169,7 @@ pub fn Game.cross(edit self) {
 pub fn Game.drop_seed(edit self) -> Report? {
   claim @journey.jumps_left == old @journey.jumps_left
   claim keeps_spent_seeds(old @journey.harvest.places, @journey.harvest.places)
-  claim @journey.stored() == old @journey.stored()
+  claim @journey.stored() == old @journey.stored() and (@phase is :over) == (old @phase is :over)
   claim (result is not none) == (old @phase is :aiming and old @journey.load() > 0)
   claim if result is none { identical(self, old self) } else { @has_stirred_his_perch() }
 
