@@ -65,8 +65,28 @@ kept shows none, until one at least as large replaces it.
 under way, choosing any meadow first asks whether to give it up, which earns nothing, even at the
 door. The question says how many seeds are stored, if any. Enter and Escape keep the journey, and no
 game key acts while the question is open. A leap that's in the air still lands, and if that ends the
-journey, the question goes. The browser keeps each meadow's best harvest and whether the sound is
-on, but a reload ends a journey without asking.
+journey, the question goes.
+
+**What's kept.** The browser keeps each meadow's best harvest, whether the sound is on, the meadow
+that he was last in, and a journey that's under way. A reload or a new tab goes on with that journey
+without asking, and he's ready to aim at once. The jumps left, every seed, the folded stems, the aim
+and the side that the view looks to are as they were. The news says "Welcome back." in place of the
+last move. With no journey under way, the page starts afresh in the last meadow, or in Dewdrop Bank
+on a first visit, and an ending isn't shown again.
+
+- A move counts from the moment that it's made. After a reload in the middle of a leap, a fall or a
+  crossing, he's where it would have left him. If that ends the journey, it earns what it would
+  have, and its ending is shown that once.
+- If what's kept can't be read, or is no journey that its meadow could hold, the page starts afresh
+  in Dewdrop Bank, and best harvests are untouched.
+- If the browser won't keep a move, the game plays on without a word. The page then removes what it
+  had kept of the journey and the meadow, so that a reload can't bring back an earlier state.
+
+**Tabs.** Each open tab plays on by itself, and the browser keeps just one journey: that of the tab
+where the player last made a move, changed the aim or started a meadow. So even aiming in a tab that
+has no journey under way replaces what another tab had kept, until that tab's next move or aim. And
+a journey that has ended in one tab can go on in another that has it open. Opening a tab, a key that
+does nothing, and the landing of an earlier leap don't count as moves.
 
 ## The rules, and how they're checked
 
