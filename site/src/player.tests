@@ -59,7 +59,7 @@ pub const screens = [
 pub fn best_harvests(tab: BrowserTab) -> List<Text> {
   tab.click("Meadows")
   shown = tab.texts(css(".best small"))
-  tab.click("Stay here")
+  tab.click("Back to the meadow")
   shown
 }
 

@@ -28,6 +28,6 @@ pub view Meadows(on.close) {
         </span>
       </button>
     }
-    <button on.click={on.close()}>"Stay here"</button>
+    <button on.click={on.close()}>"Back to the meadow"</button>
   </dialog.Dialog>
 }

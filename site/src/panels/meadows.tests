@@ -56,7 +56,7 @@ test "looking at the meadows leaves the journey alone" {
   jump(tab, 30, 88)
   tab.click("Meadows")
   tab.press("d")
-  tab.click("Stay here")
+  tab.click("Back to the meadow")
   wait(100ms)
   tab.press("space")
   expect figures(tab) == "28 27 3/16 0 0"
