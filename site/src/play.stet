@@ -1,33 +1,28 @@
 // The game that's being played, and the things that a player can do to it.
 import ./records
+import ./rules/gaze { Gaze }
 import ./rules/flight { Aim }
 import ./rules/forecast { Forecast }
 import ./rules/game { Game }
 import ./rules/journey { Report }
 import ./rules/levels { Level }
 import ./rules/point { Point }
-import ./rules/stem { Side }
 import ./sound
-
-const first_aim = Aim { heading: 30, push: 85 }
-const aim_from_home = Aim { heading: -30, push: 85 }
 
 pub data Spill { key seed: Int, from: Point }
 
 pub var level = Level.morning
 pub var current = Game(Level.morning.meadow())
-pub var aim = first_aim
+var gaze = Gaze()
 pub var news: List<Report> = []
 pub var spills: List<Spill> = []
-
-// The view looks to the right until he has been home, and from then on to the side that he aims at.
-pub var looking = Side.right
-var has_been_home = false
 
 // This meadow was chosen while a journey was under way, and waits for the player to agree.
 var next_level: Level? = none
 
 pub live field = @level.meadow()
+pub live aim = @gaze.aim
+pub live looking = @gaze.looking()
 pub live trip = @current.journey
 pub live load = @trip.load()
 pub live is_aiming = @current.phase is :aiming
@@ -77,10 +72,7 @@ fn note(outcome: Report?) {
     if origin is some(from) { @spills.push(Spill { seed, from }) }
   }
 
-  if report.happening == :grounded(:home) {
-    @has_been_home = true
-    set_aim(aim_from_home)
-  }
+  if report.happening == :grounded(:home) { @gaze = Gaze.from_home() }
 
   // A fold is over in a moment, so it stays in the news beside the fall that follows it.
   if @news.last()?.happening != :landed(:folds) { @news.clear() }
@@ -103,20 +95,13 @@ fn start(chosen: Level) {
   @next_level = none
   @level = chosen
   @current = Game(chosen.meadow())
-  @aim = first_aim
+  @gaze = Gaze()
   @news = []
   @spills = []
-  @looking = :right
-  @has_been_home = false
 }
 
 pub fn take_aim(wanted: Aim) {
-  if @is_aiming { set_aim(wanted) }
-}
-
-fn set_aim(wanted: Aim) {
-  @aim = wanted
-  if @has_been_home and wanted.heading != 0 { @looking = wanted.side() }
+  if @is_aiming { @gaze.point(wanted) }
 }
 
 pub fn leap() {
