@@ -63,6 +63,10 @@ fn has_ended(journey: Journey) -> Bool {
   journey.jumps_left < jumps_for_a_trip or journey.harvest.count(:on_stem) == 0
 }
 
+fn phase_at_rest(journey: Journey) -> Phase {
+  if has_ended(journey) { :over } else { :aiming }
+}
+
 spec fn has_another_trip(journey: Journey) -> Bool {
   journey.jumps_left >= 2 and journey.harvest.count(:on_stem) > 0
 }
@@ -219,13 +223,23 @@ pub fn Game.advance(edit self, seconds: F64) -> Report? {
       if elapsed + seconds >= crossing_seconds { return @step_off(crossing.onto) }
       @phase = :crossing(crossing, elapsed + seconds)
     }
-    :settling if is_settled(@journey, @sways) => {
-      @phase = if has_ended(@journey) { :over } else { :aiming }
-    }
+    :settling if is_settled(@journey, @sways) => @phase = phase_at_rest(@journey)
     else => {}
   }
 
   none
+}
+
+// Skips to the end of the move that he's making, if any, and leaves every stem at rest.
+pub fn Game.finish_move(edit self) {
+  claim @phase is :aiming | :over and @sways.size == 0
+
+  // A stem that folds sends him on a second flight, to the ground.
+  if copy @phase is :flying(course, _) { _ = @touch_down(course) }
+  if copy @phase is :flying(fall, _) { _ = @touch_down(fall) }
+  if copy @phase is :crossing(crossing, _) { _ = @step_off(crossing.onto) }
+  @sways.clear()
+  if @phase is :settling { @phase = phase_at_rest(@journey) }
 }
 
 fn Game.touch_down(edit self, course: Flight) -> Report {
