@@ -1,5 +1,6 @@
 // A whole flight is worked out at take-off. So the arc that's shown while aiming is the one that
 // he flies, however fast or slow the screen is.
+import json { Json }
 import ./journey { Journey }
 import ./point { Curve, Point }
 import ./stem { Grip, Side, Stem }
@@ -21,6 +22,7 @@ pub const least_push = 15
 pub type Heading = Int where -widest_heading <= it <= widest_heading
 pub type Push = Int where least_push <= it <= 100
 pub data Aim { heading: Heading, push: Push }
+Aim is Json
 
 pub type Landing = stem(Grip) | ground(x: F64)
 pub data Flight { arc: Curve, landing: Landing }

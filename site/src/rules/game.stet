@@ -6,7 +6,7 @@ import ./journey { Journey, Report, jumps_before_winter }
 import ./meadow { Meadow }
 import ./point { Curve }
 import ./score { Score }
-import ./stem { Grip, Stem }
+import ./stem { Grip, Side, Stem }
 import ./sway { Sway }
 
 const fold_angle = 1.8
@@ -23,9 +23,10 @@ pub type Phase =
 pub type Game {
   pub readonly journey: Journey,
   pub readonly phase: Phase = :aiming,
-  // These are by stem. Only a stem that's moving has a sway, and only a folded one has a kink.
+  // These are by stem. Only a stem that's moving has a sway, and only a folded one has a kink,
+  // which is to the side that it lies on.
   sways: Map<Int, Sway> = Map(),
-  kinks: Map<Int, F64> = Map(),
+  pub readonly kinks: Map<Int, Side> = Map(),
 }
   // He aims only from a perch that has settled, and only before winter.
   claim if @phase is :aiming and @journey.perch is :stem(grip) { not @sways.has(grip.stem.id) }
@@ -87,6 +88,13 @@ spec fn Game.has_stirred_his_perch(self) -> Bool {
 
 pub fn Game.new(meadow: Meadow) -> Game { Game { journey: Journey(meadow) } }
 
+// This takes a journey up between moves, with every stem at rest.
+pub fn Game.resume(journey: Journey, kinks: Map<Int, Side>) -> Game {
+  proved require journey.perch is not :air and kinks.keys() == journey.folded
+
+  Game { journey, phase: phase_at_rest(journey), kinks }
+}
+
 pub fn Game.is_still(self) -> Bool { @phase is :aiming | :over and @sways.size == 0 }
 
 // A journey is under way from its first leap until it's over.
@@ -112,7 +120,7 @@ fn resting_bend(journey: Journey, id: Int) -> F64 {
 // This is a stem's bend and kink at this instant.
 pub fn Game.posture(self, id: Int) -> (F64, F64) {
   offset = @sways.get(id)?.offset else 0.0
-  if @kinks.get(id) is some(kink) { return (0.0, kink + offset) }
+  if @kinks.get(id) is some(side) { return (0.0, side.sign * fold_angle + offset) }
   (resting_bend(@journey, id) + offset, 0.0)
 }
 
@@ -268,7 +276,7 @@ fn Game.catch_hold(edit self, grip: Grip) -> Report {
   (id, sign) = (grip.stem.id, grip.side.sign)
   report = @journey.land(grip)
   if @journey.perch is :air {
-    @kinks[id] = sign * fold_angle
+    @kinks[id] = grip.side
     jolt(edit @sways, id, -sign * fold_angle, 0.0)
     @phase = :flying(flight.tumble(@journey, grip), 0.0)
   } else {

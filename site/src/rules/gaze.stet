@@ -1,4 +1,5 @@
 // His aim, and the side that the view looks to, which follows it.
+import json { Json }
 import ./flight { Aim }
 import ./stem { Side }
 
@@ -7,6 +8,7 @@ const aim_from_home = Aim { heading: -30, push: 85 }
 
 // The view isn't turned until he has been home, and from then on it turns to the side he aims at.
 pub data Gaze { aim: Aim, turned_to: Side? }
+Gaze is Json
 
 pub fn Gaze.new() -> Gaze { Gaze { aim: first_aim, turned_to: none } }
 

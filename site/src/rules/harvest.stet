@@ -1,7 +1,9 @@
 // The ledger of seeds. A seed is its index, and every total is counted from this one list.
+import json { Json }
 import ./strength { Load, full_pack }
 
 pub type Place = on_stem | carried | fallen | stored
+Place is Json
 
 pub type Harvest { pub readonly places: List<Place> }
   claim @places.count(place => place == :carried) <= 16
@@ -10,6 +12,12 @@ pub fn Harvest.new(seeds: Size) -> Harvest {
   claim result.places.size == seeds and result.count(:on_stem) == seeds
 
   Harvest { places: List.filled(seeds, Place.on_stem) }
+}
+
+// There's none if the pack couldn't hold all that's carried.
+pub fn Harvest.of(places: List<Place>) -> Harvest? {
+  if places.count(place => place == :carried) > full_pack { return none }
+  Harvest { places }
 }
 
 pub fn Harvest.count(self, wanted: Place) -> Int { @places.count(place => place == wanted) }

@@ -63,6 +63,32 @@ pub fn Journey.new(meadow: Meadow) -> Journey {
   Journey { meadow, harvest: Harvest(meadow.seed_count) }
 }
 
+// This puts a journey together from its parts. There's none if they break a rule of the game.
+pub fn Journey.of(
+  meadow: Meadow,
+  harvest: Harvest,
+  perch: Perch,
+  folded: List<Int>,
+  jumps_left: Int,
+) -> Journey? {
+  proved require if perch is :stem(grip) { meadow.grows(grip.stem) }
+
+  if not (0 <= jumps_left <= jumps_before_winter) { return none }
+  if harvest.places.size != meadow.seed_count { return none }
+  for id in folded {
+    stem = try meadow.stems.get(id)
+    if stem.seeds.any(seed => harvest.places.get(seed) == :on_stem) { return none }
+  }
+
+  can_be_there = match perch {
+    :stem(grip) => grip.holds(harvest.load()) and not folded.has(grip.stem.id)
+    :home => harvest.load() == 0
+    :ground(_) | :air => true
+  }
+
+  if can_be_there { Journey { meadow, harvest, perch, folded, jumps_left } } else { none }
+}
+
 pub spec fn Journey.is_standing(self, stem: Stem) -> Bool {
   @meadow.grows(stem) and not @folded.has(stem.id)
 }

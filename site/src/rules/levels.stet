@@ -1,4 +1,5 @@
 // The three meadows, and how a harvest is judged.
+import json { Json }
 import ./meadow { Meadow }
 import ./strength { full_pack }
 
@@ -9,6 +10,8 @@ pub table Level | title: Str      | sight: F64 | bumper_crop: Int | weather: Str
   evening       | "Puddle Hollow" | 0.45       | 20               | "A low sun and wide water. Long leaps end out of sight."
   night         | "Frost Edge"    | 0.25       | 18               | "Moonlight, frail stems and few seeds to spare."
 }
+
+Level is Json
 
 // In any meadow, he gets a star for storing each of these. The first is enough to last the winter.
 pub const star_seeds = [8, 12, full_pack]

@@ -1,4 +1,5 @@
 // The shape of a grass stem.
+import json { Json }
 import ./point { Curve, Point }
 import ./strength { Height, Load, Response, Thickness }
 
@@ -10,6 +11,8 @@ pub table Side | sign: F64 {
   left         | -1.0
   right        | 1.0
 }
+
+Side is Json
 
 pub data Stem {
   key id: Int,

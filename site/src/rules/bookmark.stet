@@ -1,0 +1,84 @@
+// What's written down so that a later visit can take the game up where it was left.
+import json { Json }
+import ./game { Game }
+import ./gaze { Gaze }
+import ./harvest { Harvest, Place }
+import ./journey { Journey, Perch, jumps_before_winter }
+import ./levels { Level }
+import ./meadow { Meadow }
+import ./stem { Grip, Side }
+import ./strength { Height }
+
+// This is a meadow, and the game that's being played in it.
+pub data Visit { level: Level, game: Game, gaze: Gaze }
+
+pub fn Visit.new(level: Level) -> Visit {
+  Visit { level, game: Game(level.meadow()), gaze: Gaze() }
+}
+
+// There's a snapshot only if a journey was under way.
+pub data Bookmark { level: Level, snapshot: Snapshot? = none }
+Bookmark is Json
+
+// This is a journey between moves. The folds are by stem, and say which side it lies on.
+pub data Snapshot {
+  footing: Footing,
+  seeds: List<Place>,
+  folds: Map<Int, Side>,
+  jumps_left: Int,
+  gaze: Gaze,
+}
+
+Snapshot is Json
+
+pub type Footing = ground(x: F64) | stem(id: Int, height: Height, side: Side) | home
+Footing is Json
+
+pub fn Bookmark.new(visit: Visit) -> Bookmark {
+  if not visit.game.is_under_way() { return Bookmark { level: visit.level } }
+  Bookmark { level: visit.level, snapshot: Snapshot(visit.game, visit.gaze) }
+}
+
+// A move that he's in the middle of is written down as finished, so a reload can't take it back.
+pub fn Snapshot.new(take game: Game, gaze: Gaze) -> Snapshot {
+  was_flying = game.phase is :flying(_, _)
+  game.finish_move()
+  footing: Footing = match game.journey.perch {
+    :ground(x) => :ground(x)
+    :stem(grip) => :stem(grip.stem.id, grip.height, grip.side)
+    :home => :home
+    :air => panic("his move has finished in the air")
+  }
+
+  Snapshot {
+    footing,
+    seeds: game.journey.harvest.places,
+    folds: game.kinks,
+    jumps_left: game.journey.jumps_left,
+    gaze: if was_flying and footing is :home { Gaze.from_home() } else { gaze },
+  }
+}
+
+// There's none if the snapshot couldn't be of a journey in its meadow.
+pub fn Bookmark.open(self) -> Visit? {
+  snapshot = @snapshot else return Visit(@level)
+  if snapshot.jumps_left == jumps_before_winter { return none }
+  Visit { level: @level, game: try snapshot.game_in(@level.meadow()), gaze: snapshot.gaze }
+}
+
+fn Snapshot.game_in(self, meadow: Meadow) -> Game? {
+  perch = try @footing.perch_in(meadow)
+  journey = try Journey.of(meadow, try Harvest.of(@seeds), perch, @folds.keys(), @jumps_left)
+  Game.resume(journey, @folds)
+}
+
+fn Footing.perch_in(self, meadow: Meadow) -> Perch? {
+  match self {
+    :ground(x) => if 0.0 <= x <= meadow.door_x() { Perch.ground(x) } else { none }
+    :stem(id, height, side) => {
+      stem = try meadow.stems.get(id)
+      if height <= stem.length { Perch.stem(Grip { stem, height, side }) } else { none }
+    }
+    :home => Perch.home
+  }
+}
