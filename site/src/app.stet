@@ -24,7 +24,7 @@ view Page() {
       <div class="board"><Tally/><Overview/></div>
       <Tools/>
     </header>
-    if play.news.is_empty() and play.is_aiming { <Legend/> }
+    if play.is_aiming and not play.current.has_begun() { <Legend/> }
     <Controls/>
     if play.is_over { <Ending/> }
   </main>

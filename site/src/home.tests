@@ -81,8 +81,9 @@ test "an S that's held from before he gets home doesn't make him stay" {
 test "a reload at the door earns nothing" {
   tab = open_game()
   follow(tab, hungry_route)
+  before = figures(tab)
   tab.reload()
-  expect figures(tab) == "30 30 0/16 0 0" and best_harvests(tab) == []
+  expect figures(tab) == before and best_harvests(tab) == []
 }
 
 test "he's warned while he's late, and stays unasked with one jump left, but not with two" {

@@ -27,15 +27,16 @@ test "the arrow keys aim after a leap that was made from a slider" {
 }
 
 // He has three seeds and a bridge to cross, so every control is enabled.
-fn on_a_bridge() -> BrowserTab {
-  tab = open_game()
+fn on_a_bridge(browser: Str = "tab") -> BrowserTab {
+  tab = open_game(browser: browser)
   jump(tab, 30, 88)
   jump(tab, 40, 66)
   tab
 }
 
 fn outcome(button: Str, key: Str) -> (Text, Text?) {
-  tab = on_a_bridge()
+  // Each key has a browser to itself, or the second would go on with the first one's journey.
+  tab = on_a_bridge(browser: key)
   tab.press_in(button, key)
   wait(4s)
   seen = (tab.screen(), tab.stored(:local, "sound"))

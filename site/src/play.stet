@@ -1,5 +1,7 @@
 // The game that's being played, and the things that a player can do to it.
+import ./keeping
 import ./records
+import ./rules/bookmark { Visit }
 import ./rules/gaze { Gaze }
 import ./rules/flight { Aim }
 import ./rules/forecast { Forecast }
@@ -11,10 +13,16 @@ import ./sound
 
 pub data Spill { key seed: Int, from: Point }
 
-pub var level = Level.morning
-pub var current = Game(Level.morning.meadow())
-var gaze = Gaze()
+// This is read just once, so that each tab plays on by itself.
+var opened = keeping.last_visit()
+
+pub var level = @opened.level
+pub var current = @opened.game
+var gaze = @opened.gaze
 pub var news: List<Report> = []
+
+// A journey that was kept has no news of its last move, so he's welcomed back until the next.
+pub var is_back = @opened.game.has_begun()
 pub var spills: List<Spill> = []
 
 // This meadow was chosen while a journey was under way, and waits for the player to agree.
@@ -77,6 +85,7 @@ fn note(outcome: Report?) {
   // A fold is over in a moment, so it stays in the news beside the fall that follows it.
   if @news.last()?.happening != :landed(:folds) { @news.clear() }
   @news.push(report)
+  @is_back = false
   sound.announce(report, @load)
 }
 
@@ -97,23 +106,43 @@ fn start(chosen: Level) {
   @current = Game(chosen.meadow())
   @gaze = Gaze()
   @news = []
+  @is_back = false
   @spills = []
+  keep()
 }
 
+// Only what the player does is kept, as it's done. So a tab that's left alone never takes the place
+// of another, even if a leap lands there later.
+fn keep() { keeping.keep(Visit { level: @level, game: @current, gaze: @gaze }) }
+
 pub fn take_aim(wanted: Aim) {
-  if @is_aiming { @gaze.point(wanted) }
+  if not @is_aiming or wanted == @aim { return }
+  @gaze.point(wanted)
+  keep()
 }
 
 pub fn leap() {
-  if @is_aiming { sound.leap() }
+  if not @is_aiming { return }
+  sound.leap()
   @current.leap(@aim)
+  keep()
 }
 
 pub fn stay() {
+  if not @can_stay { return }
   @current.stay()
   enter_score()
+  keep()
 }
 
-pub fn cross() { @current.cross() }
+pub fn cross() {
+  if @crossing is none { return }
+  @current.cross()
+  keep()
+}
 
-pub fn drop_seed() { note(@current.drop_seed()) }
+pub fn drop_seed() {
+  report = @current.drop_seed() else return
+  note(report)
+  keep()
+}

@@ -1,8 +1,8 @@
 // These steps are shared by the page tests.
 import test_tabs { BrowserTab, css, open_tab, wait }
 
-pub fn open_game() -> BrowserTab {
-  tab = open_tab("/")
+pub fn open_game(browser: Str = "tab") -> BrowserTab {
+  tab = open_tab("/", browser: browser)
   tab.set_frame_rate(20)
 
   // Sound needs a real browser, which is much slower, so only its own test has it on.
@@ -61,6 +61,11 @@ pub fn best_harvests(tab: BrowserTab) -> List<Text> {
   shown = tab.texts(css(".best small"))
   tab.click("Back to the meadow")
   shown
+}
+
+pub fn choose(tab: BrowserTab, title: Str) {
+  tab.click("Meadows")
+  tab.click("Start {title}")
 }
 
 pub fn hop(tab: BrowserTab, times: Int) {

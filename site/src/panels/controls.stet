@@ -8,7 +8,9 @@ import ./ending
 pub view Controls() {
   <footer>
     <p role="status">
-      if play.news.is_empty() {
+      if play.is_back {
+        "Welcome back."
+      } else if play.news.is_empty() {
         "Press anywhere, pull back, and let go to leap. Land among the seeds to pick them."
       } else {
         {play.news.map(words.news).join(" ")}

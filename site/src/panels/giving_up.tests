@@ -1,6 +1,6 @@
 import test_tabs { BrowserTab, css, role, wait }
 import ../player {
-  aim_at, best_harvests, feast_route, figures, follow, hop, hungry_route, jump, open_game,
+  aim_at, best_harvests, choose, feast_route, figures, follow, hop, hungry_route, jump, open_game,
   pull_back, shown_aim, stay,
 }
 
@@ -14,11 +14,6 @@ test "Enter alone never loses a journey, however often it's pressed" {
     tab.press("enter")
     expect figures(tab) == "29 27 3/16 0 0" and shown_aim(tab) == ["30° right", "88%"]
   }
-}
-
-fn choose(tab: BrowserTab, title: Str) {
-  tab.click("Meadows")
-  tab.click("Start {title}")
 }
 
 fn stakes(tab: BrowserTab) -> Text { tab.texts(css("dialog p")).join("") }

@@ -97,10 +97,10 @@ pub fn Game.resume(journey: Journey, kinks: Map<Int, Side>) -> Game {
 
 pub fn Game.is_still(self) -> Bool { @phase is :aiming | :over and @sways.size == 0 }
 
+pub fn Game.has_begun(self) -> Bool { @journey.jumps_left < jumps_before_winter }
+
 // A journey is under way from its first leap until it's over.
-pub fn Game.is_under_way(self) -> Bool {
-  @journey.jumps_left < jumps_before_winter and @phase is not :over
-}
+pub fn Game.is_under_way(self) -> Bool { @has_begun() and @phase is not :over }
 
 // This is all that stars and best harvests are judged by. There's none unless he stayed at home.
 pub fn Game.score(self) -> Score? {

@@ -1,0 +1,149 @@
+import test_tabs { BrowserTab, css, wait }
+import ./player {
+  aim_at, best_harvests, choose, ending, feast_route, figures, follow, hop, hungry_route, jump,
+  open_game, shown_aim, status, stay,
+}
+
+with test_tabs
+
+fn leap(tab: BrowserTab) {
+  tab.click("Leap")
+  wait(4s)
+}
+
+fn is_fresh(tab: BrowserTab, title: Str, seeds: Int) -> Bool {
+  wait(2s)
+  tab.texts(css("hgroup p"))[0].starts_with(title)
+    and figures(tab) == "30 {seeds} 0/16 0 0"
+    and shown_aim(tab) == ["30° right", "85%"]
+    and status(tab).starts_with("Press anywhere")
+    and tab.is_visible("Red folds")
+    and tab.count(css("dialog")) == 0
+}
+
+test "a reload goes on with his seeds, his aim and his bridge" {
+  tab = open_game()
+  jump(tab, 30, 88)
+  aim_at(tab, 55, 60)
+  tab.reload()
+  expect figures(tab) == "29 27 3/16 0 0" and shown_aim(tab) == ["55° right", "60%"]
+  expect tab.texts(css(".marker")) == ["Bridges"] and status(tab) == "Welcome back."
+  expect not tab.is_visible("Red folds") and tab.count(css("dialog")) == 0
+  leap(tab)
+  expect status(tab) == "The stem bows into a bridge. You can cross from here."
+  aim_at(tab, 10, 50)
+  tab.reload()
+  expect figures(tab) == "28 27 3/16 0 0"
+  expect status(tab) == "Welcome back. You can cross from here."
+  tab.click("Cross bridge")
+  wait(4s)
+  expect figures(tab) == "28 25 5/16 0 0"
+}
+
+test "a folded stem lies as it did, and the ants don't come again" {
+  tab = open_game()
+  follow(tab, feast_route[..3] + [(45, 60)])
+  expect figures(tab) == "26 22 5/16 3 0" and tab.count(css(".spill")) == 3
+  aim_at(tab, -30, 100)
+  wait(4s)
+  drawn = (tab.attribute(css(".folded .stalk"), "d"), tab.attribute(css(".hopper"), "transform"))
+  tab.reload()
+  expect tab.attribute(css(".folded .stalk"), "d") == drawn.0
+  expect tab.attribute(css(".hopper"), "transform") == drawn.1 and tab.count(css(".spill")) == 0
+  leap(tab)
+  expect figures(tab) == "25 22 5/16 3 0" and status(tab) == "The stem bends, and holds."
+}
+
+test "he can stay after a reload at the door, and the next reload starts afresh" {
+  set_time_limit(120s)
+  tab = open_game()
+  follow(tab, feast_route)
+  tab.reload()
+  expect figures(tab) == "18 12 0/16 2 16" and shown_aim(tab) == ["30° left", "85%"]
+  expect status(tab)
+    == "Welcome back. You have 16 seeds stored. It takes 6 more to earn another star."
+  expect best_harvests(tab) == [] and tab.count(css("dialog")) == 0
+  stay(tab)
+  expect tab.name_of(css(".ending .stars")) == "3 of 4 stars"
+  expect ending(tab)[1].starts_with("You stored 16 seeds in 12 jumps.")
+  tab.reload()
+  expect is_fresh(tab, "Dewdrop Bank", 30) and best_harvests(tab) == ["16 seeds in 12 jumps"]
+}
+
+test "the meadow is kept, and a journey that was given up isn't" {
+  tab = open_game()
+  choose(tab, "Frost Edge")
+  aim_at(tab, 10, 50)
+  tab.reload()
+  expect is_fresh(tab, "Frost Edge", 20)
+  choose(tab, "Puddle Hollow")
+  expect tab.count(css("dialog")) == 0
+  jump(tab, 25, 95)
+  aim_at(tab, 0, 85)
+  tab.reload()
+  expect tab.has_text(css("hgroup"), "Puddle Hollow") and figures(tab) == "29 23 2/16 0 0"
+  choose(tab, "Dewdrop Bank")
+  tab.click("Give it up")
+  expect status(tab).starts_with("Press anywhere")
+  tab.reload()
+  expect is_fresh(tab, "Dewdrop Bank", 30)
+}
+
+test "a reload doesn't answer the question about giving up" {
+  tab = open_game()
+  jump(tab, 30, 88)
+  choose(tab, "Frost Edge")
+  tab.reload()
+  expect figures(tab) == "29 27 3/16 0 0" and tab.count(css("dialog")) == 0
+}
+
+test "a reload during a leap finds it made, even if it folds a stem and he falls" {
+  tab = open_game()
+  jump(tab, 30, 88)
+  aim_at(tab, 36, 74)
+  tab.click("Leap")
+  wait(each(0ms, 300ms, 900ms))
+  expect tab.is_disabled("Angle")
+  tab.reload()
+  expect figures(tab) == "28 24 2/16 4 0" and tab.attribute(css(".folded"), "data-stem") == "1"
+  expect status(tab) == "Welcome back." and not tab.is_disabled("Leap")
+}
+
+test "so does one during a crossing or a drop" {
+  (key, made) = each(("c", "28 25 5/16 0 0"), ("d", "28 27 2/16 1 0"))
+  tab = open_game()
+  follow(tab, [(30, 88), (55, 60)])
+  tab.press(key)
+  expect tab.is_disabled("Angle")
+  tab.reload()
+  expect figures(tab) == made and not tab.is_disabled("Leap")
+}
+
+test "a reload during the leap home finds his pack stored, and him aiming back out" {
+  tab = open_game()
+  follow(tab, hungry_route[..7])
+  aim_at(tab, 30, 100)
+  tab.click("Leap")
+  tab.reload()
+  expect status(tab).starts_with("Welcome back. You have 2 seeds stored.")
+  expect shown_aim(tab) == ["30° left", "85%"] and tab.is_visible("Stay for winter")
+}
+
+test "what can't be read starts Dewdrop Bank afresh, and leaves best harvests alone" {
+  tab = open_game()
+  choose(tab, "Puddle Hollow")
+  jump(tab, 25, 95)
+  sound = tab.stored(:local, "journey") else panic("nothing was kept")
+  tab.store(:local, "harvests", `{"best":{"morning":{"seeds":16,"jumps":12}}}`)
+  tab.store(
+    :local,
+    "journey",
+    each("junk", "", sound.first_bytes(100), sound.replace("evening", "night")),
+  )
+  tab.reload()
+  expect is_fresh(tab, "Dewdrop Bank", 30) and best_harvests(tab) == ["16 seeds in 12 jumps"]
+  jump(tab, 30, 88)
+  aim_at(tab, 55, 60)
+  tab.reload()
+  expect figures(tab) == "29 27 3/16 0 0"
+}
