@@ -1,6 +1,6 @@
 // The one bookmark that the browser keeps, for whichever tab was played in last.
 import storage
-import ./rules/bookmark { Bookmark, Visit }
+import ./rules/bookmark { Bookmark, Snapshot, Visit }
 
 const slot_name = "journey"
 
@@ -9,3 +9,11 @@ live saved = storage.slot(slot_name, Bookmark { level: :morning })
 pub fn last_visit() -> Visit { @saved.value.open() else Visit(:morning) }
 
 pub fn keep(visit: Visit) { @saved.set(Bookmark(visit)) }
+
+// The last leap of a journey was kept as he made it. Now that it has ended, this leaves just its
+// meadow, unless another tab has been played in since.
+pub fn close(ended: Visit) {
+  last_leap = Bookmark { level: ended.level, snapshot: Snapshot(ended.game, ended.gaze) }
+  @saved.read_again()
+  if @saved.value == last_leap { keep(ended) }
+}

@@ -147,3 +147,46 @@ test "what can't be read starts Dewdrop Bank afresh, and leaves best harvests al
   tab.reload()
   expect figures(tab) == "29 27 3/16 0 0"
 }
+
+// He has two seeds stored, and has just left the ground for a hop after which he'll have to stay.
+fn on_last_hop(tab: BrowserTab) {
+  follow(tab, hungry_route)
+  hop(tab, 20)
+  aim_at(tab, 0, 15)
+  tab.click("Leap")
+}
+
+test "a last leap earns its harvest whenever he reloads, and its ending is shown just once" {
+  set_time_limit(120s)
+  tab = open_game()
+  on_last_hop(tab)
+  if each(true, false) { tab.reload() }
+  wait(4s)
+  expect figures(tab).starts_with("1 ")
+  expect ending(tab)[1].starts_with("You stored 2 seeds in 29 jumps.")
+  tab.reload()
+  expect is_fresh(tab, "Dewdrop Bank", 30) and best_harvests(tab) == ["2 seeds in 29 jumps"]
+}
+
+test "a reload doesn't save him from winter, or bring back a journey that it ended" {
+  set_time_limit(120s)
+  tab = open_game()
+  choose(tab, "Frost Edge")
+  hop(tab, 29)
+  tab.click("Leap")
+  if each(true, false) { tab.reload() }
+  wait(4s)
+  expect figures(tab) == "0 20 0/16 0 0" and ending(tab)[0] == "Winter came first"
+  tab.reload()
+  expect is_fresh(tab, "Frost Edge", 20) and best_harvests(tab) == []
+}
+
+test "a journey that's given up during its last leap earns nothing" {
+  set_time_limit(120s)
+  tab = open_game()
+  on_last_hop(tab)
+  choose(tab, "Frost Edge")
+  tab.click("Give it up")
+  tab.reload()
+  expect is_fresh(tab, "Frost Edge", 20) and best_harvests(tab) == []
+}

@@ -60,7 +60,17 @@ task animate {
 fn advance(seconds: F64) {
   was_under_way = @current.is_under_way()
   note(@current.advance(seconds))
-  if was_under_way { enter_score() }
+  if was_under_way and @is_over { conclude() }
+}
+
+// After a reload during his last leap, the page opens on a journey that has only just ended.
+task conclude_if_over {
+  if @is_over { conclude() }
+}
+
+fn conclude() {
+  enter_score()
+  keeping.close(visit())
 }
 
 fn enter_score() {
@@ -113,7 +123,9 @@ fn start(chosen: Level) {
 
 // Only what the player does is kept, as it's done. So a tab that's left alone never takes the place
 // of another, even if a leap lands there later.
-fn keep() { keeping.keep(Visit { level: @level, game: @current, gaze: @gaze }) }
+fn keep() { keeping.keep(visit()) }
+
+fn visit() -> Visit { Visit { level: @level, game: @current, gaze: @gaze } }
 
 pub fn take_aim(wanted: Aim) {
   if not @is_aiming or wanted == @aim { return }
