@@ -13,13 +13,10 @@ import ./pose { Pose }
 import ./stems { Stalk }
 
 var window_size = Window.size()
-var focus = Point { x: 0.0, y: 0.0 }
-var leeway = Leeway {}
 var panels: List<Rect> = []
 
 live hopper_pose = Pose(play.current, play.aim.side())
 live in_sight = play.outlook.map(forecast => Glimpse(forecast, play.level.sight))
-live frame = Frame(@window_size, @focus, play.field.home_x, leeway: @leeway)
 
 // While he aims, these have to be in sight once the camera has caught up with him.
 live must_show: List<Area> = match @in_sight {
@@ -32,6 +29,11 @@ live usual_frame = Frame(@window_size, @hopper_pose.at, play.field.home_x)
 live needed_leeway = camera.make_room(
   @window_size, @hopper_pose.at, play.field.home_x, play.looking, @must_show, @panels,
 )
+
+// The camera begins where it would come to rest, so it doesn't sweep the meadow after a reload.
+var focus: Point = @hopper_pose.at
+var leeway: Leeway = @needed_leeway
+live frame = Frame(@window_size, @focus, play.field.home_x, leeway: @leeway)
 
 task follow_window {
   loop {

@@ -1,6 +1,7 @@
 import test_tabs { BoundingBox, BrowserTab, css, wait }
 import ../player {
-  aim_at, feast_route, follow, hop, hungry_route, jump, open_game, screens, shown_aim, status, stay,
+  aim_at, feast_route, figures, follow, hop, hungry_route, jump, open_game, screens, shown_aim,
+  status, stay,
 }
 
 with test_tabs
@@ -252,6 +253,37 @@ test "the view doesn't turn before he has been home, even if he was on his last 
   expect place_across(tab) > 0.6
   for button in ["Meadows", "Start Dewdrop Bank", "Give it up"] { tab.click(button) }
   follow(tab, hungry_route[..3])
+  expect place_when_aiming(tab, -10) < 0.4
+}
+
+test "after a reload, the view is at once as it was, and goes on turning with his aim" {
+  set_time_limit(120s)
+  tab = open_game()
+  tab.resize(390, 800)
+  follow(tab, feast_route)
+  hop(tab, 12)
+  follow(tab, [(-50, 100), (-20, 100)])
+  aim_at(tab, -10, 40)
+  before = place_when_aiming(tab, 0)
+  tab.reload()
+  expect figures(tab) == "4 9 3/16 2 16" and status(tab) == "Welcome back. Time to head home."
+  for _ in 0..2 {
+    expect place_across(tab) > 0.5 and place_across(tab).is_near(before, 0.005)
+    wait(2s)
+  }
+
+  expect place_when_aiming(tab, 10) < 0.5
+  follow(tab, [(20, 100), (20, 85)])
+  expect figures(tab) == "2 7 0/16 2 21"
+}
+
+test "a reload doesn't make the view turn before he has been home, or lose sight of the guide" {
+  tab = open_game()
+  tab.resize(390, 800)
+  follow(tab, hungry_route[..3])
+  aim_at(tab, -45, 100)
+  tab.reload()
+  expect out_of_sight(tab, 390, 800) == [] and tab.count(css(".ring")) == 1
   expect place_when_aiming(tab, -10) < 0.4
 }
 
