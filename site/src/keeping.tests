@@ -190,3 +190,55 @@ test "a journey that's given up during its last leap earns nothing" {
   tab.reload()
   expect is_fresh(tab, "Frost Edge", 20) and best_harvests(tab) == []
 }
+
+test "each tab plays on by itself, and a new one goes on from the last that was played in" {
+  (first, second) = (open_game(), open_game())
+  jump(first, 30, 88)
+  aim_at(first, 55, 60)
+  expect figures(first) == "29 27 3/16 0 0" and figures(second) == "30 30 0/16 0 0"
+  jump(second, 15, 100)
+  aim_at(second, 20, 100)
+  expect figures(second) == "29 27 2/16 1 0" and figures(first) == "29 27 3/16 0 0"
+  expect figures(open_game()) == "29 27 2/16 1 0"
+  aim_at(first, 53, 60)
+  third = open_game()
+  expect figures(third) == "29 27 3/16 0 0" and shown_aim(third) == ["53° right", "60%"]
+}
+
+test "aiming or starting a meadow in a tab with no journey takes the place of one that was kept" {
+  (first, second) = (open_game(), open_game())
+  choose(second, "Frost Edge")
+  jump(first, 30, 88)
+  if each(true, false) { second.press("left") } else { choose(second, "Frost Edge") }
+  expect is_fresh(open_game(), "Frost Edge", 20) and figures(first) == "29 27 3/16 0 0"
+}
+
+test "keys that do nothing, dialogs and closing a tab don't take the place of another's journey" {
+  (idle, busy) = (open_game(), open_game())
+  jump(idle, 0, 15)
+  jump(busy, 30, 88)
+  for key in ["c", "d", "s", "down", "escape"] { idle.press(key) }
+  choose(idle, "Frost Edge")
+  idle.click("Keep going")
+  idle.close()
+  expect figures(open_game()) == "29 27 3/16 0 0"
+}
+
+test "nor does a leap that lands later in another tab, even if it ends the journey there" {
+  set_time_limit(120s)
+  (early, late) = (open_game(), open_game())
+  is_last = each(true, false)
+  if is_last { on_last_hop(early) } else { early.click("Leap") }
+  early.hide()
+  jump(late, 30, 88)
+  early.show()
+  early.press("space")
+  wait(4s)
+  expect ending(early).is_empty() == not is_last
+  if is_last {
+    for key in ["escape", "space", "s", "left"] { early.press(key) }
+  }
+
+  third = open_game()
+  expect figures(third) == "29 27 3/16 0 0" and shown_aim(third) == ["30° right", "88%"]
+}
