@@ -4,11 +4,18 @@ import ./rules/bookmark { Bookmark, Snapshot, Visit }
 
 const slot_name = "journey"
 
-live saved = storage.slot(slot_name, Bookmark { level: :morning })
+// A notice of a failed save would come back with every change of aim.
+live saved = storage.slot(slot_name, Bookmark { level: :morning }, shows_notice: false)
 
 pub fn last_visit() -> Visit { @saved.value.open() else Visit(:morning) }
 
-pub fn keep(visit: Visit) { @saved.set(Bookmark(visit)) }
+pub fn keep(visit: Visit) {
+  @saved.set(Bookmark(visit))
+
+  // The last bookmark would take back this move, or bring back a journey that's gone. A browser
+  // that has no room can still remove it.
+  if @saved.has_failed { _ = Storage.set(:local, slot_name, none) }
+}
 
 // The last leap of a journey was kept as he made it. Now that it has ended, this leaves just its
 // meadow, unless another tab has been played in since.

@@ -242,3 +242,39 @@ test "nor does a leap that lands later in another tab, even if it ends the journ
   third = open_game()
   expect figures(third) == "29 27 3/16 0 0" and shown_aim(third) == ["30° right", "88%"]
 }
+
+test "if the browser won't keep anything, the game plays just the same" {
+  (keeping_tab, full) = (open_game(), open_game(browser: "full"))
+  full.set_storage_full(true)
+  for tab in [keeping_tab, full] { follow(tab, [(30, 88), (55, 60)]) }
+  expect figures(full) == "28 27 3/16 0 0" and full.screen() == keeping_tab.screen()
+  full.reload()
+  expect is_fresh(full, "Dewdrop Bank", 30)
+}
+
+type Parting = stays | gives_up | leaps
+
+test "a journey doesn't come back as it was before a move that the browser wouldn't keep" {
+  set_time_limit(120s)
+  tab = open_game()
+  follow(tab, hungry_route)
+  tab.set_storage_full(true)
+  match Parting.all[each(0..3)] {
+    :stays => stay(tab)
+    :gives_up => for button in ["Meadows", "Start Dewdrop Bank", "Give it up"] { tab.click(button) }
+    :leaps => hop(tab, 1)
+  }
+
+  tab.reload()
+  expect is_fresh(tab, "Dewdrop Bank", 30)
+}
+
+test "once the browser has room again, the next move keeps the whole journey" {
+  tab = open_game()
+  tab.set_storage_full(true)
+  jump(tab, 30, 88)
+  tab.set_storage_full(false)
+  jump(tab, 55, 60)
+  tab.reload()
+  expect figures(tab) == "28 27 3/16 0 0"
+}
