@@ -77,6 +77,8 @@ on a first visit, and an ending isn't shown again.
 - A move counts from the moment that it's made. After a reload in the middle of a leap, a fall or a
   crossing, he's where it would have left him. If that ends the journey, it earns what it would
   have, and its ending is shown that once.
+- If Back wakes a page that the browser had put to sleep, and what's kept has changed since, the
+  page reloads.
 - If what's kept can't be read, or is no journey that its meadow could hold, the page starts afresh
   in Dewdrop Bank, and best harvests are untouched.
 - If the browser won't keep a move, the game plays on without a word. The page then removes what it

@@ -1,4 +1,5 @@
 // The one bookmark that the browser keeps, for whichever tab was played in last.
+import browser
 import storage
 import ./rules/bookmark { Bookmark, Snapshot, Visit }
 
@@ -23,4 +24,14 @@ pub fn close(ended: Visit) {
   last_leap = Bookmark { level: ended.level, snapshot: Snapshot(ended.game, ended.gaze) }
   @saved.read_again()
   if @saved.value == last_leap { keep(ended) }
+}
+
+// Back can wake this page as it was left, after its tab has played on in a later copy of the page.
+task reload_if_left_behind {
+  loop {
+    await Window.wait_for(["pagehide"])
+    left = Storage.get(:local, slot_name)
+    await Window.wait_for(["pageshow"])
+    if Storage.get(:local, slot_name) != left { window.location.reload() }
+  }
 }
