@@ -219,6 +219,18 @@ test "the help gives the rules of going back out" {
   expect tab.is_visible("Stay for winter")
 }
 
+test "the help says what's kept" {
+  tab = open_game()
+  tab.click("How to play")
+  for rule in [
+    "Your browser keeps your journey, along with your meadow, your best harvests",
+    "A reload or a new tab goes on where you left off",
+    "It keeps just one journey",
+  ] {
+    expect tab.has_text(css("dialog"), rule)
+  }
+}
+
 test "the overview shows how far he's come, and which stems still have seeds" {
   tab = open_game()
   expect tab.count(css(".overview .ear")) == 11

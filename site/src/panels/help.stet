@@ -61,7 +61,13 @@ pub view Help(on.close) {
     <p>
       "While you aim, the view makes room for as much of the leap as you can see. "
       "Once you've been home, it looks the way that you aim. "
-      "Choosing a meadow after your first leap asks before it ends your journey. A reload just ends it."
+      "Choosing a meadow after your first leap asks before it ends your journey."
+    </p>
+    <p>
+      <b>"Your browser keeps your journey, "</b>
+      "along with your meadow, your best harvests and whether the sound is on. "
+      "A reload or a new tab goes on where you left off, with your jumps, seeds, folded stems and aim. "
+      "It keeps just one journey, from the tab where you last moved, aimed or started a meadow."
     </p>
     <button class="primary" on.click={on.close()}>"Back to the meadow"</button>
   </dialog.Dialog>
