@@ -35,14 +35,18 @@ pub type Footing = ground(x: F64) | stem(id: Int, height: Height, side: Side) | 
 Footing is Json
 
 pub fn Bookmark.new(visit: Visit) -> Bookmark {
+  claim result.level == visit.level
+  claim (result.snapshot is none)
+    == (visit.game.phase is :over or visit.game.journey.jumps_left == 30)
+
   if not visit.game.is_under_way() { return Bookmark { level: visit.level } }
   Bookmark { level: visit.level, snapshot: Snapshot(visit.game, visit.gaze) }
 }
 
 // A move that he's in the middle of is written down as finished, so a reload can't take it back.
-pub fn Snapshot.new(take game: Game, gaze: Gaze) -> Snapshot {
-  was_flying = game.phase is :flying(_, _)
-  game.finish_move()
+pub fn Snapshot.new(moving: Game, gaze: Gaze) -> Snapshot {
+  was_flying = moving.phase is :flying(_, _)
+  game = moving.finished()
   footing: Footing = match game.journey.perch {
     :ground(x) => :ground(x)
     :stem(grip) => :stem(grip.stem.id, grip.height, grip.side)
@@ -81,4 +85,48 @@ fn Footing.perch_in(self, meadow: Meadow) -> Perch? {
     }
     :home => Perch.home
   }
+}
+
+// That he never leaves the meadow, or grips a stem above its tip, is a matter of geometry.
+spec fn is_in_bounds(journey: Journey) -> Bool {
+  match journey.perch {
+    :ground(x) => 0.0 <= x <= journey.meadow.door_x()
+    :stem(grip) => grip.height <= grip.stem.length
+    :home | :air => true
+  }
+}
+
+// A journey that's under way is found again just as his last move leaves it.
+pub proof fn reopening_loses_nothing(visit: Visit) {
+  require visit.game.is_under_way() and identical(visit.game.journey.meadow, visit.level.meadow())
+  require is_in_bounds(visit.game.finished().journey)
+  claim Bookmark(visit).open() is some(found)
+    and found.level == visit.level
+    and found.game.is_alike(visit.game.finished())
+    and found.gaze
+      == if visit.game.phase is :flying(_, _) and found.game.journey.perch is :home {
+        Gaze.from_home()
+      } else {
+        visit.gaze
+      }
+
+  rested = visit.game.finished()
+  snapshot = Snapshot(visit.game, visit.gaze)
+  journey.any_journey_can_be_rebuilt(rested.journey)
+  prove identical(snapshot.footing.perch_in(rested.journey.meadow), some(rested.journey.perch))
+  prove snapshot.game_in(rested.journey.meadow) is some(game) and game.is_alike(rested)
+}
+
+// A journey that has ended never comes back from its bookmark.
+pub proof fn an_ending_is_final(visit: Visit) {
+  require visit.game.phase is :over
+  claim Bookmark(visit).open() is some(found)
+    and found.level == visit.level
+    and found.game.journey.jumps_left == 30
+    and found.game.journey.harvest.count(:on_stem) == found.game.journey.harvest.places.size
+}
+
+pub proof fn a_bookmark_reads_back(bookmark: Bookmark) {
+  claim json.try_decode<Bookmark>(json.encode(bookmark)) is some(read_back)
+    and json.is_copy(read_back, bookmark)
 }

@@ -48,7 +48,7 @@ pub type Game {
       and crossing.onto.stem.id != grip.stem.id
   }
   // The stems that lie kinked are just those that have folded.
-  claim every id: Int { @kinks.has(id) == @journey.folded.has(id) }
+  claim @kinks.keys() == @journey.folded
   claim if @phase is :over { @journey.perch is :home or @journey.jumps_left == 0 }
 
 fn is_settled(journey: Journey, sways: Map<Int, Sway>) -> Bool {
@@ -204,6 +204,9 @@ pub fn Game.advance(edit self, seconds: F64) -> Report? {
   claim if result is none { identical(@journey, old @journey) } else { @has_stirred_his_perch() }
   claim stores_what_he_brings(old @journey, @journey)
 
+  // However the frames fall, they lead just where skipping them does.
+  claim @keeps_outcome_of(old self)
+
   // He's never made to stay while there's another trip to make, and an ending is final.
   claim if old @phase is not :over and @phase is :over and @journey.perch is :home {
     not has_another_trip(@journey)
@@ -241,6 +244,11 @@ pub fn Game.advance(edit self, seconds: F64) -> Report? {
 // Skips to the end of the move that he's making, if any, and leaves every stem at rest.
 pub fn Game.finish_move(edit self) {
   claim @phase is :aiming | :over and @sways.size == 0
+  claim if old @phase is :aiming | :over { @is_alike(old self) }
+  claim if old @phase is not :over { identical(@phase, phase_at_rest(@journey)) }
+  claim @keeps_outcome_of(old self)
+  claim @journey.jumps_left == old @journey.jumps_left
+  claim identical(@journey.meadow, old @journey.meadow)
 
   // A stem that folds sends him on a second flight, to the ground.
   if copy @phase is :flying(course, _) { _ = @touch_down(course) }
@@ -250,12 +258,70 @@ pub fn Game.finish_move(edit self) {
   if @phase is :settling { @phase = phase_at_rest(@journey) }
 }
 
+pub fn Game.finished(self) -> Game {
+  var game = copy self
+  game.finish_move()
+  game
+}
+
+// Two games are alike if they differ only in how their stems are swaying.
+pub spec fn Game.is_alike(self, other: Game) -> Bool {
+  identical(@journey, other.journey)
+    and identical(@phase, other.phase)
+    and identical(@kinks, other.kinks)
+}
+
+// This is what the move that he's making will leave. It knows nothing of frames or of swaying.
+fn Game.outcome(self) -> Journey? {
+  var after = copy @journey
+  match @phase {
+    :flying(course, _) => match course.landing {
+      :ground(x) => _ = after.come_down(x)
+      :stem(grip) => {
+        _ = after.land(grip)
+        if after.perch is :air and flight.tumble(after, grip).landing is :ground(x) {
+          _ = after.come_down(x)
+        }
+      }
+    }
+    :crossing(crossing, _) => _ = after.cross(crossing.onto)
+    else => {}
+  }
+
+  after
+}
+
+spec fn Game.keeps_outcome_of(self, earlier: Game) -> Bool {
+  if earlier.outcome() is some(expected) { identical(@outcome(), some(expected)) } else { true }
+}
+
+fn Game.after_each_move(self, aim: Aim) -> (Game, Game, Game, Game) {
+  var leaped = copy self, crossed = copy self, dropped = copy self, stayed = copy self
+  leaped.leap(aim)
+  crossed.cross()
+  _ = dropped.drop_seed()
+  stayed.stay()
+  (leaped, crossed, dropped, stayed)
+}
+
+// A reload stills the stems, and no move goes differently for that.
+pub proof fn swaying_changes_no_move(one: Game, other: Game, aim: Aim) {
+  require one.is_alike(other)
+
+  spec (ours, theirs) = (one.after_each_move(aim), other.after_each_move(aim))
+  claim ours.0.is_alike(theirs.0) and ours.1.is_alike(theirs.1)
+  claim ours.2.is_alike(theirs.2) and ours.3.is_alike(theirs.3)
+}
+
 fn Game.touch_down(edit self, course: Flight) -> Report {
   require @phase is :flying(_, _)
   proved require if course.landing is :stem(grip) { @journey.is_standing(grip.stem) }
   claim @journey.jumps_left == old @journey.jumps_left
   claim keeps_spent_seeds(old @journey.harvest.places, @journey.harvest.places)
   claim stores_what_he_brings(old @journey, @journey)
+  claim if old @phase is :flying(flown, _) and identical(flown, course) {
+    @keeps_outcome_of(old self)
+  }
 
   match course.landing {
     :stem(grip) => @catch_hold(grip)
@@ -292,6 +358,9 @@ fn Game.step_off(edit self, onto: Grip) -> Report {
   claim @journey.jumps_left == old @journey.jumps_left
   claim keeps_spent_seeds(old @journey.harvest.places, @journey.harvest.places)
   claim stores_what_he_brings(old @journey, @journey)
+  claim if old @phase is :crossing(walked, _) and identical(walked.onto, onto) {
+    @keeps_outcome_of(old self)
+  }
 
   if @journey.perch is :stem(grip) {
     jolt(edit @sways, grip.stem.id, grip.bend(@journey.load()), 0.0)

@@ -48,6 +48,7 @@ pub type Journey {
   claim if @perch is :stem(grip) { grip.holds(@harvest.load()) }
   // He never perches on a stem that has folded.
   claim if @perch is :stem(grip) { @meadow.grows(grip.stem) and not @folded.has(grip.stem.id) }
+  claim every id in @folded { 0 <= id < @meadow.stems.size }
   // No seed is left hanging on a folded stem.
   claim every stem in @meadow.stems {
     if @folded.has(stem.id) { not @harvest.has_any_hanging(stem.seeds) }
@@ -87,6 +88,14 @@ pub fn Journey.of(
   }
 
   if can_be_there { Journey { meadow, harvest, perch, folded, jumps_left } } else { none }
+}
+
+// No true journey is refused.
+pub proof fn any_journey_can_be_rebuilt(journey: Journey) {
+  claim identical(
+    Journey.of(journey.meadow, journey.harvest, journey.perch, journey.folded, journey.jumps_left),
+    some(journey),
+  )
 }
 
 pub spec fn Journey.is_standing(self, stem: Stem) -> Bool {
