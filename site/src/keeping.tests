@@ -129,6 +129,25 @@ test "a reload during the leap home finds his pack stored, and him aiming back o
   expect shown_aim(tab) == ["30° left", "85%"] and tab.is_visible("Stay for winter")
 }
 
+test "two trips with a reload at some moment of every leap earn what they do without any" {
+  set_time_limit(120s)
+  second_trip = [
+    (-70, 70), (-10, 100), (-60, 100), (-40, 100), (0, 100), (50, 100), (30, 100), (20, 85),
+  ]
+  (steady, reloader) = (open_game(), open_game(browser: "reloader"))
+  for turn, (heading, push) in feast_route[..] + second_trip {
+    jump(steady, heading, push)
+    aim_at(reloader, heading, push)
+    reloader.click("Leap")
+    wait(400ms * (turn % 7))
+    reloader.reload()
+    expect figures(reloader) == figures(steady) and shown_aim(reloader) == shown_aim(steady)
+  }
+
+  stay(reloader)
+  expect ending(reloader) == ["A bumper crop!", "You stored 22 seeds in 20 jumps."]
+}
+
 test "what can't be read starts Dewdrop Bank afresh, and leaves best harvests alone" {
   tab = open_game()
   choose(tab, "Puddle Hollow")
