@@ -229,6 +229,10 @@ test "the help says what's kept" {
   ] {
     expect tab.has_text(css("dialog"), rule)
   }
+
+  // On a laptop, all of it shows without scrolling.
+  (button, sheet) = (tab.bounding_box("Back to the meadow"), tab.bounding_box(css("dialog")))
+  expect button.y + button.height <= sheet.y + sheet.height
 }
 
 test "the overview shows how far he's come, and which stems still have seeds" {

@@ -1,4 +1,4 @@
-.help { width: min(46rem, 100vw - 2rem); max-width: none }
+.help { width: min(56rem, 100vw - 2rem); max-width: none }
 h2 { outline: none }
 .sides { display: grid; grid-template-columns: 1fr 13rem; gap: 32px }
 ul { display: grid; gap: 12px; margin: 0; padding: 0; list-style: none }
