@@ -83,6 +83,7 @@ on a first visit, and an ending isn't shown again.
   in Dewdrop Bank, and best harvests are untouched.
 - If the browser won't keep a move, the game plays on without a word. The page then removes what it
   had kept of the journey and the meadow, so that a reload can't bring back an earlier state.
+- A browser that crashes or is killed can lose its last minute of saves, as it can for best harvests.
 
 **Tabs.** Each open tab plays on by itself, and the browser keeps just one journey: that of the tab
 where the player last made a move, changed the aim or started a meadow. So even aiming in a tab that
@@ -147,6 +148,24 @@ from three fifths of that limit, and shakes below that.
   a harvest from before jumps were kept. Two tabs that stay within a few milliseconds of each other
   could lose one harvest, since a browser has no lock on its storage.
 
+**With one tab open, the same moves give the same results after a reload, and a journey that has
+ended or was given up never comes back.** What's kept is called a bookmark.
+
+- Proved: a bookmark has a journey in it exactly while one is under way, and reads back from its
+  text unchanged. Opening it gives the same meadow, perch, jumps, seeds and folds as finishing his
+  last move does, with the same aim and side, or those of the door if that move was a leap home.
+  That supposes that he's within the meadow's ends, and not above a stem's tip. Skipping the rest of
+  a move leaves the same perch, jumps, seeds and folded stems as playing its frames, and no move
+  goes differently because the stems have stopped swaying. The bookmark of a journey that has ended
+  opens with 30 jumps and every seed on its stem. Whatever text is opened, he carries at most
+  sixteen, no seed is added or missing, and his perch stands and bears him.
+- Only tested: that he does stay within those bounds, that a fold which is skipped lies on the same
+  side, and all that the page does. That's keeping a bookmark at each move and at no other time,
+  replacing it when a journey ends or is given up, which tab's is kept, a browser that's full, the
+  news and the view. That Back reloads a page which was left behind, and that the game plays where
+  storage is forbidden, were tried by hand in Chromium. A bookmark that has been edited by hand is
+  believed if it keeps those rules.
+
 **Aiming begins only after the perch has settled.**
 
 - Proved: the game is never ready to aim while his stem counts as swaying, while he's in the air,
@@ -176,7 +195,8 @@ sounds.
 ## The code
 
 In site/src, rules/ is the whole game, with no vars or views. play.stet holds the game in progress,
-scene/ draws it, and panels/ has the controls and dialogs.
+keeping.stet keeps its bookmark in the browser, scene/ draws it, and panels/ has the controls and
+dialogs.
 
 The page uses Stet's look, icons, dialog, tooltips and shortcuts. It leaves out toasts, since
 there's news after every jump and they'd pile up over the meadow. It leaves out extra/zoomable,

@@ -2,10 +2,10 @@
 import ./keeping
 import ./records
 import ./rules/bookmark { Visit }
-import ./rules/gaze { Gaze }
 import ./rules/flight { Aim }
 import ./rules/forecast { Forecast }
 import ./rules/game { Game }
+import ./rules/gaze { Gaze }
 import ./rules/journey { Report }
 import ./rules/levels { Level }
 import ./rules/point { Point }
