@@ -83,7 +83,7 @@ on a first visit, and an ending isn't shown again.
   in Dewdrop Bank, and best harvests are untouched.
 - If the browser won't keep a move, the game plays on without a word. The page then removes what it
   had kept of the journey and the meadow, so that a reload can't bring back an earlier state.
-- A browser that crashes or is killed can lose its last minute of saves, as it can for best harvests.
+- A browser that crashes can lose its last minute of saves, as it can for best harvests.
 
 **Tabs.** Each open tab plays on by itself, and the browser keeps just one journey: that of the tab
 where the player last made a move, changed the aim or started a meadow. So even aiming in a tab that

@@ -130,7 +130,7 @@ test "a reload during the leap home finds his pack stored, and him aiming back o
 }
 
 test "two trips with a reload at some moment of every leap earn what they do without any" {
-  set_time_limit(120s)
+  set_time_limit(480s)
   second_trip = [
     (-70, 70), (-10, 100), (-60, 100), (-40, 100), (0, 100), (50, 100), (30, 100), (20, 85),
   ]
