@@ -124,9 +124,8 @@ from three fifths of that limit, and shakes below that.
   crossing, loses any. On a stem that holds, he picks just those within 38 mm, and on a crossing all
   of the bridge's. He stops short only when his pack is full, or one more would fold the bridge or
   the stem that he ends on. Soil spills one, water three, a stone none and a drop one, or as many as
-  he has. A move's report has just what was picked and lost. After a landing on a stem or a
-  crossing, it says that he had to leave a seed exactly when he did, and gives the first of those
-  reasons that holds.
+  he has. The counts of seeds picked and lost that a move hands to the news are right. So is its
+  word on whether he had to leave a seed, and the first of those reasons that stopped him.
 - Only tested: that the game makes the right one of those moves, and just once, the order in which
   he picks, which kind of ground he hits, and the figures, words and seeds that the page shows.
 
@@ -134,12 +133,12 @@ from three fifths of that limit, and shakes below that.
 
 - Proved: a journey has a score exactly when it has ended with him at home, and the score is what's
   stored and the jumps spent. Staying by choice works exactly when he's ready to aim at home, and
-  moves no seed and costs no jump. He's made to stay only with fewer than two jumps or no seed on
-  any stem, and then he's never ready to aim at home. Away from home, a journey ends only with no
-  jumps left. Nothing changes it once it has ended. The stars for a number of seeds, and how many
-  more the next takes, follow the numbers above.
+  moves no seed and costs no jump. At home, he's made to stay exactly when he has fewer than two
+  jumps, or no seed is left on any stem. Away from home, a journey ends only with no jumps left. No
+  move changes it once it has ended. The stars for a number of seeds, and how many more the next
+  takes, follow the numbers above.
 - Only tested: that the page gives stars and best harvests for that score alone, and so none for
-  giving up, a reload or being caught out.
+  giving up, a reload or being caught out. The bug with Back, below, is an exception.
 
 **A best harvest never gets worse.**
 
@@ -149,29 +148,33 @@ from three fifths of that limit, and shakes below that.
   could lose one harvest, since a browser has no lock on its storage.
 
 **With one tab open, the same moves give the same results after a reload, and a journey that has
-ended or was given up never comes back.** What's kept is called a bookmark.
+ended or was given up never comes back.** What's kept is called a bookmark. The proofs are about
+making and opening one. That the browser holds the right one, as after giving up, is only tested.
 
 - Proved: a bookmark has a journey in it exactly while one is under way, and reads back from its
-  text unchanged. Opening it gives the same meadow, perch, jumps, seeds and folds as finishing his
-  last move does, with the same aim and side, or those of the door if that move was a leap home.
-  That supposes that he's within the meadow's ends, and not above a stem's tip. Skipping the rest of
-  a move leaves the same perch, jumps, seeds and folded stems as playing its frames, and no move
-  goes differently because the stems have stopped swaying. The bookmark of a journey that has ended
-  opens with 30 jumps and every seed on its stem. Whatever text is opened, he carries at most
-  sixteen, no seed is added or missing, and his perch stands and bears him.
-- Only tested: that he does stay within those bounds, that a fold which is skipped lies on the same
-  side, and all that the page does. That's keeping a bookmark at each move and at no other time,
-  replacing it when a journey ends or is given up, which tab's is kept, a browser that's full, the
-  news and the view. That Back reloads a page which was left behind, and that the game plays where
-  storage is forbidden, were tried by hand in Chromium. A bookmark that has been edited by hand is
-  believed if it keeps those rules.
+  text unchanged. It opens with the meadow, perch, jumps, seeds and folded stems that his last move
+  leaves, whether or not that move was watched to its end. The aim and the side that the view looks
+  to are the same too, except that after a leap home they're the door's. That supposes that he's
+  within the meadow's ends, and not above a stem's tip.
+- Proved: no move goes differently because the stems have stopped swaying. A bookmark that's made
+  after a journey has ended opens with 30 jumps and every seed on its stem. Whatever text is opened,
+  he carries at most sixteen, no seed is added or missing, and his perch stands and bears him. A
+  bookmark that has been edited by hand is believed if the journey in it keeps the rules.
+- Only tested: that he keeps within those bounds, and that a stem which folds during a reload lies
+  on the same side. So is all that the page does: keeping a bookmark at each move, replacing it when
+  a journey ends or is given up, which tab's is kept, a browser that's full, the news and the view.
+- Only tried by hand, in Chromium: that the game plays where storage is forbidden, and that Back
+  reloads an old copy of the page.
+- A known bug: until that reload arrives, the old copy can still be played. A move or an aim there
+  replaces the journey that's kept with the old one, even if that was given up. See REVIEWS.md.
 
 **Aiming begins only after the perch has settled.**
 
 - Proved: the game is never ready to aim while his stem counts as swaying, while he's in the air,
-  or with no jumps left. After any landing, crossing or drop that leaves him on a stem, it
-  counts as swaying, and he waits only as long as it does. A leap, a crossing or a drop does nothing
-  unless the game is ready to aim. A leap then costs exactly one jump, and nothing else costs any.
+  or with no jumps left. After any landing, crossing or drop that leaves him on a stem, it counts as
+  swaying, and he waits only as long as it does. A reload skips that wait. A leap, a crossing or a
+  drop does nothing unless the game is ready to aim. A leap then costs exactly one jump, and nothing
+  else costs any.
 - Only tested: that a stem really moves, counts as swaying until it's still, and does come to rest,
   even on a slow screen or after the tab was hidden, and that the pointer, keys and sliders wait.
 
@@ -184,13 +187,17 @@ for generated perches and aims, looking either way. It's also tested that the la
 ring, though it can lie over a few dots, and that the view moves smoothly, leaves a held pull's aim
 alone, and makes no room for a leap that fits or for the hidden part of one.
 
-It's also tested, by a search, that a full pack can be brought home in each meadow without crossing,
-by a route in each that its fourth star can be earned, and on generated moves, that a leap does what
-its forecast said, dead ends included. The warning that he's late and the turning of the view are
-only tested. On fifteen sizes of screen, from 320 pixels up, it's tested that the figures hide no
-stem, and that the controls fit. That only the mouse's main button starts a pull was tried by hand.
-How the falling seeds, ants and snow move was checked only by eye, and nobody has listened to the
-sounds.
+These are only tested too:
+
+- In each meadow, a full pack can be brought home without crossing, and the fourth star can be
+  earned.
+- A leap lands as its label said, dead ends included. A fold's label counts only the stem's own
+  seeds, and not any that he spills when he then hits the ground.
+- He's warned when he's late, and the view turns with his aim.
+- On fifteen sizes of screen, from 320 pixels up, the figures hide no stem, and the controls fit.
+
+That only the mouse's main button starts a pull was tried by hand. How the falling seeds, ants and
+snow move was checked only by eye, and nobody has listened to the sounds.
 
 ## The code
 
