@@ -2,8 +2,11 @@
 // Back can wake a copy of the page that the browser had put to sleep.
 import assert from "node:assert/strict";
 import test from "node:test";
-import { site } from "./support/chromium.mjs";
-import { figures, follow, openGame, reload, shownAim } from "./support/player.mjs";
+import { setTimeout as sleep } from "node:timers/promises";
+import { site, until } from "./support/chromium.mjs";
+import {
+  arrive, figures, firstTrip, follow, openGame, reload, rest, shownAim, visit,
+} from "./support/player.mjs";
 
 async function leave(tab) {
   await tab.send("Page.navigate", { url: `${site.address}/elsewhere` });
@@ -29,3 +32,59 @@ test("Back wakes the page as it was left, and it plays on if nothing has changed
   await reload(tab);
   assert.equal(await shownAim(tab), "28° right at 88%");
 });
+
+async function leapInPuddleHollow(tab) {
+  await tab.click("[aria-label=Meadows]");
+  await tab.click(".choice.evening");
+  await tab.click("[role=alertdialog] button:not(.primary)");
+  await tab.until(() => document.activeElement.id === "pad");
+  await follow(tab, [[25, 95]]);
+}
+
+// Goes back to a copy that's out of date, and takes these steps before the next can arrive.
+async function backAndBeforeArrival(tab, pages, steps) {
+  await arrive(tab, async () => {
+    const [requests, reply] = [site.requests, Promise.withResolvers()];
+    site.delay = reply.promise;
+    try {
+      await go(tab, -pages);
+      await until("the page is asked for", () => site.requests > requests);
+      await steps();
+      await sleep(200);
+    } finally {
+      reply.resolve();
+    }
+  });
+}
+
+async function pull(tab) {
+  await tab.mouse("Pressed", 400, 200);
+  await tab.mouse("Moved", 340, 280);
+  await tab.mouse("Released", 340, 280);
+}
+
+for (const [name, route, press] of [
+  ["the left arrow", [[30, 88]], (tab) => tab.press("ArrowLeft")],
+  ["Space", [[30, 88]], (tab) => tab.press(" ")],
+  ["a pull", [[30, 88]], pull],
+  ["S", firstTrip, (tab) => tab.press("s")],
+]) {
+  test(`after Back, ${name} doesn't bring back a journey that was given up`, async (t) => {
+    const tab = await openGame(t);
+    await follow(tab, route);
+    await leave(tab);
+    await visit(tab);
+    await leapInPuddleHollow(tab);
+    await backAndBeforeArrival(tab, 2, () => press(tab));
+    for (const next of [rest, reload]) {
+      await next(tab);
+      assert.match((await tab.texts("hgroup p"))[0], /^Puddle Hollow/);
+      assert.equal(await figures(tab), "29 23 2/16 0 0");
+      assert.equal(await shownAim(tab), "25° right at 95%");
+    }
+
+    await tab.click("[aria-label=Meadows]");
+    assert.equal((await tab.texts(".best")).length, 3);
+    assert.deepEqual(await tab.texts(".best small"), []);
+  });
+}
