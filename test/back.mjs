@@ -41,14 +41,19 @@ async function leapInPuddleHollow(tab) {
   await follow(tab, [[25, 95]]);
 }
 
+async function backToOldCopy(tab, pages) {
+  const requests = site.requests;
+  await go(tab, -pages);
+  await until("the page is asked for again", () => site.requests > requests);
+}
+
 // Goes back to a copy that's out of date, and takes these steps before the next can arrive.
 async function backAndBeforeArrival(tab, pages, steps) {
   await arrive(tab, async () => {
-    const [requests, reply] = [site.requests, Promise.withResolvers()];
+    const reply = Promise.withResolvers();
     site.delay = reply.promise;
     try {
-      await go(tab, -pages);
-      await until("the page is asked for", () => site.requests > requests);
+      await backToOldCopy(tab, pages);
       await steps();
       await sleep(200);
     } finally {
@@ -87,4 +92,55 @@ for (const [name, route, press] of [
     assert.equal((await tab.texts(".best")).length, 3);
     assert.deepEqual(await tab.texts(".best small"), []);
   });
+}
+
+// Everything that can be pressed is, and each press would be kept if it counted.
+async function pressEverything(tab, buttons) {
+  for (const key of ["ArrowLeft", "d", "c", "s", "Escape", " ", "Enter"]) await tab.press(key);
+  await pull(tab);
+  for (const button of buttons) await tab.clickAt(button);
+}
+
+// These are the states in which the older copy can be left.
+const partings = {
+  "on a bridge": (tab) => follow(tab, [[30, 88], [55, 60]]),
+  "at the door": (tab) => follow(tab, firstTrip),
+  "with a pull held": async (tab) => {
+    await follow(tab, [[30, 88]]);
+    await tab.mouse("Pressed", 400, 200);
+    await tab.mouse("Moved", 340, 280);
+  },
+  "with the question open": async (tab) => {
+    await follow(tab, [[30, 88]]);
+    await tab.click("[aria-label=Meadows]");
+    await tab.click(".choice.night");
+  },
+};
+
+const kept = (tab) => tab.run(() => ({ ...localStorage }));
+
+for (const [parting, prepare] of Object.entries(partings)) {
+  for (const wakings of [1, 2]) {
+    test(`a copy that was left ${parting} changes nothing kept, on waking ${wakings}`, async (t) => {
+      const tab = await openGame(t);
+      await prepare(tab);
+      const buttons = await tab.boxes("button");
+      await leave(tab);
+      await visit(tab);
+      await leapInPuddleHollow(tab);
+      const before = await kept(tab);
+      await backAndBeforeArrival(tab, 2, async () => {
+        // Leaving again calls off the reload, and the same copy is then woken once more.
+        if (wakings === 2) {
+          await go(tab, 1);
+          await tab.until(() => location.pathname === "/elsewhere");
+          await backToOldCopy(tab, 1);
+        }
+
+        await pressEverything(tab, buttons.reverse());
+      });
+      assert.deepEqual(await kept(tab), before);
+      assert.equal(await figures(tab), "29 23 2/16 0 0");
+    });
+  }
 }

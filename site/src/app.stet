@@ -1,3 +1,4 @@
+import ./keeping
 import ./keys
 import ./panels/controls { Controls }
 import ./panels/ending { Ending }
@@ -7,9 +8,15 @@ import ./panels/pull_pad { PullPad }
 import ./panels/tally { Tally }
 import ./panels/tools { Tools }
 import ./play
+import ./records
 import ./rules/levels { star_seeds }
 import ./scene/scene { Scene }
 import ./scene/winter { Winter }
+import ./sound
+
+// Only the first two write a journey or a best harvest, so it's they that have to ask whether this
+// copy of the page is up to date.
+claim never uses Storage.set except [keeping.keep, records.enter, sound.toggle]
 
 view Page() {
   <main class="game light {play.level.name}" on.keydown={keys.press(event)}>

@@ -11,6 +11,8 @@ live saved = storage.slot(slot_name, Bookmark { level: :morning }, shows_notice:
 pub fn last_visit() -> Visit { @saved.value.open() else Visit(:morning) }
 
 pub fn keep(visit: Visit) {
+  claim before Storage.set(_, _, _) { is_up_to_date returned true }
+
   @saved.set(Bookmark(visit))
 
   // The last bookmark would take back this move, or bring back a journey that's gone. A browser
@@ -26,12 +28,20 @@ pub fn close(ended: Visit) {
   if @saved.value == last_leap { keep(ended) }
 }
 
-// Back can wake this page as it was left, after its tab has played on in a later copy of the page.
+// Back can wake this page as it was left, after its tab has played on in another copy of the page.
+type Standing = awake | asleep | left_behind
+
+var standing = Standing.awake
+
+pub fn is_up_to_date() -> Bool { @standing == :awake }
+
 task reload_if_left_behind {
   loop {
     await Window.wait_for(["pagehide"])
+    @standing = :asleep
     left = Storage.get(:local, slot_name)
     await Window.wait_for(["pageshow"])
-    if Storage.get(:local, slot_name) != left { window.location.reload() }
+    @standing = if Storage.get(:local, slot_name) == left { :awake } else { :left_behind }
+    if @standing == :left_behind { window.location.reload() }
   }
 }
