@@ -8,8 +8,8 @@ There are three meadows, and in each you can see less of a leap before you make 
 It's a page of HTML and SVG, written in Stet. Stet's pages are experimental, and this one has only
 been tried in Chromium.
 
-    stet run     # serves it, and prints the address
-    stet test    # needs Node 22.15 or later, and Chromium
+    stet run             # serves it, and prints the address
+    stet test --scripts  # needs Node 22.15 or later, and Chromium
     stet prove
 
 ## Playing
@@ -78,7 +78,8 @@ on a first visit, and an ending isn't shown again.
   crossing, he's where it would have left him. If that ends the journey, it earns what it would
   have, and its ending is shown that once.
 - If Back wakes a page that the browser had put to sleep, and what's kept has changed since, the
-  page reloads.
+  page reloads. Until the new one arrives, it shows just a line that says so, and nothing that's
+  pressed counts.
 - If what's kept can't be read, or is no journey that its meadow could hold, the page starts afresh
   in Dewdrop Bank, and best harvests are untouched.
 - If the browser won't keep a move, the game plays on without a word. The page then removes what it
@@ -138,7 +139,7 @@ from three fifths of that limit, and shakes below that.
   move changes it once it has ended. The stars for a number of seeds, and how many more the next
   takes, follow the numbers above.
 - Only tested: that the page gives stars and best harvests for that score alone, and so none for
-  giving up, a reload or being caught out. The bug with Back, below, is an exception.
+  giving up, a reload or being caught out.
 
 **A best harvest never gets worse.**
 
@@ -163,10 +164,10 @@ making and opening one. That the browser holds the right one, as after giving up
 - Only tested: that he keeps within those bounds, and that a stem which folds during a reload lies
   on the same side. So is all that the page does: keeping a bookmark at each move, replacing it when
   a journey ends or is given up, which tab's is kept, a browser that's full, the news and the view.
-- Only tried by hand, in Chromium: that the game plays where storage is forbidden, and that Back
-  reloads an old copy of the page.
-- A known bug: until that reload arrives, the old copy can still be played. A move or an aim there
-  replaces the journey that's kept with the old one, even if that was given up. See REVIEWS.md.
+- Proved of Back: a bookmark is written in just one place, and only once the page has found that it's
+  up to date. That it finds this out rightly, and that an old copy earns no best harvest, are only
+  tested, in Chromium, with the reload held back.
+- Only tried by hand, in Chromium: that the game plays where storage is forbidden.
 
 **Aiming begins only after the perch has settled.**
 

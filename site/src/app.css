@@ -22,6 +22,7 @@ header {
 hgroup { grid-area: title }
 h1 { margin: 0; color: inherit; font-size: clamp(0.95rem, 1.75vw, 1.6rem); line-height: 1.2 }
 p { margin: 0; color: inherit; font-size: 0.9rem }
+.waiting { padding: 40vh 1rem 0; font: italic 1.1rem var(--font-heading); text-align: center }
 
 @media (max-width: 720px) {
   header { grid-template: "title tools" "tally tally" / 1fr auto; padding: 10px 12px }

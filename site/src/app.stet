@@ -20,19 +20,27 @@ claim never uses Storage.set except [keeping.keep, records.enter, sound.toggle]
 
 view Page() {
   <main class="game light {play.level.name}" on.keydown={keys.press(event)}>
-    <Scene/>
-    <Winter jumps_left={play.trip.jumps_left}/>
-    <PullPad/>
-    <header>
-      <hgroup>
-        <h1>"Grasshopper on Bending Stems"</h1>
-        <p>"{play.level.title}: get {star_seeds[0]} seeds home before winter"</p>
-      </hgroup>
-      <div class="board"><Tally/><Overview/></div>
-      <Tools/>
-    </header>
-    if play.is_aiming and not play.current.has_begun() { <Legend/> }
-    <Controls/>
-    if play.is_over { <Ending/> }
+    if keeping.is_left_behind {
+      <p class="waiting" role="status">"Catching up with your game… If it doesn't come, reload."</p>
+    } else {
+      <Playing/>
+    }
   </main>
+}
+
+view Playing() {
+  <Scene/>
+  <Winter jumps_left={play.trip.jumps_left}/>
+  <PullPad/>
+  <header>
+    <hgroup>
+      <h1>"Grasshopper on Bending Stems"</h1>
+      <p>"{play.level.title}: get {star_seeds[0]} seeds home before winter"</p>
+    </hgroup>
+    <div class="board"><Tally/><Overview/></div>
+    <Tools/>
+  </header>
+  if play.is_aiming and not play.current.has_begun() { <Legend/> }
+  <Controls/>
+  if play.is_over { <Ending/> }
 }

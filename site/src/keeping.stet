@@ -13,6 +13,7 @@ pub fn last_visit() -> Visit { @saved.value.open() else Visit(:morning) }
 pub fn keep(visit: Visit) {
   claim before Storage.set(_, _, _) { is_up_to_date returned true }
 
+  if not is_up_to_date() { return }
   @saved.set(Bookmark(visit))
 
   // The last bookmark would take back this move, or bring back a journey that's gone. A browser
@@ -32,16 +33,22 @@ pub fn close(ended: Visit) {
 type Standing = awake | asleep | left_behind
 
 var standing = Standing.awake
+pub live is_left_behind = @standing == :left_behind
 
 pub fn is_up_to_date() -> Bool { @standing == :awake }
 
 task reload_if_left_behind {
-  loop {
+  while @standing == :awake {
     await Window.wait_for(["pagehide"])
     @standing = :asleep
     left = Storage.get(:local, slot_name)
     await Window.wait_for(["pageshow"])
     @standing = if Storage.get(:local, slot_name) == left { :awake } else { :left_behind }
-    if @standing == :left_behind { window.location.reload() }
+  }
+
+  // Leaving calls off a reload, and this copy may then be woken again.
+  loop {
+    window.location.reload()
+    await Window.wait_for(["pageshow"])
   }
 }

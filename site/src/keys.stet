@@ -1,4 +1,5 @@
 import widgets/shortcuts { Command }
+import ./keeping
 import ./panels/pull_pad
 import ./play
 import ./rules/sling
@@ -22,6 +23,9 @@ var listener = shortcuts.Listener()
 pub fn press(event: KeyEvent) {
   if is_for_a_control(event.key) { return }
   move = @listener.press(event, commands) else return
+
+  // The listener still takes the key, or Escape would stop the reload that's on its way.
+  if keeping.is_left_behind { return }
 
   // Holding a key sweeps the aim, but never spends jumps or seeds, or ends a journey.
   if event.repeat and move is :leap | :cross | :drop | :stay { return }

@@ -1,6 +1,7 @@
 // The best harvest in each meadow, which the browser keeps.
 import json { Json }
 import storage
+import ./keeping
 import ./rules/levels { Level }
 import ./rules/score { Score, better }
 import ./rules/strength { Load }
@@ -25,5 +26,6 @@ pub fn best(level: Level) -> Score? {
 }
 
 pub fn enter(level: Level, earned: Score) {
+  if not keeping.is_up_to_date() { return }
   @saved.change(it => it.best[level.name] = better(it.best.get(level.name), earned))
 }
