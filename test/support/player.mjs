@@ -41,7 +41,10 @@ export async function openGame(test, { width = 1280, height = 800, touch = false
 export async function arrive(tab, steps) {
   const earlier = await tab.run(() => performance.timeOrigin);
   await steps();
-  await tab.until((time) => performance.timeOrigin > time && document.querySelector("dd") !== null, earlier);
+  await tab.until((time) => performance.timeOrigin > time && !!document.querySelector("dd"), earlier);
+
+  // Chromium drops input until a page has been painted.
+  await rest(tab);
 }
 
 export const visit = (tab) => arrive(tab, () => tab.send("Page.navigate", { url: site.address }));

@@ -1,0 +1,52 @@
+#!/usr/bin/env node
+// A finger that rests makes the browser ask for its menu, just as a mouse's right click does.
+import assert from "node:assert/strict";
+import test from "node:test";
+import { setTimeout as sleep } from "node:timers/promises";
+import { figures, openGame, shownAim } from "./support/player.mjs";
+
+// Only DevTools' kind of touch has a long press. Its steps get no reply, so the page listens for them.
+async function openPhone(t) {
+  const tab = await openGame(t, { width: 390, height: 800, touch: true });
+  await tab.send("Emulation.setEmitTouchEventsForMouse", { enabled: true });
+  await tab.run(() => {
+    for (const type of ["pointerdown", "pointermove", "pointerup"]) {
+      addEventListener(type, () => (window.lastHeard = type));
+    }
+  });
+  return tab;
+}
+
+const heardAs = { Pressed: "pointerdown", Moved: "pointermove", Released: "pointerup" };
+
+async function finger(tab, action, x, y) {
+  await tab.run(() => (window.lastHeard = null));
+  tab.mouse(action, x, y).catch(() => {});
+  await tab.until((type) => lastHeard === type, heardAs[action]);
+}
+
+test("a finger can rest before a pull and during it", async (t) => {
+  const tab = await openPhone(t);
+  await finger(tab, "Pressed", 200, 300);
+  await sleep(2500);
+  await finger(tab, "Released", 200, 300);
+  assert.equal(await figures(tab), "30 30 0/16 0 0");
+  await finger(tab, "Pressed", 200, 300);
+  await sleep(2500);
+  await finger(tab, "Moved", 140, 380);
+  assert.equal(await shownAim(tab), "37° right at 67%");
+  await sleep(1000);
+  await finger(tab, "Released", 140, 380);
+  assert.equal(await figures(tab), "29 30 0/16 0 0");
+});
+
+test("a mouse's right click calls off a pull", async (t) => {
+  const tab = await openGame(t);
+  await tab.mouse("Pressed", 200, 300);
+  await tab.mouse("Moved", 140, 380);
+  assert.equal(await shownAim(tab), "37° right at 67%");
+  await tab.clickAt({ x: 140, y: 380 }, "right");
+  await tab.mouse("Released", 140, 380);
+  assert.equal(await figures(tab), "30 30 0/16 0 0");
+  assert.equal(await shownAim(tab), "30° right at 85%");
+});
