@@ -44,7 +44,7 @@ export async function arrive(tab, steps) {
   await tab.until((time) => performance.timeOrigin > time && !!document.querySelector("dd"), earlier);
 
   // Chromium drops input until a page has been painted.
-  await rest(tab);
+  await tab.until(() => performance.getEntriesByName("first-contentful-paint").length > 0);
 }
 
 export const visit = (tab) => arrive(tab, () => tab.send("Page.navigate", { url: site.address }));
