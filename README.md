@@ -14,8 +14,11 @@ been tried in Chromium.
 
 ## Playing
 
-Press anywhere but on the controls, pull back and let go. Or use the sliders, or the arrow keys and
-Space. A slider that has the focus keeps the arrow keys, and a button that you tab to keeps Space.
+Press anywhere but on the controls, pull back and let go. A finger or a pen may rest for any time,
+before or during a pull. Escape or a mouse's right click calls a pull off.
+
+Or use the sliders, or the arrow keys and Space. A slider that has the focus keeps the arrow keys,
+and a button that you tab to keeps Space.
 
 While he aims, the view slides or widens until he and all of the guide are on the screen, clear of
 the figures and the controls. It stays as it is if they already are, and goes back once he leaps. It

@@ -44,6 +44,11 @@ fn release(event: PointerEvent) {
   @held = none
 }
 
+// A finger or a pen that rests asks for the menu too, and would lose its pull if that opened.
+fn ask_for_menu(event: PointerEvent) {
+  if event.touch or event.pen { event.prevent_default() } else { cancel() }
+}
+
 pub view PullPad() {
   <svg
     id="pad"
@@ -55,7 +60,7 @@ pub view PullPad() {
     on.pointermove={drag(event)}
     on.pointerup={release(event)}
     on.pointercancel={cancel()}
-    on.contextmenu={cancel()}
+    on.contextmenu={ask_for_menu(event)}
   >
     if @held is some(pull) {
       <g class="band" transform="translate({pull.x} {pull.y})">
