@@ -10,6 +10,46 @@ test "Space on the button that drops a seed drops one, and spends no jump" {
   expect figures(tab) == "29 27 2/16 1 0"
 }
 
+fn tab_to_drop(tab: BrowserTab) {
+  tab.focus("Leap")
+  for _ in 0..2 {
+    if not tab.is_focused("Drop a seed") { tab.press("tab") }
+  }
+
+  expect tab.is_focused("Drop a seed")
+}
+
+test "each Space or Enter on Drop a seed drops one, until an arrow key moves on" {
+  tab = open_game()
+  jump(tab, 30, 88)
+  tab_to_drop(tab)
+
+  // The second comes while the stem sways, and the last finds his pack empty.
+  for (pause, key, after) in [
+    (0s, "space", "29 27 2/16 1 0"),
+    (0s, "space", "29 27 2/16 1 0"),
+    (4s, "space", "29 27 1/16 2 0"),
+    (4s, "enter", "29 27 0/16 3 0"),
+    (4s, "space", "29 27 0/16 3 0"),
+  ] {
+    wait(pause)
+    tab.press(key)
+    expect figures(tab) == after
+  }
+
+  for key in ["up", "space"] { tab.press(key) }
+  expect figures(tab) == "28 27 0/16 3 0" and shown_aim(tab) == ["30° right", "90%"]
+}
+
+test "Space leaps after a click on Drop a seed" {
+  tab = open_game()
+  jump(tab, 30, 88)
+  tab.click("Drop a seed")
+  wait(4s)
+  tab.press("space")
+  expect figures(tab) == "28 27 2/16 1 0"
+}
+
 test "Space leaps after a click on Leap" {
   tab = open_game()
   jump(tab, 30, 88)
