@@ -148,3 +148,107 @@ test "whichever control was used last, the next key aims or leaps" {
 fn number(tab: BrowserTab, selector: Str) -> Int {
   tab.texts(css(selector))[0].replace("%", "").to_int() else panic("that isn't a number")
 }
+
+type Staying = space | enter | held_space | held_enter | d | c | escape | pause | look_away
+type Stayings = List<Staying> where it.size <= 8
+
+// None of these moves on from the button.
+fn stay_on(tab: BrowserTab, step: Staying) {
+  match step {
+    :space | :enter | :d | :c | :escape => tab.press(step.name)
+    :held_space | :held_enter => {
+      key = if step == :held_space { "space" } else { "enter" }
+      tab.key_down(key)
+      wait(2s)
+      tab.key_repeat(key)
+      tab.key_up(key)
+    }
+    :pause => wait(2s)
+    :look_away => {
+      tab.hide()
+      tab.show()
+    }
+  }
+}
+
+fn carried(tab: BrowserTab) -> Int {
+  tab.texts(css(".carried dd"))[0].cut('/').0.to_int() else panic("that isn't a number")
+}
+
+test "no key on Drop a seed spends a jump, and each press drops one seed if he's ready and has any" (
+  is_on_ground: Bool,
+  steps: Stayings,
+) {
+  set_time_limit(120s)
+  tab = on_a_bridge()
+  if is_on_ground { jump(tab, 135, 15) }
+  jumps = number(tab, ".jumps dd")
+  tab_to_drop(tab)
+  for step in steps {
+    (load, is_ready) = (carried(tab), not tab.is_disabled("Angle"))
+    is_a_press = step is :space | :enter | :held_space | :held_enter | :d
+    stay_on(tab, step)
+    expect number(tab, ".jumps dd") == jumps and tab.is_focused("Drop a seed")
+    expect carried(tab) == load - if is_a_press and is_ready and load > 0 { 1 } else { 0 }
+  }
+}
+
+type Leaving = arrow | click(Text) | click_greyed(Text) | tap(Text) | touch_sky | click_sky
+
+const leavings: List<Leaving> = [
+  :arrow,
+  :click("Leap"),
+  :click("Cross bridge"),
+  :click("Drop a seed"),
+  :click("Sound"),
+  :tap("Drop a seed"),
+  :click_greyed(".leap"),
+  :click_greyed(".drop"),
+  :touch_sky,
+  :click_sky,
+]
+
+fn click_at(tab: BrowserTab, selector: Str, x: F64, y: F64) {
+  tab.point_at(css(selector), x, y)
+  tab.pointer_down()
+  tab.pointer_up()
+}
+
+test "once an arrow key or the pointer has moved on from Drop a seed, Space leaps" {
+  set_time_limit(120s)
+  tab = on_a_bridge()
+  tab_to_drop(tab)
+  match leavings[each(0..leavings.size)] {
+    :arrow => tab.press("left")
+    :click(button) => tab.click(button)
+    :tap(button) => tab.tap(button)
+    :click_greyed(selector) => {
+      tab.press("space")
+      click_at(tab, selector, 20.0, 20.0)
+    }
+    :touch_sky => {
+      // A finger that has moved doesn't take the focus, as a tap would.
+      tab.finger_down(css("#pad"), 400.0, 200.0)
+      tab.finger_move(css("#pad"), 340.0, 280.0)
+      tab.finger_up()
+    }
+    :click_sky => click_at(tab, "#pad", 400.0, 200.0)
+  }
+
+  wait(4s)
+  before = number(tab, ".jumps dd")
+  tab.press("space")
+  expect number(tab, ".jumps dd") == before - 1
+}
+
+test "Tab moves on from Drop a seed even while the stem sways, and a slider takes the focus from it" {
+  tab = on_a_bridge()
+  tab_to_drop(tab)
+  tab.press("space")
+  tab.press("shift+tab")
+  expect tab.is_focused(css("[aria-label=Sound]"))
+  wait(4s)
+  tab_to_drop(tab)
+  click_at(tab, "[aria-label=Push]", 100.0, 10.0)
+  expect tab.is_focused("Push")
+}
