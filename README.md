@@ -18,7 +18,10 @@ Press anywhere but on the controls, pull back and let go. A finger or a pen may 
 before or during a pull. Escape or a mouse's right click calls a pull off.
 
 Or use the sliders, or the arrow keys and Space. A slider that has the focus keeps the arrow keys,
-and a button that you tab to keeps Space.
+and a button that you tab to keeps Space until you move on by Tab, an arrow key or the pointer. On
+"Drop a seed", each Space or Enter drops one seed, and does nothing while the stem sways or the pack
+is empty. Space leaps after a click on any move's button, and after a key has pressed Leap or Cross
+bridge.
 
 While he aims, the view slides or widens until he and all of the guide are on the screen, clear of
 the figures and the controls. It stays as it is if they already are, and goes back once he leaps. It

@@ -19,7 +19,11 @@ import ./sound
 claim never uses Storage.set except [keeping.keep, records.enter, sound.toggle]
 
 view Page() {
-  <main class="game light {play.level.name}" on.keydown={keys.press(event)}>
+  <main
+    class="game light {play.level.name}"
+    on.keydown={keys.press(event)}
+    on.pointerdown={keys.move_on()}
+  >
     if keeping.is_left_behind {
       <p class="waiting" role="status">"Catching up with your game… If it doesn't come, reload."</p>
     } else {

@@ -61,3 +61,8 @@ fn has_focus(selector: Str) -> Bool {
 
 // A click gives a button no focus, so that Space still leaps and doesn't press it again.
 pub fn leave_focus(event: PointerEvent) { event.prevent_default() }
+
+// Nor does a button that was tabbed to keep the focus, once the pointer has been pressed.
+pub fn move_on() {
+  if has_focus("button:not(dialog *)") { Window.focus("pad") }
+}

@@ -171,9 +171,8 @@ fn stay_on(tab: BrowserTab, step: Staying) {
   }
 }
 
-fn carried(tab: BrowserTab) -> Int {
-  tab.texts(css(".carried dd"))[0].cut('/').0.to_int() else panic("that isn't a number")
-}
+// A crossing can add to his pack meanwhile, so a drop is counted by what the ants get.
+fn fallen(tab: BrowserTab) -> Int { number(tab, ".carried + div dd") }
 
 test "no key on Drop a seed spends a jump, and each press drops one seed if he's ready and has any" (
   is_on_ground: Bool,
@@ -185,15 +184,16 @@ test "no key on Drop a seed spends a jump, and each press drops one seed if he's
   jumps = number(tab, ".jumps dd")
   tab_to_drop(tab)
   for step in steps {
-    (load, is_ready) = (carried(tab), not tab.is_disabled("Angle"))
+    before = fallen(tab)
+    can_drop = not tab.is_disabled("Angle") and tab.count(css(".pack .seed")) > 0
     is_a_press = step is :space | :enter | :held_space | :held_enter | :d
     stay_on(tab, step)
     expect number(tab, ".jumps dd") == jumps and tab.is_focused("Drop a seed")
-    expect carried(tab) == load - if is_a_press and is_ready and load > 0 { 1 } else { 0 }
+    expect fallen(tab) == before + if is_a_press and can_drop { 1 } else { 0 }
   }
 }
 
-type Leaving = arrow | click(Text) | click_greyed(Text) | tap(Text) | touch_sky | click_sky
+type Leaving = arrow | click(Text) | click_grayed(Text) | tap(Text) | touch_sky | click_sky
 
 const leavings: List<Leaving> = [
   :arrow,
@@ -202,8 +202,8 @@ const leavings: List<Leaving> = [
   :click("Drop a seed"),
   :click("Sound"),
   :tap("Drop a seed"),
-  :click_greyed(".leap"),
-  :click_greyed(".drop"),
+  :click_grayed(".leap"),
+  :click_grayed(".drop"),
   :touch_sky,
   :click_sky,
 ]
@@ -222,9 +222,10 @@ test "once an arrow key or the pointer has moved on from Drop a seed, Space leap
     :arrow => tab.press("left")
     :click(button) => tab.click(button)
     :tap(button) => tab.tap(button)
-    :click_greyed(selector) => {
+    :click_grayed(selector) => {
       tab.press("space")
-      click_at(tab, selector, 20.0, 20.0)
+      across = tab.bounding_box(css(selector)).x - tab.bounding_box(css(".buttons")).x
+      click_at(tab, ".buttons", across + 20.0, 20.0)
     }
     :touch_sky => {
       // A finger that has moved doesn't take the focus, as a tap would.

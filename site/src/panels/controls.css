@@ -35,7 +35,7 @@ button {
   color: var(--cream);
 }
 
-button:enabled:hover { filter: brightness(1.07) }
+button:enabled:not([aria-disabled=true]):hover { filter: brightness(1.07) }
 .leap { min-width: 7rem; background: var(--gold); color: #3a2606; font-weight: 700 }
 .cross:enabled { background: var(--bridges); color: #06283a }
 
@@ -44,6 +44,10 @@ button:enabled:hover { filter: brightness(1.07) }
 .drop { grid-area: 1 / 3 }
 .instead { grid-area: 1 / 2 / 2 / 4; background: var(--cream); color: #33290f; font-weight: 700 }
 .buttons:has(.instead) :is(.cross, .drop) { visibility: hidden }
+
+@media (forced-colors: active) {
+  [aria-disabled=true] { color: GrayText }
+}
 
 @media (max-width: 720px) {
   p { font-size: 1rem }

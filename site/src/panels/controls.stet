@@ -28,13 +28,7 @@ pub view Controls() {
         <button class="cross" disabled={play.crossing is none} on.click={play.cross()}>
           "Cross bridge"
         </button>
-        <button
-          class="drop"
-          disabled={not play.is_aiming or play.load == 0}
-          on.click={play.drop_seed()}
-        >
-          "Drop a seed"
-        </button>
+        <DropButton/>
         if play.can_stay {
           <button class="instead" on.click={play.stay()}>"Stay for winter"</button>
         }
@@ -44,6 +38,22 @@ pub view Controls() {
       </div>
     </div>
   </footer>
+}
+
+// This is never `disabled`, since that would take the focus from it and the next Space would leap.
+view DropButton() {
+  live is_idle = not play.is_aiming or play.load == 0
+
+  <button
+    class="drop"
+    aria-disabled={@is_idle}
+    tabindex={if @is_idle { -1 } else { 0 }}
+    on.click={play.drop_seed()}
+    // Space clicks as it's let go, and by then the stem may have settled.
+    on.keydown.space={if @is_idle or event.repeat { event.prevent_default() }}
+  >
+    "Drop a seed"
+  </button>
 }
 
 view Sliders() {
