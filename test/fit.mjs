@@ -2,7 +2,7 @@
 // He, the guide and the buttons have to fit in small windows, and with the browser's text enlarged.
 import assert from "node:assert/strict";
 import test from "node:test";
-import { aimAt, figures, follow, openGame, reload, rest } from "./support/player.mjs";
+import { aimAt, figures, firstTrip, follow, openGame, reload, rest } from "./support/player.mjs";
 
 async function setScreen(tab, { width, height, font, touch }) {
   await tab.send("Page.setFontSizes", { fontSizes: { standard: font } });
@@ -67,5 +67,61 @@ for (const [width, height, font, touch] of [
     assert.equal(await figures(tab), "27 23 5/16 2 0");
     assert.equal((await tab.boxes(".dot, .ring")).length, 44);
     assert.deepEqual(await tab.run(misfits), []);
+  });
+}
+
+// These are README.md's limits: the smallest windows, and the largest text that each of them fits.
+const limits = [
+  [320, 568, 16], [480, 320, 16], [667, 280, 16], [390, 664, 24], [720, 480, 24], [1000, 420, 24],
+];
+
+// The same seed always gives the same numbers. Set SEED to try others.
+function drawer(seed) {
+  return (low, high) => {
+    seed = (seed * 48271) % 2147483647;
+    return low + (seed % (high - low + 1));
+  };
+}
+
+// A layout is tightest just past a limit, or just past a width or height where it changes.
+function screenWithin([leastWidth, leastHeight, largestFont], draw) {
+  const font = draw(0, 1) ? largestFont : draw(12, largestFont);
+  const length = (least, ems) => {
+    const edge = Math.floor(ems[draw(0, ems.length - 1)] * font) + draw(-1, 1);
+    return Math.max(least, [least, edge, edge, least + draw(0, 300), draw(0, 2000)][draw(0, 4)]);
+  };
+  const [width, height] = [length(leastWidth, [20, 25, 30, 40, 45]), length(leastHeight, [20, 31.25])];
+  return { width, height, font, touch: draw(0, 1) === 1 };
+}
+
+const hops = (count) => Array(count).fill([0, 15]);
+const stances = {
+  "the start": [],
+  "a high stem": [[20, 100], [15, 100], [15, 100]],
+  "the tallest stem": firstTrip.slice(0, 9),
+  "the door": firstTrip,
+  "a bridge, with the longest news": [...hops(14), [10, 100], [15, 100]],
+  "the soil, after a fold": [[30, 88], [36, 74]],
+};
+
+for (const [index, [stance, route]] of Object.entries(stances).entries()) {
+  test(`within the limits, everything fits as he aims from ${stance}`, async (t) => {
+    const draw = drawer(1000 * Number(process.env.SEED ?? 1) + index);
+    const tab = await openGame(t);
+    await follow(tab, route);
+    const smallest = limits.map(([width, height, font]) => ({ width, height, font, touch: true }));
+    const drawn = [...limits, ...limits].map((limit) => screenWithin(limit, draw));
+    const faults = [];
+    for (const screen of [...smallest, ...drawn]) {
+      await setScreen(tab, screen);
+      for (const aim of [[draw(-8, 8), 100], [draw(-135, 135), draw(15, 100)]]) {
+        await aimAt(tab, ...aim);
+        await rest(tab);
+        const found = await tab.run(misfits);
+        if (found.length > 0) faults.push(`${JSON.stringify(screen)} at ${aim}: ${found}`);
+      }
+    }
+
+    assert.deepEqual(faults, []);
   });
 }
