@@ -29,7 +29,7 @@ function misfits() {
       }));
   const overlap = (a, b) => a.left < b.right && b.left < a.right && a.top < b.bottom && b.top < a.bottom;
   const leap = showing(".hopper, .dot, .ring, .marker rect");
-  const controls = showing("button, input, label b, label small, .board, footer p");
+  const controls = showing("button, input, label b, label small, .board, footer p, .legend");
   const covers = showing(".board, .tools, footer p, .moves");
   const found = new Set();
   for (const { name, box } of [...leap, ...controls]) {
@@ -90,7 +90,7 @@ function screenWithin([leastWidth, leastHeight, largestFont], draw) {
     const edge = Math.floor(ems[draw(0, ems.length - 1)] * font) + draw(-1, 1);
     return Math.max(least, [least, edge, edge, least + draw(0, 300), draw(0, 2000)][draw(0, 4)]);
   };
-  const [width, height] = [length(leastWidth, [20, 25, 30, 40, 45]), length(leastHeight, [20, 31.25])];
+  const [width, height] = [length(leastWidth, [20, 25, 30, 40, 45, 54]), length(leastHeight, [20, 31.25])];
   return { width, height, font, touch: draw(0, 1) === 1 };
 }
 
@@ -110,7 +110,7 @@ for (const [index, [stance, route]] of Object.entries(stances).entries()) {
     const tab = await openGame(t);
     await follow(tab, route);
     const smallest = limits.map(([width, height, font]) => ({ width, height, font, touch: true }));
-    const drawn = [...limits, ...limits].map((limit) => screenWithin(limit, draw));
+    const drawn = Array(4).fill(limits).flat().map((limit) => screenWithin(limit, draw));
     const faults = [];
     for (const screen of [...smallest, ...drawn]) {
       await setScreen(tab, screen);

@@ -24,20 +24,26 @@ h1 { margin: 0; color: inherit; font-size: clamp(0.95rem, 1.75vw, 1.6rem); line-
 p { margin: 0; color: inherit; font-size: 0.9rem }
 .waiting { padding: 40vh 1rem 0; font: italic 1.1rem var(--font-heading); text-align: center }
 
-@media (max-width: 720px) {
+@media (max-width: 45em) {
   header { grid-template: "title tools" "tally tally" / 1fr auto; padding: 10px 12px }
 }
 
-@media (max-height: 500px) {
+@media (max-height: 31.25em) {
   header { padding-top: 6px }
 }
 
 /* A small phone that's held sideways has no room for the title. */
-@media (480px <= width <= 720px) and (max-height: 500px) {
+@media (30em <= width <= 45em) and (max-height: 31.25em) {
   header { grid-template: "tally tools" / 1fr auto }
   hgroup { display: none }
 }
 
-@media (max-width: 720px), (max-height: 500px) {
+@media (max-width: 45em), (max-height: 31.25em) {
   p { font-size: 0.75rem }
+}
+
+/* Nor has an upright one whose text is large, and there the buttons stay the size of a finger. */
+@media (width < 20em) {
+  header { --control-height: 44px }
+  h1 { display: none }
 }

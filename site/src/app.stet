@@ -43,8 +43,8 @@ view Playing() {
     </hgroup>
     <div class="board"><Tally/><Overview/></div>
     <Tools/>
+    if play.is_aiming and not play.current.has_begun() { <Legend/> }
   </header>
-  if play.is_aiming and not play.current.has_begun() { <Legend/> }
   <Controls/>
   if play.is_over { <Ending/> }
 }

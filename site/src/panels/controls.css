@@ -49,7 +49,7 @@ button:enabled:not([aria-disabled=true]):hover { filter: brightness(1.07) }
   [aria-disabled=true] { color: GrayText }
 }
 
-@media (max-width: 720px) {
+@media (max-width: 45em) {
   p { font-size: 1rem }
   .moves { grid-template-columns: 1fr 1.3fr; column-gap: 14px }
   .buttons { grid-column: 1 / -1 }
@@ -57,14 +57,30 @@ button:enabled:not([aria-disabled=true]):hover { filter: brightness(1.07) }
   .leap { min-width: 5rem }
 }
 
-@media (max-width: 400px) {
+@media (max-width: 25em) {
   label { font-size: 0.8rem }
   small { font-size: 0.7rem }
+  button { line-height: 1; white-space: normal }
 }
 
-@media (max-height: 500px) {
+/* With large text, what the stem takes goes on a line of its own. */
+@media (width < 20em) {
+  .moves { --control-height: 44px; grid-template-columns: 1fr 1fr; align-items: end }
+  small { display: block; margin: 0 }
+  button { min-height: max(44px, 2.25em) }
+}
+
+@media (max-height: 31.25em) {
   footer { gap: 4px; padding-bottom: 6px }
   .moves { row-gap: 6px }
   button { height: 38px }
   p { font-size: 0.95rem }
+}
+
+/* A very short window has room for only one row, and a touch screen's larger words crowd that row. */
+@media (width >= 40em) and (height < 20em), (45em < width < 54em) and (pointer: coarse) {
+  .moves { grid-template-columns: 1fr 1.5fr auto; column-gap: 14px }
+  .buttons { grid-column: auto }
+  label { font-size: 0.8rem }
+  small { font-size: 0.7rem }
 }

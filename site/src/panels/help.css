@@ -10,7 +10,7 @@ li { margin: 0; padding-left: 14px; border-left: 7px solid }
 
 .legend {
   position: absolute;
-  inset: max(22%, 135px) 0 auto;
+  inset: max(22vh, 100%) 0 auto;
   display: flex;
   gap: clamp(18px, 3vw, 36px);
   justify-content: center;
@@ -21,11 +21,10 @@ li { margin: 0; padding-left: 14px; border-left: 7px solid }
 
 .legend li { padding-left: 7px }
 
-@media (max-width: 720px) {
+@media (max-width: 45em) {
   .sides { grid-template-columns: 1fr }
-  .legend { top: max(22%, 165px) }
 }
 
-@media (max-height: 500px) {
-  .legend { top: 76px }
+@media (max-height: 31.25em) {
+  .legend { top: 100% }
 }

@@ -25,7 +25,7 @@ small { display: block }
 }
 
 /* An upright phone has no room for a third column. */
-@media (max-width: 440px) {
+@media (max-width: 27.5em) {
   .choice { grid-template-columns: auto 1fr; row-gap: 6px }
   .swatch { grid-row: span 2 }
   .best { max-width: none; text-align: start }

@@ -6,6 +6,6 @@ svg { display: block; width: 100%; aspect-ratio: 400 / 37; max-height: 44px; con
 .house { fill: #85583a }
 .here { fill: #e5483b; stroke: white; stroke-width: 1.5 }
 
-@media (max-height: 500px) {
+@media (max-height: 31.25em) {
   svg { display: none }
 }
