@@ -24,8 +24,19 @@ is empty. Space leaps after a click on any move's button, and after a key has pr
 bridge.
 
 While he aims, the view slides or widens until he and all of the guide are on the screen, clear of
-the figures and the controls. It stays as it is if they already are, and goes back once he leaps. It
-makes room only for what the guide shows, so it doesn't give away where a hidden leap ends.
+the figures, the news and the controls. It stays as it is if they already are, and goes back once he
+leaps. It makes room only for what the guide shows, so it doesn't give away where a hidden leap
+ends. The soil rises if the news needs more of it.
+
+**The smallest windows and the largest text.** All of that holds, and every button is wholly on the
+screen, in any window that's at least as wide and as tall as one of these, with a mouse or touch.
+In a smaller one, or with larger text, the game plays on but parts of it may be hidden. A dialog
+that's taller than the window scrolls.
+
+| The browser's font size | The smallest windows |
+|-|-|
+| Up to 16, which is the usual | 320 by 568, 480 by 320, or 667 by 280 |
+| Up to 24 | 390 by 664, 720 by 480, or 1000 by 420 |
 
 The view has most of its room on his right. From his first homecoming, it turns smoothly to give
 that room to the side that he aims toward, short of the meadow's ends. Straight up keeps the last
@@ -188,11 +199,16 @@ making and opening one. That the browser holds the right one, as after giving up
 **Nothing that's pressed on the page gives up a journey unless the player has agreed.** This is
 only tested, on generated keys and clicks at each stage of a journey, and on double clicks.
 
-**He and all of the guide come onto the screen, clear of the figures and the controls.** This is
-only tested, on fifteen sizes of screen: in Chromium from six places, and by the camera's own sums
-for generated perches and aims, looking either way. It's also tested that the label stays off the
-ring, though it can lie over a few dots, and that the view moves smoothly, leaves a held pull's aim
-alone, and makes no room for a leap that fits or for the hidden part of one.
+**Within the limits above, he and all of the guide come onto the screen, clear of the figures, the
+news and the controls, and every button is whole.** This is only tested: in Chromium from six places,
+at each limit and on windows and font sizes from 12 up that are drawn from within them, and by the
+camera's own sums for generated perches and aims on sixteen sizes of screen, looking either way. The
+camera measures the panels, but that the controls themselves fit was tried with just one set of
+fonts. It's also tested that the label stays off the ring, though it can lie over a few dots, and
+that the view moves smoothly, leaves a held pull's aim alone, and makes no room for a leap that fits
+or for the hidden part of one.
+
+**A key on "Drop a seed" never spends a jump.** This is only tested, on generated runs of keys.
 
 These are only tested too:
 
@@ -200,17 +216,19 @@ These are only tested too:
   earned.
 - A leap lands as its label said, dead ends included. A fold's label counts only the stem's own
   seeds, and not any that he spills when he then hits the ground.
+- A finger can rest at any point of a pull. That's with Chromium's emulation, and no real phone.
 - He's warned when he's late, and the view turns with his aim.
-- On fifteen sizes of screen, from 320 pixels up, the figures hide no stem, and the controls fit.
+- On sixteen sizes of screen, from 320 pixels up, the figures hide no stem, and the controls fit.
 
-That only the mouse's main button starts a pull was tried by hand. How the falling seeds, ants and
+That a pen can rest is untested. That only the mouse's main button starts a pull was tried by hand. How the falling seeds, ants and
 snow move was checked only by eye, and nobody has listened to the sounds.
 
 ## The code
 
 In site/src, rules/ is the whole game, with no vars or views. play.stet holds the game in progress,
 keeping.stet keeps its bookmark in the browser, scene/ draws it, and panels/ has the controls and
-dialogs.
+dialogs. The scripts in test/ drive the built site in Chromium, for what a page test can't do: Back's
+cache of pages, a long press, the browser's font size and forced colors.
 
 The page uses Stet's look, icons, dialog, tooltips and shortcuts. It leaves out toasts, since
 there's news after every jump and they'd pile up over the meadow. It leaves out extra/zoomable,

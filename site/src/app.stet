@@ -10,9 +10,12 @@ import ./panels/tools { Tools }
 import ./play
 import ./records
 import ./rules/levels { star_seeds }
+import ./scene/ruler { PageRuler, Ruler }
 import ./scene/scene { Scene }
 import ./scene/winter { Winter }
 import ./sound
+
+with Ruler = PageRuler {}
 
 // Only the first two write a journey or a best harvest, so it's they that have to ask whether this
 // copy of the page is up to date.

@@ -1,7 +1,8 @@
 import test_tabs { css, wait }
-import ./player { aim_at, figures, jump, open_game, pull_back, shown_aim, status }
+import ./player { NoRuler, aim_at, figures, jump, open_game, pull_back, shown_aim, status }
+import ./scene/ruler { Ruler }
 
-with test_tabs
+with test_tabs, Ruler = NoRuler {}
 
 test "the first meadow is drawn with all its stems and seeds" {
   tab = open_game()

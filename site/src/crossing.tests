@@ -1,8 +1,9 @@
 // The bridge here is the second stem of Dewdrop Bank, which is 3 mm thick and so bears 3,600.
 import test_tabs { BrowserTab, css, wait }
-import ./player { aim_at, feast_route, figures, follow, jump, open_game, status }
+import ./player { NoRuler, aim_at, feast_route, figures, follow, jump, open_game, status }
+import ./scene/ruler { Ruler }
 
-with test_tabs
+with test_tabs, Ruler = NoRuler {}
 
 fn cross(tab: BrowserTab) {
   tab.click("Cross bridge")

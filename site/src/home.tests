@@ -1,11 +1,12 @@
 // Getting home, going back out, and staying.
 import test_tabs { BrowserTab, css, wait }
 import ./player {
-  aim_at, best_harvests, ending, feast_route, figures, follow, hop, hungry_route, jump, open_game,
-  shown_aim, status, stay,
+  NoRuler, aim_at, best_harvests, ending, feast_route, figures, follow, hop, hungry_route, jump,
+  open_game, shown_aim, status, stay,
 }
+import ./scene/ruler { Ruler }
 
-with test_tabs
+with test_tabs, Ruler = NoRuler {}
 
 // The news and the jumps figure have to agree.
 fn is_warned(tab: BrowserTab) -> Bool {

@@ -1,10 +1,11 @@
 import test_tabs { BrowserTab, css, wait }
 import ./player {
-  aim_at, best_harvests, choose, ending, feast_route, figures, follow, hop, hungry_route, jump,
-  open_game, shown_aim, status, stay,
+  NoRuler, aim_at, best_harvests, choose, ending, feast_route, figures, follow, hop, hungry_route,
+  jump, open_game, shown_aim, status, stay,
 }
+import ./scene/ruler { Ruler }
 
-with test_tabs
+with test_tabs, Ruler = NoRuler {}
 
 fn leap(tab: BrowserTab) {
   tab.click("Leap")

@@ -1,7 +1,8 @@
 import test_tabs { BrowserTab, css, wait }
-import ./player { aim_at, figures, jump, open_game, shown_aim }
+import ./player { NoRuler, aim_at, figures, jump, open_game, shown_aim }
+import ./scene/ruler { Ruler }
 
-with test_tabs
+with test_tabs, Ruler = NoRuler {}
 
 test "Space on the button that drops a seed drops one, and spends no jump" {
   tab = open_game()

@@ -1,5 +1,14 @@
 // These steps are shared by the page tests.
+import page { Rect }
 import test_tabs { BrowserTab, css, open_tab, wait }
+import ./scene/ruler { Ruler }
+
+// With this, the camera goes by its least margins, and a test needs no real browser.
+pub data NoRuler {}
+
+pub NoRuler is Ruler {
+  fn rect(self, _selector: Str) -> Rect? { none }
+}
 
 pub fn open_game(browser: Str = "tab") -> BrowserTab {
   tab = open_tab("/", browser: browser)
@@ -52,7 +61,8 @@ pub fn follow(tab: BrowserTab, route: [(Int, Int)]) {
 // These are phones both ways up, a tablet, laptops, and each side of the style sheets' breakpoints.
 pub const screens = [
   (320, 568), (360, 640), (390, 800), (480, 320), (568, 320), (667, 375), (720, 500), (720, 501),
-  (721, 500), (721, 501), (740, 360), (844, 390), (768, 1024), (1366, 640), (2560, 1080),
+  (721, 500), (721, 501), (667, 280), (740, 360), (844, 390), (768, 1024), (1366, 640),
+  (2560, 1080),
 ]
 
 // These are the best harvests that Meadows shows.

@@ -1,7 +1,8 @@
 import test_tabs { css }
-import ./player { best_harvests, feast_route, follow, hop, hungry_route, open_game, stay }
+import ./player { NoRuler, best_harvests, feast_route, follow, hop, hungry_route, open_game, stay }
+import ./scene/ruler { Ruler }
 
-with test_tabs
+with test_tabs, Ruler = NoRuler {}
 
 test "a best harvest from before jumps were kept outlasts a smaller one, but not its equal" {
   (kept, shown) = each((3, "3 seeds"), (2, "2 seeds in 8 jumps"), (1, "2 seeds in 8 jumps"))

@@ -1,9 +1,11 @@
 import test_tabs { css, wait }
 import ../player {
-  best_harvests, ending, feast_route, figures, follow, hop, hungry_route, jump, open_game, stay,
+  NoRuler, best_harvests, ending, feast_route, figures, follow, hop, hungry_route, jump, open_game,
+  stay,
 }
+import ../scene/ruler { Ruler }
 
-with test_tabs
+with test_tabs, Ruler = NoRuler {}
 
 test "a full pack is stored at home, and leads on to the next meadow" {
   set_time_limit(120s)

@@ -1,10 +1,11 @@
 import test_tabs { BrowserTab, css, role, wait }
 import ../player {
-  aim_at, best_harvests, choose, feast_route, figures, follow, hop, hungry_route, jump, open_game,
-  pull_back, shown_aim, stay,
+  NoRuler, aim_at, best_harvests, choose, feast_route, figures, follow, hop, hungry_route, jump,
+  open_game, pull_back, shown_aim, stay,
 }
+import ../scene/ruler { Ruler }
 
-with test_tabs
+with test_tabs, Ruler = NoRuler {}
 
 test "Enter alone never loses a journey, however often it's pressed" {
   tab = open_game()

@@ -1,9 +1,11 @@
 import test_tabs { css, wait }
 import ../player {
-  feast_route, figures, follow, hungry_route, jump, open_game, screens, shown_aim, status, stay,
+  NoRuler, feast_route, figures, follow, hungry_route, jump, open_game, screens, shown_aim, status,
+  stay,
 }
+import ../scene/ruler { Ruler }
 
-with test_tabs
+with test_tabs, Ruler = NoRuler {}
 
 test "the best harvest outlasts a worse one, and a reload" {
   set_time_limit(120s)

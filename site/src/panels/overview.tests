@@ -1,8 +1,9 @@
 import test_tabs { BrowserTab, css }
-import ../player { follow, hungry_route, jump, open_game }
+import ../player { NoRuler, follow, hungry_route, jump, open_game }
 import ../rules/levels { Level }
+import ../scene/ruler { Ruler }
 
-with test_tabs
+with test_tabs, Ruler = NoRuler {}
 
 fn progress(tab: BrowserTab) -> Text? { tab.attribute(css(".overview"), "aria-label") }
 

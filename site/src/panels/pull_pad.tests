@@ -1,7 +1,8 @@
 import test_tabs { BoundingBox, BrowserTab, css }
-import ../player { figures, open_game }
+import ../player { NoRuler, figures, open_game }
+import ../scene/ruler { Ruler }
 
-with test_tabs
+with test_tabs, Ruler = NoRuler {}
 
 fn starts_a_pull(tab: BrowserTab, x: F64, y: F64) -> Bool {
   tab.point_at(css("#pad"), x, y)

@@ -14,15 +14,22 @@ const behind = 0.3
 // When the view has to make room for something, it leaves this many pixels to spare.
 const padding = 10.0
 
+// The ring round a landing on the ground reaches at most this many millimeters into the soil.
+const ring_depth = 30.0
+
+// This is the window, and what has been measured of the panels along its top and of the footer,
+// which has the news and the controls. They're in pixels, and grow with the browser's text.
+pub data Screen { size: (Int, Int), panels: List<Rect> = [], footer_height: F64 = 0.0 }
+
 // These are in millimeters, except that the scale is pixels to each. The sky is the height from the
 // soil to the top of the window, and the ceiling to the foot of the figures. The corner is how far
 // the camera has moved.
 pub data Frame { width: F64, height: F64, sky: F64, ceiling: F64, scale: F64, corner: Point }
 
 // This is how the view differs from the usual one: how many times as much it shows, and how many
-// millimeters further to the right. The soil stays where it is, under the controls. The turn
-// runs from 0, looking right, to 1, looking left.
-pub data Leeway { widening: F64 = 1.0, slide: F64 = 0.0, turn: F64 = 0.0 }
+// millimeters further to the right. The turn runs from 0, looking right, to 1, looking left. The
+// lift is how many pixels higher the soil stands, to hold a tall footer.
+pub data Leeway { widening: F64 = 1.0, slide: F64 = 0.0, turn: F64 = 0.0, lift: F64 = 0.0 }
 
 // This is a box round something in the meadow.
 pub data Area { left: F64, right: F64, bottom: F64, top: F64 }
@@ -46,27 +53,29 @@ pub fn Area.joined(areas: [Area]) -> Area {
   whole
 }
 
-// These are the pixels that the figures take at the top, and that the controls need on the soil.
-// They follow the breakpoints in app.css and controls.css.
+// These are the least pixels that are left for the figures, and for the footer on the soil. They
+// suit ordinary text and most news, so that the soil seldom has to move.
 table margins(across: Int, down: Int) -> (F64, F64) {
-  0..=479 | 0..=500 => (172.0, 160.0)
-  0..=720 | 0..=500 => (62.0, 140.0)
-  _       | 0..=500 => (62.0, 95.0)
-  0..=720 | _       => (172.0, 190.0)
-  _       | _       => (105.0, 150.0)
+  640..=720 | 0..=319 => (62.0, 95.0)
+  0..=479   | 0..=500 => (172.0, 160.0)
+  0..=720   | 0..=500 => (62.0, 140.0)
+  _         | 0..=500 => (62.0, 95.0)
+  0..=720   | _       => (172.0, 190.0)
+  _         | _       => (105.0, 150.0)
 }
 
-pub fn Frame.new(
-  window: (Int, Int),
-  focus: Point,
-  home_x: F64,
-  leeway: Leeway = Leeway {},
-) -> Frame {
-  (across, down) = (F64(max(window.0, 200)), F64(max(window.1, 300)))
-  (figures, soil) = margins(window.0, window.1)
+// This is how far down the window the figures reach.
+pub fn Screen.figures(self) -> F64 {
+  ([margins(@size.0, @size.1).0] + @panels.map(panel => panel.y + panel.height)).max()
+    else panic("there's always a margin")
+}
+
+pub fn Frame.new(screen: Screen, focus: Point, home_x: F64, leeway: Leeway = Leeway {}) -> Frame {
+  (across, down) = (F64(max(screen.size.0, 200)), F64(max(screen.size.1, 200)))
+  soil = margins(screen.size.0, screen.size.1).1 + leeway.lift
 
   // In a window that's too small for everything, the meadow goes on behind the figures.
-  clear = max(down - figures - soil, 120.0)
+  clear = max(down - screen.figures() - soil, 70.0)
   scale = min(across / least_width, clear / least_height) / leeway.widening
   (width, ceiling) = (across / scale, clear / scale)
   on_his_left = behind + (1.0 - 2.0 * behind) * leeway.turn
@@ -75,32 +84,33 @@ pub fn Frame.new(
   Frame { width, height: down / scale, sky: (down - soil) / scale, ceiling, scale, corner }
 }
 
-// Finds the leeway that looks to this side and brings these parts into sight. It's only a turn if
-// that's enough.
+// Finds the leeway that looks to this side and brings these parts into sight. It's only a turn and
+// a lift if that's enough.
 pub fn make_room(
-  window: (Int, Int),
+  screen: Screen,
   focus: Point,
   home_x: F64,
   looking: Side,
   parts: [Area],
-  panels: [Rect],
 ) -> Leeway {
-  turn = if looking == :left { 1.0 } else { 0.0 }
-  usual = Frame(window, focus, home_x, leeway: Leeway { turn })
-  if parts.all(part => usual.shows(part, panels)) { return Leeway { turn } }
+  plain = Frame(screen, focus, home_x)
+  spare_soil = (plain.height - plain.sky - ring_depth) * plain.scale - screen.footer_height
+  least = Leeway { turn: if looking == :left { 1.0 } else { 0.0 }, lift: max(-spare_soil, 0.0) }
+  usual = Frame(screen, focus, home_x, leeway: least)
+  if parts.all(part => usual.shows(part, screen.panels)) { return least }
 
   whole = Area.joined(parts)
   spare = padding / usual.scale
   across = (whole.right - whole.left) / (usual.width - 2.0 * spare)
   widening = max(max(across, whole.top / (usual.ceiling - spare)), 1.0)
 
-  wide = Frame(window, focus, home_x, leeway: Leeway { widening, turn })
+  wide = Frame(screen, focus, home_x, leeway: Leeway { ..least, widening })
   margin = padding / wide.scale
   left = min(max(wide.corner.x, whole.right + margin - wide.width), whole.left - margin)
-  Leeway { widening, slide: left - wide.corner.x, turn }
+  Leeway { ..least, widening, slide: left - wide.corner.x }
 }
 
-// The controls are well down in the soil, so only the panels along the top can be in the way.
+// The footer is well down in the soil, so only the panels along the top can be in the way.
 fn Frame.shows(self, area: Area, panels: [Rect]) -> Bool {
   place = Rect {
     x: (area.left - @corner.x) * @scale,
@@ -110,21 +120,19 @@ fn Frame.shows(self, area: Area, panels: [Rect]) -> Bool {
   }
 
   is_inside = place.x >= 0.0 and place.y >= 0.0 and area.right <= @corner.x + @width
-  is_inside and (@is_well_below_figures(area) or not panels.any(panel => panel.overlaps(place)))
-}
-
-pub fn Frame.is_well_below_figures(self, area: Area) -> Bool {
-  area.top + padding / @scale <= @corner.y + @ceiling
+  is_inside and not panels.any(panel => panel.overlaps(place))
 }
 
 // This takes a share of the way to the goal, or all of it once what's left is too little to see.
 pub fn Leeway.toward(self, goal: Leeway, share: F64) -> Leeway {
   (widening, slide, turn) = (goal.widening - @widening, goal.slide - @slide, goal.turn - @turn)
-  if widening.abs() < 0.0005 and slide.abs() < 0.5 and turn.abs() < 0.0005 { return goal }
+  lift = goal.lift - @lift
+  if max(widening.abs(), turn.abs()) < 0.0005 and max(slide.abs(), lift.abs()) < 0.5 { return goal }
   Leeway {
     widening: @widening + widening * share,
     slide: @slide + slide * share,
     turn: @turn + turn * share,
+    lift: @lift + lift * share,
   }
 }
 

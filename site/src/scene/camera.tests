@@ -9,13 +9,13 @@ import ./paths { scenery_from, scenery_to, soil_depth }
 
 test "the camera keeps him in the window, from the first stone to the door" {
   focus = Point { x: each(20.0, 1500.0, 3450.0), y: each(0.0, 700.0) }
-  frame = Frame(each((360, 640), (844, 390), (2560, 1080)), focus, 3520.0)
+  frame = Frame(Screen { size: each((360, 640), (844, 390), (2560, 1080)) }, focus, 3520.0)
   expect 0.0 < focus.x - frame.corner.x < frame.width
   expect 0.0 <= focus.y - frame.corner.y < frame.sky
 }
 
 test "looking left, he has as much room there as he otherwise has on the right, short of the ends" {
-  window = screens[each(0..screens.size)]
+  window = Screen { size: screens[each(0..screens.size)] }
   (middle, turned) = (Point { x: 2300.0, y: 0.0 }, Leeway { turn: 1.0 })
   (ahead, back) = (Frame(window, middle, 4600.0), Frame(window, middle, 4600.0, leeway: turned))
   expect (middle.x - back.corner.x).is_near(ahead.corner.x + ahead.width - middle.x, 0.001)
@@ -32,15 +32,25 @@ fn expect_room(level: Level, stem_choice: u8, below_tip: u8, side: Side, looking
   _ = trip.land(Grip { stem, height: max(stem.length - below_tip, 0), side })
   if trip.perch is :air { _ = trip.come_down(stem.x) }
   feet = trip.position() else panic("he's still in the air")
-  parts = [Area.around(feet, 50.0)] + Glimpse(Forecast(trip, aim), level.sight).areas()
-  for window in screens {
-    figures = Rect { x: 0.0, y: 0.0, width: F64(window.0), height: margins(window.0, window.1).0 }
-    leeway = make_room(window, feet, home_x, looking, parts, [figures])
-    frame = Frame(window, feet, home_x, leeway: leeway)
+  guide = Glimpse(Forecast(trip, aim), level.sight).areas()
+  parts = [Area.around(feet, 50.0)] + guide
+
+  // The panels fall short of the least margins, fill them, or outgrow them.
+  for (window, growth) in screens.flat_map(size => [(size, -30.0), (size, 0.0), (size, 20.0)]) {
+    (least_figures, least_soil) = margins(window.0, window.1)
+    figures = Rect { x: 0.0, y: 0.0, width: F64(window.0), height: least_figures + growth }
+    footer_height = least_soil + growth
+    screen = Screen { size: window, panels: [figures], footer_height }
+    frame = Frame(screen, feet, home_x, leeway: make_room(screen, feet, home_x, looking, parts))
     (left, right) = (frame.corner.x, frame.corner.x + frame.width)
     for part in parts {
       expect left <= part.left and part.right <= right
       expect part.top <= frame.corner.y + frame.sky - figures.height / frame.scale
+    }
+
+    for part in guide {
+      expect (frame.corner.y + frame.sky - part.bottom) * frame.scale
+        <= F64(window.1) - footer_height
     }
 
     expect scenery_from <= left and right <= scenery_to

@@ -38,8 +38,8 @@ pub fn blade(x: F64, height: F64, lean: F64, width: F64) -> Text {
 
 // Scenery covers this stretch, which is wider than any meadow.
 pub const scenery_from = -200.0
-pub const scenery_to = 5400.0
-pub const soil_depth = 1200.0
+pub const scenery_to = 7200.0
+pub const soil_depth = 2600.0
 
 // This is a whole band of grass as one path, which is much cheaper to draw than its blades.
 pub fn grass(seed: Int, height: F64, spacing: F64) -> Text {

@@ -1,19 +1,18 @@
 // The picture of the meadow, which fills the window.
-import page { Rect }
 import ../play
 import ../rules/point { Point }
 import ./ants { FallenSeed }
 import ./backdrop { Backdrop }
-import ./camera { Area, Frame, Leeway }
+import ./camera { Area, Frame, Leeway, Screen }
 import ./glimpse { Glimpse }
 import ./guide { Guide }
 import ./hopper { Hopper }
 import ./land { Land }
 import ./pose { Pose }
+import ./ruler { Ruler }
 import ./stems { Stalk }
 
-var window_size = Window.size()
-var panels: List<Rect> = []
+var screen = Screen { size: Window.size() }
 
 live hopper_pose = Pose(play.current, play.aim.side())
 live in_sight = play.outlook.map(forecast => Glimpse(forecast, play.level.sight))
@@ -24,22 +23,35 @@ live must_show: List<Area> = match @in_sight {
   none => []
 }
 
-live usual_frame = Frame(@window_size, @hopper_pose.at, play.field.home_x)
-
-live needed_leeway = camera.make_room(
-  @window_size, @hopper_pose.at, play.field.home_x, play.looking, @must_show, @panels,
-)
+live needed_leeway =
+  camera.make_room(@screen, @hopper_pose.at, play.field.home_x, play.looking, @must_show)
 
 // The camera begins where it would come to rest, so it doesn't sweep the meadow after a reload.
 var focus: Point = @hopper_pose.at
 var leeway: Leeway = @needed_leeway
-live frame = Frame(@window_size, @focus, play.field.home_x, leeway: @leeway)
+live frame = Frame(@screen, @focus, play.field.home_x, leeway: @leeway)
 
 task follow_window {
   loop {
     await Window.wait_for(["resize"])
-    @window_size = Window.size()
+    measure()
   }
+}
+
+task follow_figures { await ruler.watch(".board", () => measure()) }
+
+task follow_footer { await ruler.watch("footer", () => measure()) }
+
+fn measure() {
+  earlier = copy @screen
+  @screen = Screen {
+    size: Window.size(),
+    panels: [".board", ".tools"].filter_map(selector => Ruler.rect(selector)),
+    footer_height: Ruler.rect("footer")?.height else 0.0,
+  }
+
+  // A new page or window gets its view at once, and it's longer news that's followed smoothly.
+  if earlier.panels.is_empty() or @screen.size != earlier.size { @leeway = @needed_leeway }
 }
 
 // The camera trails him, so that it doesn't shake with his perch.
@@ -67,16 +79,6 @@ task follow_aim {
 
 // This is the share of the way that the camera goes in so many milliseconds.
 fn easing(elapsed: F64) -> F64 { 1.0 - (-elapsed / 330.0).exp() }
-
-// There's open sky beside the figures, and how much depends on the fonts. Measuring it needs a real
-// browser, which is much slower in tests, so that waits until a leap goes as high.
-task measure_panels {
-  run while not @must_show.all(area => @usual_frame.is_well_below_figures(area))
-  restart on @window_size
-
-  await next_draw()
-  @panels = [".board", ".tools"].filter_map(page.rect)
-}
 
 pub view Scene() {
   <svg

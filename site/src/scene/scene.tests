@@ -90,6 +90,24 @@ test "on any screen, long news stays on the soil, even with the warning" {
   expect_controls_to_fit(tab)
 }
 
+test "the soil rises smoothly to hold news that's too long for it" {
+  set_time_limit(120s)
+  tab = open_game()
+  tab.resize(390, 800)
+  hop(tab, 14)
+  jump(tab, 10, 100)
+  aim_at(tab, 15, 100)
+  tab.click("Leap")
+  var levels = List<F64>()
+  for _ in 0..=100 {
+    levels.push(box(tab, ".soil").y)
+    wait(50ms)
+  }
+
+  expect levels[0] - levels[100] > 10.0
+  for step in 1..=100 { expect (levels[step] - levels[step - 1]).abs() < 4.0 }
+}
+
 test "on any screen, the forecast is clear of the figures, however high he'll land" {
   set_time_limit(120s)
   tab = open_game()

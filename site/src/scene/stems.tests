@@ -1,7 +1,8 @@
 import test_tabs { BrowserTab, css, wait }
-import ../player { jump, open_game }
+import ../player { NoRuler, jump, open_game }
+import ./ruler { Ruler }
 
-with test_tabs
+with test_tabs, Ruler = NoRuler {}
 
 // This is the height at which a colored part of the second stem begins. It stands almost straight.
 fn zone_start(tab: BrowserTab, zone: Str) -> F64? {
