@@ -130,10 +130,16 @@ class Tab {
     }
   }
 
+  // Waits until there's a match, and any dialog has finished rising into its place.
+  waitFor(selector) {
+    return this.until((s) => {
+      const isRising = document.getAnimations().some(({ effect }) => effect.target.matches("dialog"));
+      return !!document.querySelector(s) && !isRising;
+    }, selector);
+  }
+
   async click(selector) {
-    await this.until((s) => document.querySelector(s) && document.getAnimations().every(
-      (animation) => animation.effect.target.tagName !== "DIALOG"
-    ), selector);
+    await this.waitFor(selector);
     await this.clickAt((await this.boxes(selector))[0]);
   }
 }

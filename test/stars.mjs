@@ -1,0 +1,52 @@
+#!/usr/bin/env node
+// A contrast theme takes the page's colors away, and an earned star still has to stand out.
+import assert from "node:assert/strict";
+import test from "node:test";
+import { firstTrip, follow, openGame } from "./support/player.mjs";
+
+// This runs in the page. For each star, it gives how far its middle is from the color behind it,
+// from 0 to 1, and then how far any part of it is.
+async function contrasts(picture, selector) {
+  const bytes = Uint8Array.from(atob(picture), (letter) => letter.charCodeAt(0));
+  const bitmap = await createImageBitmap(new Blob([bytes]));
+  const pen = new OffscreenCanvas(bitmap.width, bitmap.height).getContext("2d");
+  pen.drawImage(bitmap, 0, 0);
+  const color = (x, y) => [...pen.getImageData(x, y, 1, 1).data.slice(0, 3)];
+  return [...document.querySelectorAll(`${selector} .stars > *`)].map((star) => {
+    const { x, y, width, height } = star.getBoundingClientRect();
+    const row = star.parentElement.getBoundingClientRect();
+    const behind = color(row.left - 1, row.top);
+    const contrast = (across) =>
+      Math.max(...color(x + across, y + height / 2).map((part, i) => Math.abs(part - behind[i]))) / 255;
+    const line = Array.from({ length: width }, (_, across) => contrast(across));
+    return [contrast(width / 2), Math.max(...line)];
+  });
+}
+
+// These are the stars as they look: "*" is solid, "o" is hollow or faint, and "?" is neither.
+async function seen(tab, selector) {
+  await tab.waitFor(selector);
+  const { data } = await tab.send("Page.captureScreenshot");
+  const look = ([middle, most]) => (middle > 0.6 ? "*" : middle < 0.25 && most > 0.1 ? "o" : "?");
+  return (await tab.run(contrasts, data, selector)).map(look).join("");
+}
+
+function setColors(tab, forced, scheme) {
+  const features = [{ name: "forced-colors", value: forced }, { name: "prefers-color-scheme", value: scheme }];
+  return tab.send("Emulation.setEmulatedMedia", { features });
+}
+
+test("with forced colors, winter earns no star and the first trip three", async (t) => {
+  const tab = await openGame(t);
+  await setColors(tab, "active", "light");
+  await follow(tab, Array(30).fill([0, 15]));
+  assert.equal(await seen(tab, ".ending"), "oooo");
+  assert.deepEqual(await tab.texts(".ending h2"), ["Winter came first"]);
+  await tab.click(".ending button");
+  await follow(tab, firstTrip);
+  await tab.press("s");
+  assert.equal(await seen(tab, ".ending"), "***o");
+  await tab.press("Escape");
+  await tab.click("[aria-label=Meadows]");
+  assert.equal(await seen(tab, ".choice"), "***o" + "oooo" + "oooo");
+});
