@@ -2,7 +2,7 @@
 // A contrast theme takes the page's colors away, and an earned star still has to stand out.
 import assert from "node:assert/strict";
 import test from "node:test";
-import { firstTrip, follow, openGame } from "./support/player.mjs";
+import { firstTrip, follow, openGame, reload } from "./support/player.mjs";
 
 // This runs in the page. For each star, it gives how far its middle is from the color behind it,
 // from 0 to 1, and then how far any part of it is.
@@ -50,3 +50,35 @@ test("with forced colors, winter earns no star and the first trip three", async 
   await tab.click("[aria-label=Meadows]");
   assert.equal(await seen(tab, ".choice"), "***o" + "oooo" + "oooo");
 });
+
+// Opens the game with him at Dewdrop Bank's door, and this many seeds stored.
+async function atTheDoor(t, stored) {
+  const tab = await openGame(t);
+  const seeds = Array.from({ length: 30 }, (_, seed) => (seed < stored ? "stored" : "on_stem"));
+  const gaze = { aim: { heading: -30, push: 85 }, turned_to: "left" };
+  const snapshot = { footing: "home", seeds, folds: [], jumps_left: 5, gaze };
+  await tab.run((kept) => (localStorage.journey = kept), JSON.stringify({ level: "morning", snapshot }));
+  await reload(tab);
+  return tab;
+}
+
+for (const [earned, stored] of [7, 8, 12, 16, 22].entries()) {
+  test(`in any colors, ${earned} stars look earned wherever they're shown`, async (t) => {
+    const tab = await atTheDoor(t, stored);
+    const stars = "*".repeat(earned).padEnd(4, "o");
+    const expectInAnyColors = async (selector) => {
+      for (const forced of ["none", "active"]) {
+        for (const scheme of ["light", "dark"]) {
+          await setColors(tab, forced, scheme);
+          assert.equal(await seen(tab, selector), stars, `forced colors: ${forced}, ${scheme}`);
+        }
+      }
+    };
+
+    await tab.press("s");
+    await expectInAnyColors(".ending");
+    await tab.press("Escape");
+    await tab.click("[aria-label=Meadows]");
+    await expectInAnyColors(".choice.morning");
+  });
+}
