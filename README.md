@@ -72,7 +72,8 @@ head home." and the jumps figure turns red. It's a rule of thumb, and promises n
 
 **Stars.** Eight stored seeds last the winter and earn a star, twelve a second, and sixteen a third.
 The fourth takes 22 in Dewdrop Bank, 20 in Puddle Hollow and 18 in Frost Edge. The news at home, and
-the ending once he stays, say what's stored and how many more the next star takes.
+the ending once he stays, say what's stored and how many more the next star takes. A star that isn't
+earned is faint, or hollow in a contrast theme.
 
 **Best harvests.** More seeds is better, and then fewer jumps spent by the time that he stays.
 Meadows shows both, unless he stayed with no seeds at all. A best harvest from before jumps were
@@ -217,6 +218,7 @@ These are only tested too:
 - A leap lands as its label said, dead ends included. A fold's label counts only the stem's own
   seeds, and not any that he spills when he then hits the ground.
 - A finger can rest at any point of a pull. That's with Chromium's emulation, and no real phone.
+- An earned star looks it, by its pixels, with Chromium's forced colors on or off, light or dark.
 - He's warned when he's late, and the view turns with his aim.
 - On sixteen sizes of screen, from 320 pixels up, the figures hide no stem, and the controls fit.
 
