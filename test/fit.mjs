@@ -125,3 +125,17 @@ for (const [index, [stance, route]] of Object.entries(stances).entries()) {
     assert.deepEqual(faults, []);
   });
 }
+
+test("at each limit, the ending's stars and buttons are within its sides", async (t) => {
+  const tab = await openGame(t);
+  await follow(tab, firstTrip);
+  await tab.press("s");
+  await tab.waitFor(".ending");
+  for (const [width, height, font] of limits) {
+    await setScreen(tab, { width, height, font, touch: true });
+    const [sheet] = await tab.boxes(".ending");
+    for (const part of await tab.boxes(".ending :is(.stars, button)")) {
+      assert.ok(sheet.left <= part.left && part.right <= sheet.right, `${width} by ${height}`);
+    }
+  }
+});

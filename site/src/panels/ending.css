@@ -1,2 +1,2 @@
-.ending { --star-size: 3.4rem; text-align: center }
+.ending { --star-size: min(3.4rem, 17vw); text-align: center }
 .row { justify-content: center }

@@ -10,7 +10,7 @@ li { margin: 0; padding-left: 14px; border-left: 7px solid }
 
 .legend {
   position: absolute;
-  inset: max(22vh, 100%) 0 auto;
+  inset: max(22vh, 100%) 8px auto;
   display: flex;
   gap: clamp(18px, 3vw, 36px);
   justify-content: center;
