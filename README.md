@@ -182,9 +182,9 @@ making and opening one. That the browser holds the right one, as after giving up
 - Only tested: that he keeps within those bounds, and that a stem which folds during a reload lies
   on the same side. So is all that the page does: keeping a bookmark at each move, replacing it when
   a journey ends or is given up, which tab's is kept, a browser that's full, the news and the view.
-- Proved of Back: a bookmark is written in just one place, and only once the page has found that it's
-  up to date. That it finds this out rightly, and that an old copy earns no best harvest, are only
-  tested, in Chromium, with the reload held back.
+- Proved of Back: a bookmark is written in just one place, and only once the page has found that
+  it's up to date. That it finds this out rightly, and that an old copy earns no best harvest, are
+  only tested, in Chromium, with the reload held back.
 - Only tried by hand, in Chromium: that the game plays where storage is forbidden.
 
 **Aiming begins only after the perch has settled.**
@@ -201,13 +201,13 @@ making and opening one. That the browser holds the right one, as after giving up
 only tested, on generated keys and clicks at each stage of a journey, and on double clicks.
 
 **Within the limits above, he and all of the guide come onto the screen, clear of the figures, the
-news and the controls, and every button is whole.** This is only tested: in Chromium from six places,
-at each limit and on windows and font sizes from 12 up that are drawn from within them, and by the
-camera's own sums for generated perches and aims on sixteen sizes of screen, looking either way. The
-camera measures the panels, but that the controls themselves fit was tried with just one set of
-fonts. It's also tested that the label stays off the ring, though it can lie over a few dots, and
-that the view moves smoothly, leaves a held pull's aim alone, and makes no room for a leap that fits
-or for the hidden part of one.
+news and the controls, and every button is whole.** This is only tested: in Chromium from six
+places, at each limit and on windows and font sizes from 12 up that are drawn from within them, and
+by the camera's own sums for generated perches and aims on sixteen sizes of screen, looking either
+way. The camera measures the panels, but that the controls themselves fit was tried with just one
+set of fonts. It's also tested that the label stays off the ring, though it can lie over a few dots,
+and that the view moves smoothly, leaves a held pull's aim alone, and makes no room for a leap that
+fits or for the hidden part of one.
 
 **A key on "Drop a seed" never spends a jump.** This is only tested, on generated runs of keys.
 
@@ -222,15 +222,16 @@ These are only tested too:
 - He's warned when he's late, and the view turns with his aim.
 - On sixteen sizes of screen, from 320 pixels up, the figures hide no stem, and the controls fit.
 
-That a pen can rest is untested. That only the mouse's main button starts a pull was tried by hand. How the falling seeds, ants and
-snow move was checked only by eye, and nobody has listened to the sounds.
+That a pen can rest is untested. That only the mouse's main button starts a pull was tried by hand.
+How the falling seeds, ants and snow move was checked only by eye, and nobody has listened to the
+sounds.
 
 ## The code
 
 In site/src, rules/ is the whole game, with no vars or views. play.stet holds the game in progress,
 keeping.stet keeps its bookmark in the browser, scene/ draws it, and panels/ has the controls and
-dialogs. The scripts in test/ drive the built site in Chromium, for what a page test can't do: Back's
-cache of pages, a long press, the browser's font size and forced colors.
+dialogs. The scripts in test/ drive the built site in Chromium, for what a page test can't do:
+Back's cache of pages, a long press, the browser's font size and forced colors.
 
 The page uses Stet's look, icons, dialog, tooltips and shortcuts. It leaves out toasts, since
 there's news after every jump and they'd pile up over the meadow. It leaves out extra/zoomable,

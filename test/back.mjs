@@ -121,7 +121,7 @@ const kept = (tab) => tab.run(() => ({ ...localStorage }));
 
 for (const [parting, prepare] of Object.entries(partings)) {
   for (const wakings of [1, 2]) {
-    test(`a copy that was left ${parting} changes nothing kept, on waking ${wakings}`, async (t) => {
+    test(`a copy left ${parting} changes nothing kept, on waking ${wakings}`, async (t) => {
       const tab = await openGame(t);
       await prepare(tab);
       const buttons = await tab.boxes("button");

@@ -27,13 +27,15 @@ function misfits() {
         name: element.getAttribute("class") ?? element.tagName,
         box: element.getBoundingClientRect(),
       }));
-  const overlap = (a, b) => a.left < b.right && b.left < a.right && a.top < b.bottom && b.top < a.bottom;
+  const overlap = (a, b) =>
+    a.left < b.right && b.left < a.right && a.top < b.bottom && b.top < a.bottom;
   const leap = showing(".hopper, .dot, .ring, .marker rect");
   const controls = showing("button, input, label b, label small, .board, footer p, .legend");
   const covers = showing(".board, .tools, footer p, .moves");
   const found = new Set();
   for (const { name, box } of [...leap, ...controls]) {
-    const isInside = box.left >= 0 && box.top >= 0 && box.right <= innerWidth && box.bottom <= innerHeight;
+    const isInside =
+      box.left >= 0 && box.top >= 0 && box.right <= innerWidth && box.bottom <= innerHeight;
     if (!isInside) found.add(`${name} is off the screen`);
   }
 
@@ -45,7 +47,8 @@ function misfits() {
   }
 
   for (const { name, element } of showing("button, .board")) {
-    const isCut = element.scrollWidth > element.clientWidth || element.scrollHeight > element.clientHeight;
+    const isCut =
+      element.scrollWidth > element.clientWidth || element.scrollHeight > element.clientHeight;
     if (isCut) found.add(`${name} is too small for its words`);
   }
 
@@ -90,7 +93,8 @@ function screenWithin([leastWidth, leastHeight, largestFont], draw) {
     const edge = Math.floor(ems[draw(0, ems.length - 1)] * font) + draw(-1, 1);
     return Math.max(least, [least, edge, edge, least + draw(0, 300), draw(0, 2000)][draw(0, 4)]);
   };
-  const [width, height] = [length(leastWidth, [20, 25, 30, 40, 45, 54]), length(leastHeight, [20, 31.25])];
+  const width = length(leastWidth, [20, 25, 30, 40, 45, 54]);
+  const height = length(leastHeight, [20, 31.25]);
   return { width, height, font, touch: draw(0, 1) === 1 };
 }
 

@@ -5,7 +5,7 @@ import test from "node:test";
 import { setTimeout as sleep } from "node:timers/promises";
 import { aimAt, figures, openGame, rest, shownAim } from "./support/player.mjs";
 
-// Only DevTools' kind of touch has a long press. Its steps get no reply, so the page listens for them.
+// Only DevTools' kind of touch has a long press. Its steps get no reply, so the page listens.
 async function openPhone(t) {
   const tab = await openGame(t, { width: 390, height: 800, touch: true });
   await tab.send("Emulation.setEmitTouchEventsForMouse", { enabled: true });

@@ -16,8 +16,10 @@ async function contrasts(picture, selector) {
     const { x, y, width, height } = star.getBoundingClientRect();
     const row = star.parentElement.getBoundingClientRect();
     const behind = color(row.left - 1, row.top);
-    const contrast = (across) =>
-      Math.max(...color(x + across, y + height / 2).map((part, i) => Math.abs(part - behind[i]))) / 255;
+    const contrast = (across) => {
+      const here = color(x + across, y + height / 2);
+      return Math.max(...here.map((part, index) => Math.abs(part - behind[index]))) / 255;
+    };
     const line = Array.from({ length: width }, (_, across) => contrast(across));
     return [contrast(width / 2), Math.max(...line)];
   });
@@ -32,7 +34,10 @@ async function seen(tab, selector) {
 }
 
 function setColors(tab, forced, scheme) {
-  const features = [{ name: "forced-colors", value: forced }, { name: "prefers-color-scheme", value: scheme }];
+  const features = [
+    { name: "forced-colors", value: forced },
+    { name: "prefers-color-scheme", value: scheme },
+  ];
   return tab.send("Emulation.setEmulatedMedia", { features });
 }
 
@@ -57,7 +62,8 @@ async function atTheDoor(t, stored) {
   const seeds = Array.from({ length: 30 }, (_, seed) => (seed < stored ? "stored" : "on_stem"));
   const gaze = { aim: { heading: -30, push: 85 }, turned_to: "left" };
   const snapshot = { footing: "home", seeds, folds: [], jumps_left: 5, gaze };
-  await tab.run((kept) => (localStorage.journey = kept), JSON.stringify({ level: "morning", snapshot }));
+  const bookmark = JSON.stringify({ level: "morning", snapshot });
+  await tab.run((text) => (localStorage.journey = text), bookmark);
   await reload(tab);
   return tab;
 }

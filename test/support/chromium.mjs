@@ -26,7 +26,8 @@ await once(server.listen(0, "127.0.0.1"), "listening");
 site.address = `http://127.0.0.1:${server.address().port}`;
 
 const profile = await mkdtemp(join(tmpdir(), "grasshopper-"));
-const flags = ["--headless", "--mute-audio", "--remote-debugging-pipe", `--user-data-dir=${profile}`];
+const flags = ["--headless", "--mute-audio", "--remote-debugging-pipe"];
+flags.push(`--user-data-dir=${profile}`);
 
 // Chromium can't have its sandbox as root.
 if (process.getuid?.() === 0) flags.push("--no-sandbox");
@@ -133,8 +134,8 @@ class Tab {
   // Waits until there's a match, and any dialog has finished rising into its place.
   waitFor(selector) {
     return this.until((s) => {
-      const isRising = document.getAnimations().some(({ effect }) => effect.target.matches("dialog"));
-      return !!document.querySelector(s) && !isRising;
+      const moving = document.getAnimations().map(({ effect }) => effect.target);
+      return !!document.querySelector(s) && !moving.some((element) => element.matches("dialog"));
     }, selector);
   }
 

@@ -41,7 +41,7 @@ export async function openGame(test, { width = 1280, height = 800, touch = false
 export async function arrive(tab, steps) {
   const earlier = await tab.run(() => performance.timeOrigin);
   await steps();
-  await tab.until((time) => performance.timeOrigin > time && !!document.querySelector("dd"), earlier);
+  await tab.until((t) => performance.timeOrigin > t && !!document.querySelector("dd"), earlier);
 
   // Chromium drops input until a page has been painted.
   await tab.until(() => performance.getEntriesByName("first-contentful-paint").length > 0);
