@@ -3,6 +3,7 @@
 import assert from "node:assert/strict";
 import test from "node:test";
 import { setTimeout as sleep } from "node:timers/promises";
+import { until } from "./support/chromium.mjs";
 import { aimAt, figures, openGame, rest, shownAim } from "./support/player.mjs";
 
 // Only DevTools' kind of touch has a long press. Its steps get no reply, so the page listens.
@@ -13,7 +14,7 @@ async function openPhone(t) {
     window.menus = [];
     addEventListener("contextmenu", (event) => menus.push(event));
     for (const type of ["pointerdown", "pointermove", "pointerup"]) {
-      addEventListener(type, () => (window.lastHeard = type));
+      addEventListener(type, ({ x, y }) => (window.lastHeard = [type, x, y].join()));
     }
   });
   return tab;
@@ -22,9 +23,16 @@ async function openPhone(t) {
 const heardAs = { Pressed: "pointerdown", Moved: "pointermove", Released: "pointerup" };
 
 async function finger(tab, action, x, y) {
-  await tab.run(() => (window.lastHeard = null));
-  tab.mouse(action, x, y).catch(() => {});
-  await tab.until((type) => lastHeard === type, heardAs[action]);
+  const step = (y) => void tab.mouse(action, x, y).catch(() => {});
+  const expected = [heardAs[action], x, y].join();
+  step(y);
+  await until(`the page hears ${expected}`, async () => {
+    await sleep(50);
+    if ((await tab.run(() => window.lastHeard)) === expected) return true;
+
+    // A busy Chromium can drop the move that begins a drag, where a real finger would send more.
+    if (action === "Moved") [y + 1, y].forEach(step);
+  });
 }
 
 test("a finger can rest before a pull and during it", async (t) => {
