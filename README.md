@@ -182,9 +182,10 @@ making and opening one. That the browser holds the right one, as after giving up
 - Only tested: that he keeps within those bounds, and that a stem which folds during a reload lies
   on the same side. So is all that the page does: keeping a bookmark at each move, replacing it when
   a journey ends or is given up, which tab's is kept, a browser that's full, the news and the view.
-- Proved of Back: a bookmark is written in just one place, and only once the page has found that
-  it's up to date. That it finds this out rightly, and that an old copy earns no best harvest, are
-  only tested, in Chromium, with the reload held back.
+- Proved of Back: keeping a bookmark writes nothing unless the page has found that it's up to date.
+  Nothing else writes to the browser's storage but entering a harvest and switching the sound. That
+  the page finds this out rightly, and that an old copy changes neither of those, are only tested,
+  in Chromium, with the reload held back.
 - Only tried by hand, in Chromium: that the game plays where storage is forbidden.
 
 **Aiming begins only after the perch has settled.**
