@@ -5,7 +5,8 @@ import test from "node:test";
 import { setTimeout as sleep } from "node:timers/promises";
 import { site, until } from "./support/chromium.mjs";
 import {
-  arrive, figures, firstTrip, follow, openGame, reload, rest, shownAim, visit,
+  arrive, choose, figures, firstTrip, follow, letGo, openGame, pullBack, reload, rest, shownAim,
+  visit,
 } from "./support/player.mjs";
 
 async function leave(tab) {
@@ -34,8 +35,7 @@ test("Back wakes the page as it was left, and it plays on if nothing has changed
 });
 
 async function leapInPuddleHollow(tab) {
-  await tab.click("[aria-label=Meadows]");
-  await tab.click(".choice.evening");
+  await choose(tab, "evening");
   await tab.click("[role=alertdialog] button:not(.primary)");
   await tab.until(() => document.activeElement.id === "pad");
   await follow(tab, [[25, 95]]);
@@ -63,9 +63,8 @@ async function backAndBeforeArrival(tab, pages, steps) {
 }
 
 async function pull(tab) {
-  await tab.mouse("Pressed", 400, 200);
-  await tab.mouse("Moved", 340, 280);
-  await tab.mouse("Released", 340, 280);
+  await pullBack(tab);
+  await letGo(tab);
 }
 
 for (const [name, route, press] of [
@@ -107,13 +106,11 @@ const partings = {
   "at the door": (tab) => follow(tab, firstTrip),
   "with a pull held": async (tab) => {
     await follow(tab, [[30, 88]]);
-    await tab.mouse("Pressed", 400, 200);
-    await tab.mouse("Moved", 340, 280);
+    await pullBack(tab);
   },
   "with the question open": async (tab) => {
     await follow(tab, [[30, 88]]);
-    await tab.click("[aria-label=Meadows]");
-    await tab.click(".choice.night");
+    await choose(tab, "night");
   },
 };
 

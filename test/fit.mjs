@@ -2,7 +2,9 @@
 // He, the guide and the buttons have to fit in small windows, and with the browser's text enlarged.
 import assert from "node:assert/strict";
 import test from "node:test";
-import { aimAt, figures, firstTrip, follow, openGame, reload, rest } from "./support/player.mjs";
+import {
+  aimAt, figures, firstTrip, follow, hops, openGame, reload, rest,
+} from "./support/player.mjs";
 
 async function setScreen(tab, { width, height, font, touch }) {
   await tab.send("Page.setFontSizes", { fontSizes: { standard: font } });
@@ -98,7 +100,6 @@ function screenWithin([leastWidth, leastHeight, largestFont], draw) {
   return { width, height, font, touch: draw(0, 1) === 1 };
 }
 
-const hops = (count) => Array(count).fill([0, 15]);
 const stances = {
   "the start": [],
   "a high stem": [[20, 100], [15, 100], [15, 100]],

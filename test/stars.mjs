@@ -2,7 +2,7 @@
 // A contrast theme takes the page's colors away, and an earned star still has to stand out.
 import assert from "node:assert/strict";
 import test from "node:test";
-import { firstTrip, follow, openGame, reload } from "./support/player.mjs";
+import { firstTrip, follow, hops, openGame, reload } from "./support/player.mjs";
 
 // This runs in the page. For each star, it gives how far its middle is from the color behind it,
 // from 0 to 1, and then how far any part of it is.
@@ -44,7 +44,7 @@ function setColors(tab, forced, scheme) {
 test("with forced colors, winter earns no star and the first trip three", async (t) => {
   const tab = await openGame(t);
   await setColors(tab, "active", "light");
-  await follow(tab, Array(30).fill([0, 15]));
+  await follow(tab, hops(30));
   assert.equal(await seen(tab, ".ending"), "oooo");
   assert.deepEqual(await tab.texts(".ending h2"), ["Winter came first"]);
   await tab.click(".ending button");

@@ -1,5 +1,8 @@
 import test_tabs { css, wait }
-import ./player { NoRuler, aim_at, figures, jump, open_game, pull_back, shown_aim, status }
+import ./player {
+  NoRuler, aim_at, bottom, box, figures, jump, jump_as_aimed, open_game, place, pull_back,
+  shown_aim, status, take_off,
+}
 import ./scene/ruler { Ruler }
 
 with test_tabs, Ruler = NoRuler {}
@@ -40,8 +43,7 @@ test "nothing can be aimed, dropped or leaped until the perch has settled" {
 test "no key or pull does anything while a bridge is still swaying" {
   tab = open_game()
   jump(tab, 30, 88)
-  aim_at(tab, 40, 66)
-  tab.click("Leap")
+  take_off(tab, 40, 66)
   wait(1s)
   pull_back(tab)
   expect tab.count(css(".band")) == 0
@@ -55,8 +57,7 @@ test "no key or pull does anything while a bridge is still swaying" {
 
 test "a perch goes on settling after the tab has been hidden" {
   tab = open_game()
-  aim_at(tab, 30, 88)
-  tab.click("Leap")
+  take_off(tab, 30, 88)
   wait(1s)
   tab.hide()
   wait(10m)
@@ -86,11 +87,10 @@ test "the guide says what a leap will do, and he lands on its mark" {
   aim_at(tab, 90, 15)
   expect tab.texts(css(".marker.harmful")) == ["Soil · 1 to the ants"]
   mark = tab.attribute(css(".ring"), "cx")?.to_float() else panic("there's no mark")
-  tab.click("Leap")
-  wait(4s)
+  jump_as_aimed(tab)
   expect figures(tab) == "28 27 2/16 1 0"
-  place = tab.attribute(css(".hopper"), "transform") else ""
-  expect place.starts_with("translate({mark.to_fixed(1)} 0.0)")
+  feet = place(tab, ".hopper")
+  expect feet.x.to_fixed(1) == mark.to_fixed(1) and feet.y == 0.0
 }
 
 test "pulling back aims the other way, and letting go leaps" {
@@ -232,8 +232,8 @@ test "the help says what's kept" {
   }
 
   // On a laptop, all of it shows without scrolling.
-  (button, sheet) = (tab.bounding_box("Back to the meadow"), tab.bounding_box(css("dialog")))
-  expect button.y + button.height <= sheet.y + sheet.height
+  (button, sheet) = (tab.bounding_box("Back to the meadow"), box(tab, "dialog"))
+  expect bottom(button) <= bottom(sheet)
 }
 
 test "the overview shows how far he's come, and which stems still have seeds" {
@@ -251,7 +251,7 @@ test "the figures and the controls leave room for the meadow on any screen" {
   tab = open_game()
   tab.resize(width, height)
   for part in ["header", "footer", ".board"] { expect not tab.overflows_horizontally(css(part)) }
-  expect tab.bounding_box(css(".board")).height < 110.0
+  expect box(tab, ".board").height < 110.0
 }
 
 test "he leaps and picks with the sound on, and it stays off once it's been turned off" {

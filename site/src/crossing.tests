@@ -1,14 +1,12 @@
 // The bridge here is the second stem of Dewdrop Bank, which is 3 mm thick and so bears 3,600.
-import test_tabs { BrowserTab, css, wait }
-import ./player { NoRuler, aim_at, feast_route, figures, follow, jump, open_game, status }
+import test_tabs { css }
+import ./player {
+  NoRuler, aim_at, cross, drop_seed, feast_route, figures, follow, jump, on_a_bridge, open_game,
+  status, transform,
+}
 import ./scene/ruler { Ruler }
 
 with test_tabs, Ruler = NoRuler {}
-
-fn cross(tab: BrowserTab) {
-  tab.click("Cross bridge")
-  wait(4s)
-}
 
 test "he picks nothing from a bridge that one more seed would fold" {
   tab = open_game()
@@ -28,11 +26,8 @@ test "he picks nothing from a bridge that one more seed would fold" {
 }
 
 test "after dropping a seed, he picks one from that bridge" {
-  tab = open_game()
-  jump(tab, 30, 88)
-  jump(tab, 40, 66)
-  tab.click("Drop a seed")
-  wait(4s)
+  tab = on_a_bridge()
+  drop_seed(tab)
 
   // 13 × 272 is 3,536.
   cross(tab)
@@ -41,8 +36,8 @@ test "after dropping a seed, he picks one from that bridge" {
 
 test "a lower grip lets him pick two, and the lowest seed stays hanging" {
   tab = open_game()
-  lowest = css("[data-stem='1'] > g:last-of-type")
-  hung_at = tab.attribute(lowest, "transform")
+  lowest = "[data-stem='1'] > g:last-of-type"
+  hung_at = transform(tab, lowest)
   jump(tab, 30, 88)
   jump(tab, 55, 60)
 
@@ -50,7 +45,7 @@ test "a lower grip lets him pick two, and the lowest seed stays hanging" {
   cross(tab)
   expect figures(tab) == "28 25 5/16 0 0"
   expect tab.count(css("[data-stem='1'] .seed")) == 1
-  expect hung_at is not none and tab.attribute(lowest, "transform") == hung_at
+  expect transform(tab, lowest) == hung_at
   expect status(tab)
     == "Across, without spending a jump. You pick 2 seeds. "
       + "One more seed would have folded the bridge."

@@ -1,8 +1,8 @@
 // Getting home, going back out, and staying.
 import test_tabs { BrowserTab, css, wait }
 import ./player {
-  NoRuler, aim_at, best_harvests, ending, feast_route, figures, follow, hop, hungry_route, jump,
-  open_game, shown_aim, status, stay,
+  NoRuler, best_harvests, choose, cross, ending, ending_stars, feast_route, figures, follow, hop,
+  hungry_route, jump, open_game, shown_aim, status, stay, take_off_for_home,
 }
 import ./scene/ruler { Ruler }
 
@@ -22,8 +22,6 @@ fn follow_unwarned(tab: BrowserTab, route: [(Int, Int)]) {
   }
 }
 
-fn stars(tab: BrowserTab) -> Text { tab.name_of(css(".ending .stars")) }
-
 test "getting home stores his pack, and the journey goes on until he stays" {
   set_time_limit(120s)
   tab = open_game()
@@ -42,7 +40,7 @@ test "getting home stores his pack, and the journey goes on until he stays" {
     "A feast until spring!",
     "You stored 16 seeds in 12 jumps. It takes 6 more to earn another star.",
   ]
-  expect stars(tab) == "3 of 4 stars"
+  expect ending_stars(tab) == 3
   expect figures(tab) == "18 12 0/16 2 16" and not tab.is_visible("Stay for winter")
 }
 
@@ -60,7 +58,7 @@ test "a second trip adds to what's stored, and the ground spills none of that" {
   expect status(tab) == "Home at last! You have 22 seeds stored."
   tab.press("s")
   wait(1s)
-  expect stars(tab) == "4 of 4 stars" and tab.count(css(".ending .bumper.earned")) == 1
+  expect ending_stars(tab) == 4 and tab.count(css(".ending .bumper.earned")) == 1
   tab.reload()
   expect best_harvests(tab) == ["22 seeds in 20 jumps"]
   tab.click("Meadows")
@@ -69,9 +67,7 @@ test "a second trip adds to what's stored, and the ground spills none of that" {
 
 test "an S that's held from before he gets home doesn't make him stay" {
   tab = open_game()
-  follow(tab, hungry_route[..7])
-  aim_at(tab, 30, 100)
-  tab.click("Leap")
+  take_off_for_home(tab)
   tab.key_down("s")
   wait(4s)
   tab.key_repeat("s")
@@ -104,7 +100,7 @@ test "he's warned while he's late, and stays unasked with one jump left, but not
   follow_unwarned(tab, [(20, 85)])
   expect figures(tab) == "2 7 0/16 2 21" and tab.is_visible("Stay for winter")
   hop(tab, 1)
-  expect stars(tab) == "3 of 4 stars"
+  expect ending_stars(tab) == 3
   expect ending(tab)[1] == "You stored 21 seeds in 29 jumps. It takes 1 more to earn another star."
 }
 
@@ -129,7 +125,7 @@ test "home on his last jump, he stays without being asked" {
   follow(tab, [(-50, 100), (-20, 100)])
   expect figures(tab) == "2 9 3/16 2 16"
   follow(tab, [(20, 100), (20, 85)])
-  expect figures(tab) == "0 7 0/16 2 21" and stars(tab) == "3 of 4 stars"
+  expect figures(tab) == "0 7 0/16 2 21" and ending_stars(tab) == 3
   tab.press("escape")
   expect best_harvests(tab) == ["21 seeds in 30 jumps"]
 }
@@ -144,21 +140,15 @@ const frost_route = [
 test "with no seed left on any stem, he stays as soon as he's home, and not before" {
   set_time_limit(120s)
   tab = open_game()
-  tab.click("Meadows")
-  tab.click("Start Frost Edge")
+  choose(tab, "Frost Edge")
   for (heading, push) in frost_route {
-    if push == 0 {
-      tab.click("Cross bridge")
-      wait(4s)
-    } else {
-      jump(tab, heading, push)
-    }
+    if push == 0 { cross(tab) } else { jump(tab, heading, push) }
   }
 
   expect figures(tab) == "11 4 0/16 0 16"
   follow(tab, [(-35, 100), (-30, 80), (-50, 100), (-60, 100)])
   expect figures(tab) == "7 0 4/16 0 16" and ending(tab) == []
   follow(tab, [(35, 100), (30, 100), (40, 100), (20, 90)])
-  expect figures(tab) == "3 0 0/16 0 20" and stars(tab) == "4 of 4 stars"
+  expect figures(tab) == "3 0 0/16 0 20" and ending_stars(tab) == 4
   expect ending(tab) == ["A bumper crop!", "You stored 20 seeds in 27 jumps."]
 }

@@ -1,16 +1,12 @@
 import test_tabs { BrowserTab, css, wait }
 import ./player {
-  NoRuler, aim_at, best_harvests, choose, ending, feast_route, figures, follow, hop, hungry_route,
-  jump, open_game, shown_aim, status, stay,
+  NoRuler, aim_at, best_harvests, choose, cross, ending, ending_stars, feast_route, figures, follow,
+  give_up_for, hop, hungry_route, jump, jump_as_aimed, open_game, shown_aim, status, stay, take_off,
+  take_off_for_home, take_off_for_last_hop, transform,
 }
 import ./scene/ruler { Ruler }
 
 with test_tabs, Ruler = NoRuler {}
-
-fn leap(tab: BrowserTab) {
-  tab.click("Leap")
-  wait(4s)
-}
 
 fn is_fresh(tab: BrowserTab, title: Str, seeds: Int) -> Bool {
   wait(2s)
@@ -30,14 +26,13 @@ test "a reload goes on with his seeds, his aim and his bridge" {
   expect figures(tab) == "29 27 3/16 0 0" and shown_aim(tab) == ["55° right", "60%"]
   expect tab.texts(css(".marker")) == ["Bridges"] and status(tab) == "Welcome back."
   expect not tab.is_visible("Red folds") and tab.count(css("dialog")) == 0
-  leap(tab)
+  jump_as_aimed(tab)
   expect status(tab) == "The stem bows into a bridge. You can cross from here."
   aim_at(tab, 10, 50)
   tab.reload()
   expect figures(tab) == "28 27 3/16 0 0"
   expect status(tab) == "Welcome back. You can cross from here."
-  tab.click("Cross bridge")
-  wait(4s)
+  cross(tab)
   expect figures(tab) == "28 25 5/16 0 0"
 }
 
@@ -47,11 +42,11 @@ test "a folded stem lies as it did, and the ants don't come again" {
   expect figures(tab) == "26 22 5/16 3 0" and tab.count(css(".spill")) == 3
   aim_at(tab, -30, 100)
   wait(4s)
-  drawn = (tab.attribute(css(".folded .stalk"), "d"), tab.attribute(css(".hopper"), "transform"))
+  drawn = (tab.attribute(css(".folded .stalk"), "d"), transform(tab, ".hopper"))
   tab.reload()
   expect tab.attribute(css(".folded .stalk"), "d") == drawn.0
-  expect tab.attribute(css(".hopper"), "transform") == drawn.1 and tab.count(css(".spill")) == 0
-  leap(tab)
+  expect transform(tab, ".hopper") == drawn.1 and tab.count(css(".spill")) == 0
+  jump_as_aimed(tab)
   expect figures(tab) == "25 22 5/16 3 0" and status(tab) == "The stem bends, and holds."
 }
 
@@ -65,7 +60,7 @@ test "he can stay after a reload at the door, and the next reload starts afresh"
     == "Welcome back. You have 16 seeds stored. It takes 6 more to earn another star."
   expect best_harvests(tab) == [] and tab.count(css("dialog")) == 0
   stay(tab)
-  expect tab.name_of(css(".ending .stars")) == "3 of 4 stars"
+  expect ending_stars(tab) == 3
   expect ending(tab)[1].starts_with("You stored 16 seeds in 12 jumps.")
   tab.reload()
   expect is_fresh(tab, "Dewdrop Bank", 30) and best_harvests(tab) == ["16 seeds in 12 jumps"]
@@ -83,8 +78,7 @@ test "the meadow is kept, and a journey that was given up isn't" {
   aim_at(tab, 0, 85)
   tab.reload()
   expect tab.has_text(css("hgroup"), "Puddle Hollow") and figures(tab) == "29 23 2/16 0 0"
-  choose(tab, "Dewdrop Bank")
-  tab.click("Give it up")
+  give_up_for(tab, "Dewdrop Bank")
   expect status(tab).starts_with("Press anywhere")
   tab.reload()
   expect is_fresh(tab, "Dewdrop Bank", 30)
@@ -101,8 +95,7 @@ test "a reload doesn't answer the question about giving up" {
 test "a reload during a leap finds it made, even if it folds a stem and he falls" {
   tab = open_game()
   jump(tab, 30, 88)
-  aim_at(tab, 36, 74)
-  tab.click("Leap")
+  take_off(tab, 36, 74)
   wait(each(0ms, 300ms, 900ms))
   expect tab.is_disabled("Angle")
   tab.reload()
@@ -122,9 +115,7 @@ test "so does one during a crossing or a drop" {
 
 test "a reload during the leap home finds his pack stored, and him aiming back out" {
   tab = open_game()
-  follow(tab, hungry_route[..7])
-  aim_at(tab, 30, 100)
-  tab.click("Leap")
+  take_off_for_home(tab)
   tab.reload()
   expect status(tab).starts_with("Welcome back. You have 2 seeds stored.")
   expect shown_aim(tab) == ["30° left", "85%"] and tab.is_visible("Stay for winter")
@@ -138,8 +129,7 @@ test "two trips with a reload at some moment of every leap earn what they do wit
   (steady, reloader) = (open_game(), open_game(browser: "reloader"))
   for turn, (heading, push) in feast_route[..] + second_trip {
     jump(steady, heading, push)
-    aim_at(reloader, heading, push)
-    reloader.click("Leap")
+    take_off(reloader, heading, push)
     wait(400ms * (turn % 7))
     reloader.reload()
     expect figures(reloader) == figures(steady) and shown_aim(reloader) == shown_aim(steady)
@@ -168,18 +158,10 @@ test "what can't be read starts Dewdrop Bank afresh, and leaves best harvests al
   expect figures(tab) == "29 27 3/16 0 0"
 }
 
-// He has two seeds stored, and has just left the ground for a hop after which he'll have to stay.
-fn on_last_hop(tab: BrowserTab) {
-  follow(tab, hungry_route)
-  hop(tab, 20)
-  aim_at(tab, 0, 15)
-  tab.click("Leap")
-}
-
 test "a last leap earns its harvest whenever he reloads, and its ending is shown just once" {
   set_time_limit(120s)
   tab = open_game()
-  on_last_hop(tab)
+  take_off_for_last_hop(tab)
   if each(true, false) { tab.reload() }
   wait(4s)
   expect figures(tab).starts_with("1 ")
@@ -204,9 +186,8 @@ test "a reload doesn't save him from winter, or bring back a journey that it end
 test "a journey that's given up during its last leap earns nothing" {
   set_time_limit(120s)
   tab = open_game()
-  on_last_hop(tab)
-  choose(tab, "Frost Edge")
-  tab.click("Give it up")
+  take_off_for_last_hop(tab)
+  give_up_for(tab, "Frost Edge")
   tab.reload()
   expect is_fresh(tab, "Frost Edge", 20) and best_harvests(tab) == []
 }
@@ -235,7 +216,7 @@ test "aiming or starting a meadow in a tab with no journey takes the place of on
 
 test "keys that do nothing, dialogs and closing a tab don't take the place of another's journey" {
   (idle, busy) = (open_game(), open_game())
-  jump(idle, 0, 15)
+  hop(idle, 1)
   jump(busy, 30, 88)
   for key in ["c", "d", "s", "down", "escape"] { idle.press(key) }
   choose(idle, "Frost Edge")
@@ -248,7 +229,7 @@ test "nor does a leap that lands later in another tab, even if it ends the journ
   set_time_limit(120s)
   (early, late) = (open_game(), open_game())
   is_last = each(true, false)
-  if is_last { on_last_hop(early) } else { early.click("Leap") }
+  if is_last { take_off_for_last_hop(early) } else { early.click("Leap") }
   early.hide()
   jump(late, 30, 88)
   early.show()
@@ -281,7 +262,7 @@ test "a journey doesn't come back as it was before a move that the browser would
   tab.set_storage_full(true)
   match Parting.all[each(0..3)] {
     :stays => stay(tab)
-    :gives_up => for button in ["Meadows", "Start Dewdrop Bank", "Give it up"] { tab.click(button) }
+    :gives_up => give_up_for(tab, "Dewdrop Bank")
     :leaps => hop(tab, 1)
   }
 

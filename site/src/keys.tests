@@ -1,5 +1,8 @@
 import test_tabs { BrowserTab, css, wait }
-import ./player { NoRuler, aim_at, figures, jump, open_game, shown_aim }
+import ./player {
+  NoRuler, aim_at, box, click_at, drop_seed, fallen, figures, jump, jumps_left, number, on_a_bridge,
+  open_game, shown_aim,
+}
 import ./scene/ruler { Ruler }
 
 with test_tabs, Ruler = NoRuler {}
@@ -45,8 +48,7 @@ test "each Space or Enter on Drop a seed drops one, until an arrow key moves on"
 test "Space leaps after a click on Drop a seed" {
   tab = open_game()
   jump(tab, 30, 88)
-  tab.click("Drop a seed")
-  wait(4s)
+  drop_seed(tab)
   tab.press("space")
   expect figures(tab) == "28 27 2/16 1 0"
 }
@@ -65,14 +67,6 @@ test "the arrow keys aim after a leap that was made from a slider" {
   wait(4s)
   tab.press("up")
   expect shown_aim(tab) == ["30° right", "90%"]
-}
-
-// He has three seeds and a bridge to cross, so every control is enabled.
-fn on_a_bridge(browser: Str = "tab") -> BrowserTab {
-  tab = open_game(browser: browser)
-  jump(tab, 30, 88)
-  jump(tab, 40, 66)
-  tab
 }
 
 fn outcome(button: Str, key: Str) -> (Text, Text?) {
@@ -146,10 +140,6 @@ test "whichever control was used last, the next key aims or leaps" {
   expect number(tab, readout) == before + change
 }
 
-fn number(tab: BrowserTab, selector: Str) -> Int {
-  tab.texts(css(selector))[0].replace("%", "").to_int() else panic("that isn't a number")
-}
-
 type Staying = space | enter | held_space | held_enter | d | c | escape | pause | look_away
 type Stayings = List<Staying> where it.size <= 8
 
@@ -172,9 +162,6 @@ fn stay_on(tab: BrowserTab, step: Staying) {
   }
 }
 
-// A crossing can add to his pack meanwhile, so a drop is counted by what the ants get.
-fn fallen(tab: BrowserTab) -> Int { number(tab, ".carried + div dd") }
-
 test "no key on Drop a seed spends a jump, and each press drops one seed if he's ready and has any" (
   is_on_ground: Bool,
   steps: Stayings,
@@ -182,14 +169,15 @@ test "no key on Drop a seed spends a jump, and each press drops one seed if he's
   set_time_limit(120s)
   tab = on_a_bridge()
   if is_on_ground { jump(tab, 135, 15) }
-  jumps = number(tab, ".jumps dd")
+  jumps = jumps_left(tab)
   tab_to_drop(tab)
   for step in steps {
+    // A crossing can add to his pack meanwhile, so a drop is counted by what the ants get.
     before = fallen(tab)
     can_drop = not tab.is_disabled("Angle") and tab.count(css(".pack .seed")) > 0
     is_a_press = step is :space | :enter | :held_space | :held_enter | :d
     stay_on(tab, step)
-    expect number(tab, ".jumps dd") == jumps and tab.is_focused("Drop a seed")
+    expect jumps_left(tab) == jumps and tab.is_focused("Drop a seed")
     expect fallen(tab) == before + if is_a_press and can_drop { 1 } else { 0 }
   }
 }
@@ -209,12 +197,6 @@ const leavings: List<Leaving> = [
   :click_sky,
 ]
 
-fn click_at(tab: BrowserTab, selector: Str, x: F64, y: F64) {
-  tab.point_at(css(selector), x, y)
-  tab.pointer_down()
-  tab.pointer_up()
-}
-
 test "once an arrow key or the pointer has moved on from Drop a seed, Space leaps" {
   set_time_limit(120s)
   tab = on_a_bridge()
@@ -225,7 +207,7 @@ test "once an arrow key or the pointer has moved on from Drop a seed, Space leap
     :tap(button) => tab.tap(button)
     :click_grayed(selector) => {
       tab.press("space")
-      across = tab.bounding_box(css(selector)).x - tab.bounding_box(css(".buttons")).x
+      across = box(tab, selector).x - box(tab, ".buttons").x
       click_at(tab, ".buttons", across + 20.0, 20.0)
     }
     :touch_sky => {
@@ -238,9 +220,9 @@ test "once an arrow key or the pointer has moved on from Drop a seed, Space leap
   }
 
   wait(4s)
-  before = number(tab, ".jumps dd")
+  before = jumps_left(tab)
   tab.press("space")
-  expect number(tab, ".jumps dd") == before - 1
+  expect jumps_left(tab) == before - 1
 }
 
 test "Tab moves on from Drop a seed even while the stem sways, and a slider takes the focus from it" {

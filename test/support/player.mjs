@@ -53,6 +53,20 @@ export const reload = (tab) => arrive(tab, () => tab.send("Page.reload"));
 // Waits until he, the stems and the camera are all still.
 export const rest = (tab) => tab.run(() => comeToRest());
 
+// The meadow is named as in site/src/rules/levels.stet.
+export async function choose(tab, level) {
+  await tab.click("[aria-label=Meadows]");
+  await tab.click(`.choice.${level}`);
+}
+
+// This pull aims 37° to the right, with a push of 67%.
+export async function pullBack(tab, button = "left") {
+  await tab.mouse("Pressed", 400, 200, button);
+  await tab.mouse("Moved", 340, 280, button);
+}
+
+export const letGo = (tab, button = "left") => tab.mouse("Released", 340, 280, button);
+
 export async function aimAt(tab, heading, push) {
   for (const [label, value] of [["Angle", heading], ["Push", push]]) {
     await tab.run((label, value) => {
@@ -74,6 +88,8 @@ export async function follow(tab, route) {
 // These are the jumps left, and then the seeds on stems, carried, fallen and stored.
 export const figures = async (tab) => (await tab.texts("header dd")).join(" ");
 export const shownAim = async (tab) => (await tab.texts("footer b")).join(" at ");
+
+export const hops = (count) => Array(count).fill([0, 15]);
 
 export const firstTrip = [
   [15, 100], [20, 100], [20, 100], [25, 100], [20, 85], [5, 70], [40, 100], [25, 100], [0, 100],

@@ -1,7 +1,7 @@
 import test_tabs { css, wait }
 import ../player {
-  NoRuler, best_harvests, ending, feast_route, figures, follow, hop, hungry_route, jump, open_game,
-  stay,
+  NoRuler, best_harvests, ending, ending_buttons, ending_stars, feast_route, figures, follow, hop,
+  hungry_route, jump, open_game, stay,
 }
 import ../scene/ruler { Ruler }
 
@@ -13,11 +13,11 @@ test "a full pack is stored at home, and leads on to the next meadow" {
   follow(tab, feast_route)
   stay(tab)
   expect figures(tab) == "18 12 0/16 2 16"
-  expect tab.texts(css("dialog h2, dialog p")) == [
+  expect ending(tab) == [
     "A feast until spring!",
     "You stored 16 seeds in 12 jumps. It takes 6 more to earn another star.",
   ]
-  expect tab.count(css("dialog .earned")) == 3
+  expect ending_stars(tab) == 3
   tab.click("On to Puddle Hollow")
   expect figures(tab) == "30 25 0/16 0 0" and tab.count(css(".spill, dialog")) == 0
 }
@@ -26,11 +26,11 @@ test "getting home with too little isn't a win" {
   tab = open_game()
   follow(tab, hungry_route)
   stay(tab)
-  expect tab.texts(css("dialog h2, dialog p, dialog button")) == [
+  expect ending(tab) == [
     "A hungry winter",
     "You stored 2 seeds in 8 jumps. It takes 6 more to earn a star, and last the winter.",
-    "Try again",
   ]
+  expect ending_buttons(tab) == ["Try again"]
 }
 
 test "winter catches him after thirty jumps, and what he carries isn't stored" {
@@ -38,9 +38,9 @@ test "winter catches him after thirty jumps, and what he carries isn't stored" {
   tab = open_game()
   jump(tab, 30, 88)
   jump(tab, -60, 60)
-  for _ in 0..28 { jump(tab, 0, 15) }
+  hop(tab, 28)
   wait(1s)
-  expect tab.texts(css("dialog h2")) == ["Winter came first"]
+  expect ending(tab)[0] == "Winter came first"
   expect figures(tab) == "0 27 3/16 0 0"
   expect tab.count(css(".flake")) == 75
   tab.click("Try again")
@@ -54,11 +54,11 @@ test "a heavy pack that never gets home earns no star and no record" {
 
   // He drops onto a stone, and spends his last jumps there.
   jump(tab, -15, 70)
-  for _ in 0..20 { jump(tab, 0, 15) }
+  hop(tab, 20)
   wait(1s)
   expect figures(tab) == "0 14 14/16 2 0"
-  expect tab.attribute(css("dialog .stars"), "aria-label") == "0 of 4 stars"
-  expect tab.texts(css("dialog button")) == ["Try again"]
+  expect ending_stars(tab) == 0
+  expect ending_buttons(tab) == ["Try again"]
   tab.click("Try again")
   tab.click("Meadows")
   expect tab.count(css(".best")) == 3 and tab.count(css(".best small")) == 0
@@ -74,7 +74,7 @@ test "caught out on a second trip, he earns nothing for what he had stored" {
   expect figures(tab) == "0 9 3/16 2 16"
   expect ending(tab)
     == ["Winter came first", "You never got back to the 16 seeds that you had stored."]
-  expect tab.count(css("dialog .earned")) == 0 and tab.texts(css("dialog button")) == ["Try again"]
+  expect ending_stars(tab) == 0 and ending_buttons(tab) == ["Try again"]
   tab.press("escape")
   tab.press("s")
   expect best_harvests(tab) == []

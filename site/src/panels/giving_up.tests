@@ -1,7 +1,8 @@
 import test_tabs { BrowserTab, css, role, wait }
 import ../player {
-  NoRuler, aim_at, best_harvests, choose, feast_route, figures, follow, hop, hungry_route, jump,
-  open_game, pull_back, shown_aim, stay,
+  NoRuler, aim_at, best_harvests, choose, click_at, ending, feast_route, figures, follow,
+  hungry_route, jump, jumps_left, on_a_bridge, open_game, pull_back, shown_aim, stay, take_off,
+  take_off_for_home, take_off_for_last_hop,
 }
 import ../scene/ruler { Ruler }
 
@@ -53,9 +54,7 @@ test "giving up at the door earns nothing, and S doesn't act behind the question
 
 test "if he gets home behind the question, it stays, and counts what he has stored" {
   tab = open_game()
-  follow(tab, hungry_route[..7])
-  aim_at(tab, 30, 100)
-  tab.click("Leap")
+  take_off_for_home(tab)
   choose(tab, "Frost Edge")
   wait(4s)
   expect stakes(tab).contains("The 2 seeds that you've stored won't count")
@@ -90,19 +89,13 @@ type Wandering = none_yet | click_words | click_outside | tab_away
 
 test "no game key acts while the question is open, wherever the focus has gone" {
   set_time_limit(120s)
-  tab = open_game()
-  jump(tab, 30, 88)
-  jump(tab, 40, 66)
+  tab = on_a_bridge()
   choose(tab, "Dewdrop Bank")
   wandering = Wandering.all[each(0..4)]
   match wandering {
     :none_yet => {}
     :click_words => tab.click(css("dialog p"))
-    :click_outside => {
-      tab.point_at(css("dialog"), -100.0, -100.0)
-      tab.pointer_down()
-      tab.pointer_up()
-    }
+    :click_outside => click_at(tab, "dialog", -100.0, -100.0)
     :tab_away => for _ in 0..2 { tab.press("tab") }
   }
 
@@ -137,13 +130,10 @@ test "the question keeps up with a leap that lands behind it" {
 test "if he has to stay behind the question, it gives way to the ending" {
   set_time_limit(120s)
   tab = open_game()
-  follow(tab, hungry_route)
-  hop(tab, 20)
-  aim_at(tab, 0, 15)
-  tab.click("Leap")
+  take_off_for_last_hop(tab)
   choose(tab, "Frost Edge")
   wait(4s)
-  expect tab.texts(css("dialog h2")) == ["A hungry winter"]
+  expect ending(tab)[0] == "A hungry winter"
   tab.click("Try again")
   jump(tab, 30, 88)
   expect figures(tab) == "29 27 3/16 0 0" and tab.count(css("dialog")) == 0
@@ -162,8 +152,7 @@ type Stage = flying | settling | aiming | crossing
 
 fn under_way(stage: Stage) -> BrowserTab {
   tab = open_game()
-  aim_at(tab, 30, 88)
-  tab.click("Leap")
+  take_off(tab, 30, 88)
   match stage {
     :flying => {}
     :settling => wait(1s)
@@ -206,10 +195,6 @@ fn perform(tab: BrowserTab, press: Press) {
     }
     :pause => wait(500ms)
   }
-}
-
-fn jumps_left(tab: BrowserTab) -> Int {
-  tab.texts(css(".jumps dd"))[0].to_int() else panic("that isn't a number")
 }
 
 test "at any stage of a journey, no presses give it up unless one of them agrees to" (

@@ -1,7 +1,7 @@
 import test_tabs { css, wait }
 import ../player {
-  NoRuler, feast_route, figures, follow, hungry_route, jump, open_game, screens, shown_aim, status,
-  stay,
+  NoRuler, box, choose, feast_route, figures, follow, give_up_for, hungry_route, jump, open_game,
+  screens, shown_aim, status, stay,
 }
 import ../scene/ruler { Ruler }
 
@@ -35,13 +35,11 @@ const night_route = [
 test "each meadow keeps its own best harvest" {
   set_time_limit(120s)
   tab = open_game()
-  tab.click("Meadows")
-  tab.click("Start Puddle Hollow")
+  choose(tab, "Puddle Hollow")
   follow(tab, evening_route)
   stay(tab)
   tab.click("Try again")
-  tab.click("Meadows")
-  tab.click("Start Frost Edge")
+  choose(tab, "Frost Edge")
   follow(tab, night_route)
   stay(tab)
   tab.click("Try again")
@@ -67,9 +65,7 @@ test "looking at the meadows leaves the journey alone" {
 test "starting over forgets the last journey's aim and news" {
   tab = open_game()
   jump(tab, 32, 88)
-  tab.click("Meadows")
-  tab.click("Start Dewdrop Bank")
-  tab.click("Give it up")
+  give_up_for(tab, "Dewdrop Bank")
   expect shown_aim(tab) == ["30° right", "85%"] and status(tab).starts_with("Press anywhere")
 }
 
@@ -77,9 +73,7 @@ test "changing meadow in the middle of a leap starts afresh, with less to see by
   tab = open_game()
   expect tab.count(css(".marker")) == 1
   tab.click("Leap")
-  tab.click("Meadows")
-  tab.click("Start Frost Edge")
-  tab.click("Give it up")
+  give_up_for(tab, "Frost Edge")
   wait(4s)
   expect figures(tab) == "30 20 0/16 0 0"
   expect tab.count(css(".dot")) == 7 and tab.count(css(".marker")) == 0
@@ -92,8 +86,7 @@ test "on any screen, a meadow's button has room for its best harvest" {
   tab.click("Meadows")
   for (width, height) in screens {
     tab.resize(width, height)
-    (choice, best) =
-      (tab.bounding_box(css(".choice.morning")), tab.bounding_box(css(".choice.morning .best")))
+    (choice, best) = (box(tab, ".choice.morning"), box(tab, ".choice.morning .best"))
     expect best.x + best.width <= choice.x + choice.width - 10.0
     expect choice.x + choice.width <= F64(width) and not tab.overflows_horizontally(css(".choice"))
   }

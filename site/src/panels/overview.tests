@@ -1,5 +1,5 @@
 import test_tabs { BrowserTab, css }
-import ../player { NoRuler, follow, hungry_route, jump, open_game }
+import ../player { NoRuler, choose, follow, hungry_route, jump, open_game }
 import ../rules/levels { Level }
 import ../scene/ruler { Ruler }
 
@@ -15,8 +15,7 @@ test "at home, he has come the whole way" {
 
 test "in any meadow, he has come none of the way until he's past where he began" {
   tab = open_game()
-  tab.click("Meadows")
-  tab.click("Start {Level.all[each(0..Level.all.size)].title}")
+  choose(tab, Level.all[each(0..Level.all.size)].title)
   expect progress(tab) == "0% of the way home"
   jump(tab, -45, 100)
   expect progress(tab) == "0% of the way home"

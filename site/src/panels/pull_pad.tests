@@ -1,5 +1,5 @@
 import test_tabs { BoundingBox, BrowserTab, css }
-import ../player { NoRuler, figures, open_game }
+import ../player { NoRuler, box, figures, open_game }
 import ../scene/ruler { Ruler }
 
 with test_tabs, Ruler = NoRuler {}
@@ -14,7 +14,7 @@ fn starts_a_pull(tab: BrowserTab, x: F64, y: F64) -> Bool {
 
 test "a pull can begin on the words that say to press anywhere" {
   tab = open_game()
-  words = tab.bounding_box(css("footer [role=status]"))
+  words = box(tab, "footer [role=status]")
   expect starts_a_pull(tab, words.x + words.width / 2.0, words.y + words.height / 2.0)
 }
 

@@ -1,14 +1,10 @@
 import test_tabs { BoundingBox, BrowserTab, css, wait }
 import ../player {
-  aim_at, feast_route, figures, follow, hop, hungry_route, jump, open_game, screens, shown_aim,
-  status, stay,
+  aim_at, bottom, box, choose, feast_route, figures, follow, give_up_for, hop, hungry_route, jump,
+  open_game, place, screens, shown_aim, status, stay, take_off, transform,
 }
 
 with test_tabs
-
-fn box(tab: BrowserTab, selector: Str) -> BoundingBox { tab.bounding_box(css(selector)) }
-
-fn bottom(area: BoundingBox) -> F64 { area.y + area.height }
 
 test "on a small phone held sideways, the figures don't hide the first seeds" {
   tab = open_game()
@@ -30,8 +26,7 @@ test "on any screen, every stem stands clear between the figures and the control
   tab = open_game()
 
   // This meadow has the tallest stem.
-  tab.click("Meadows")
-  tab.click("Start Puddle Hollow")
+  choose(tab, "Puddle Hollow")
   for (width, height) in screens {
     tab.resize(width, height)
     wait(100ms)
@@ -96,8 +91,7 @@ test "the soil rises smoothly to hold news that's too long for it" {
   tab.resize(390, 800)
   hop(tab, 14)
   jump(tab, 10, 100)
-  aim_at(tab, 15, 100)
-  tab.click("Leap")
+  take_off(tab, 15, 100)
   var levels = List<F64>()
   for _ in 0..=100 {
     levels.push(box(tab, ".soil").y)
@@ -151,8 +145,7 @@ fn stand(tab: BrowserTab, stance: Stance) {
     :high_stem => follow(tab, [(20, 100), (15, 100), (15, 100)])
     :left_end => jump(tab, -60, 100)
     :puddle_hollow => {
-      tab.click("Meadows")
-      tab.click("Start Puddle Hollow")
+      choose(tab, "Puddle Hollow")
       follow(tab, [(20, 85), (20, 100)])
     }
     :door => follow(tab, hungry_route)
@@ -177,11 +170,8 @@ test "on any screen, he and all of the guide come into sight, wherever he aims" 
   }
 }
 
-fn view_of(tab: BrowserTab) -> (Text?, Text?) {
-  (
-    tab.attribute(css(".scene"), "viewBox"),
-    tab.attribute(css(".scene > g:last-child"), "transform"),
-  )
+fn view_of(tab: BrowserTab) -> (Text?, Text) {
+  (tab.attribute(css(".scene"), "viewBox"), transform(tab, ".scene > g:last-child"))
 }
 
 // The weakest hop is always in sight, so the view that it gets is the usual one.
@@ -269,7 +259,7 @@ test "the view doesn't turn before he has been home, even if he was on his last 
   tab.resize(390, 800)
   stand(tab, :door)
   expect place_across(tab) > 0.6
-  for button in ["Meadows", "Start Dewdrop Bank", "Give it up"] { tab.click(button) }
+  give_up_for(tab, "Dewdrop Bank")
   follow(tab, hungry_route[..3])
   expect place_when_aiming(tab, -10) < 0.4
 }
@@ -320,27 +310,20 @@ test "a moving view leaves the aim of a held pull alone" {
   expect shown_aim(tab) == ["45° left", "85%"]
 }
 
-// This is how far to the right an element's transform moves it.
-fn translation(tab: BrowserTab, selector: Str) -> F64 {
-  transform = tab.attribute(css(selector), "transform") else ""
-  transform.strip_prefix("translate(")?.cut(' ').0.to_float() else panic("it isn't translated")
-}
-
 test "the view makes no room for the part of a leap that's hidden" {
   (title, out, back, dots) = each(("Puddle Hollow", 45, -20, 12), ("Frost Edge", 15, -14, 7))
   tab = open_game()
   tab.resize(390, 800)
-  tab.click("Meadows")
-  tab.click("Start {title}")
+  choose(tab, title)
   jump(tab, out, 100)
   expect is_usual_view(tab, back, 100)
-  left_edge = -translation(tab, ".scene > g:last-child")
+  left_edge = -place(tab, ".scene > g:last-child").x
   aim_at(tab, back, 100)
   expect tab.count(css(".dot")) == dots and tab.count(css(".marker")) == 0
 
   // It did end off the screen.
   jump(tab, back, 100)
-  expect translation(tab, ".hopper") < left_edge
+  expect place(tab, ".hopper").x < left_edge
 }
 
 test "on any screen, the label doesn't cover the ring, however high or low he'll land" {

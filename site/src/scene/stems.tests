@@ -1,5 +1,5 @@
 import test_tabs { BrowserTab, css, wait }
-import ../player { NoRuler, jump, open_game }
+import ../player { NoRuler, jump, on_a_bridge, open_game, place }
 import ./ruler { Ruler }
 
 with test_tabs, Ruler = NoRuler {}
@@ -30,18 +30,8 @@ test "a stem that was too stiff to bow turns blue once he's heavier" {
 }
 
 test "a bridge is drawn reaching its neighbor, which grows at 720 mm" {
-  tab = open_game()
-  jump(tab, 30, 88)
-  jump(tab, 40, 66)
-  tip = tab.attribute(css("[data-stem='1'] .awns"), "transform") else ""
-  expect tip.cut(' ').0.strip_prefix("translate(")?.to_float() is some(x) and 700.0 < x < 750.0
-}
-
-// This is where something is drawn in the meadow, with y up from the soil.
-fn place(tab: BrowserTab, selector: Str) -> (F64, F64)? {
-  transform = try tab.attribute(css(selector), "transform")
-  (x, y) = (try transform.strip_prefix("translate(")).cut(')').0.cut(' ')
-  (try x.to_float(), -(try y?.to_float()))
+  tab = on_a_bridge()
+  expect 700.0 < place(tab, "[data-stem='1'] .awns").x < 750.0
 }
 
 test "a folded stem is drawn lying down, with no seeds and no colors" {
@@ -51,18 +41,17 @@ test "a folded stem is drawn lying down, with no seeds and no colors" {
   expect tab.count(parts) == 5
   jump(tab, 36, 74)
   expect tab.count(parts) == 0 and tab.count(css(".stem .seed")) == 24
-  expect place(tab, "[data-stem='1'] .awns") is some((x, y)) and x > 720.0 and y < 60.0
+  tip = place(tab, "[data-stem='1'] .awns")
+  expect tip.x > 720.0 and tip.y < 60.0
 }
 
 test "he's drawn walking along a bridge, to the stem that he steps onto" {
-  tab = open_game()
-  jump(tab, 30, 88)
-  jump(tab, 40, 66)
+  tab = on_a_bridge()
 
   // That stem grows at 720 mm, and his stride is 26.
-  expect place(tab, ".hopper") is some((start, _)) and not start.is_near(720.0, 26.0)
+  expect not place(tab, ".hopper").x.is_near(720.0, 26.0)
   tab.click("Cross bridge")
   wait(650ms)
-  expect place(tab, ".hopper") is some((end, _)) and end.is_near(720.0, 26.0)
+  expect place(tab, ".hopper").x.is_near(720.0, 26.0)
   expect tab.is_disabled("Leap")
 }
