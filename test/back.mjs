@@ -5,7 +5,7 @@ import test from "node:test";
 import { setTimeout as sleep } from "node:timers/promises";
 import { site, until } from "./support/chromium.mjs";
 import {
-  arrive, choose, figures, firstTrip, follow, letGo, openGame, pullBack, reload, rest, shownAim,
+  arrive, choose, figures, feastRoute, follow, letGo, openGame, pullBack, reload, rest, shownAim,
   visit,
 } from "./support/player.mjs";
 
@@ -71,7 +71,7 @@ for (const [name, route, press] of [
   ["the left arrow", [[30, 88]], (tab) => tab.press("ArrowLeft")],
   ["Space", [[30, 88]], (tab) => tab.press(" ")],
   ["a pull", [[30, 88]], pull],
-  ["S", firstTrip, (tab) => tab.press("s")],
+  ["S", feastRoute, (tab) => tab.press("s")],
 ]) {
   test(`after Back, ${name} doesn't bring back a journey that was given up`, async (t) => {
     const tab = await openGame(t);
@@ -103,7 +103,7 @@ async function pressEverything(tab, buttons) {
 // These are the states in which the older copy can be left.
 const partings = {
   "on a bridge": (tab) => follow(tab, [[30, 88], [55, 60]]),
-  "at the door": (tab) => follow(tab, firstTrip),
+  "at the door": (tab) => follow(tab, feastRoute),
   "with a pull held": async (tab) => {
     await follow(tab, [[30, 88]]);
     await pullBack(tab);

@@ -3,7 +3,7 @@
 import assert from "node:assert/strict";
 import test from "node:test";
 import {
-  aimAt, figures, firstTrip, follow, hops, openGame, reload, rest,
+  aimAt, figures, feastRoute, follow, hops, openGame, reload, rest,
 } from "./support/player.mjs";
 
 async function setScreen(tab, { width, height, font, touch }) {
@@ -103,8 +103,8 @@ function screenWithin([leastWidth, leastHeight, largestFont], draw) {
 const stances = {
   "the start": [],
   "a high stem": [[20, 100], [15, 100], [15, 100]],
-  "the tallest stem": firstTrip.slice(0, 9),
-  "the door": firstTrip,
+  "the tallest stem": feastRoute.slice(0, 9),
+  "the door": feastRoute,
   "a bridge, with the longest news": [...hops(14), [10, 100], [15, 100]],
   "the soil, after a fold": [[30, 88], [36, 74]],
 };
@@ -133,7 +133,7 @@ for (const [index, [stance, route]] of Object.entries(stances).entries()) {
 
 test("at each limit, the ending's stars and buttons are within its sides", async (t) => {
   const tab = await openGame(t);
-  await follow(tab, firstTrip);
+  await follow(tab, feastRoute);
   await tab.press("s");
   await tab.waitFor(".ending");
   for (const [width, height, font] of limits) {

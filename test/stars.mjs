@@ -2,7 +2,7 @@
 // A contrast theme takes the page's colors away, and an earned star still has to stand out.
 import assert from "node:assert/strict";
 import test from "node:test";
-import { firstTrip, follow, hops, openGame, reload } from "./support/player.mjs";
+import { feastRoute, follow, hops, openGame, reload } from "./support/player.mjs";
 
 // This runs in the page. For each star, it gives how far its middle is from the color behind it,
 // from 0 to 1, and then how far any part of it is.
@@ -48,7 +48,7 @@ test("with forced colors, winter earns no star and the first trip three", async 
   assert.equal(await seen(tab, ".ending"), "oooo");
   assert.deepEqual(await tab.texts(".ending h2"), ["Winter came first"]);
   await tab.click(".ending button");
-  await follow(tab, firstTrip);
+  await follow(tab, feastRoute);
   await tab.press("s");
   assert.equal(await seen(tab, ".ending"), "***o");
   await tab.press("Escape");

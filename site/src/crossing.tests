@@ -1,9 +1,10 @@
 // The bridge here is the second stem of Dewdrop Bank, which is 3 mm thick and so bears 3,600.
 import test_tabs { css }
 import ./player {
-  NoRuler, aim_at, cross, drop_seed, feast_route, figures, follow, jump, on_a_bridge, open_game,
-  status, transform,
+  NoRuler, aim_at, cross, drop_seed, figures, follow, jump, on_a_bridge, open_game, status,
+  transform,
 }
+import ./rules/routes { feast_route }
 import ./scene/ruler { Ruler }
 
 with test_tabs, Ruler = NoRuler {}
@@ -68,7 +69,7 @@ test "the label of a bridge says if it will be a dead end" {
     each((4, "Bridges · pick 3", false), (8, "Bridges · pick 3 · dead end", true))
   tab = open_game()
   follow(tab, feast_route[..leaps])
-  (heading, push) = feast_route[leaps]
+  :leap(heading, push) = feast_route[leaps] else panic("that step is no leap")
   aim_at(tab, heading, push)
   expect tab.texts(css(".marker")) == [label]
   jump(tab, heading, push)

@@ -1,9 +1,10 @@
 // Getting home, going back out, and staying.
 import test_tabs { BrowserTab, css, wait }
 import ./player {
-  NoRuler, best_harvests, choose, cross, ending, ending_stars, feast_route, figures, follow, hop,
-  hungry_route, jump, open_game, shown_aim, status, stay, take_off_for_home,
+  NoRuler, best_harvests, choose, ending, ending_stars, figures, follow, hop, jump, open_game,
+  shown_aim, status, stay, take_off_for_home,
 }
+import ./rules/routes { Step, feast_route, frost_feast_route, hungry_route, second_trip }
 import ./scene/ruler { Ruler }
 
 with test_tabs, Ruler = NoRuler {}
@@ -15,9 +16,9 @@ fn is_warned(tab: BrowserTab) -> Bool {
   stands_out
 }
 
-fn follow_unwarned(tab: BrowserTab, route: [(Int, Int)]) {
-  for (heading, push) in route {
-    jump(tab, heading, push)
+fn follow_unwarned(tab: BrowserTab, route: [Step]) {
+  for step in route {
+    follow(tab, [step])
     expect not is_warned(tab)
   }
 }
@@ -25,10 +26,10 @@ fn follow_unwarned(tab: BrowserTab, route: [(Int, Int)]) {
 test "getting home stores his pack, and the journey goes on until he stays" {
   set_time_limit(120s)
   tab = open_game()
-  for (heading, push) in feast_route {
+  for step in feast_route {
     tab.press("s")
     expect not tab.is_visible("Stay for winter")
-    jump(tab, heading, push)
+    follow(tab, [step])
   }
 
   expect figures(tab) == "18 12 0/16 2 16" and shown_aim(tab) == ["30° left", "85%"]
@@ -48,12 +49,12 @@ test "a second trip adds to what's stored, and the ground spills none of that" {
   set_time_limit(120s)
   tab = open_game()
   follow_unwarned(tab, feast_route)
-  follow_unwarned(tab, [(-70, 70)])
+  follow_unwarned(tab, second_trip[..1])
   expect figures(tab) == "17 12 0/16 2 16" and status(tab) == "Thud!"
   tab.press("d")
-  follow_unwarned(tab, [(-10, 100), (-60, 100), (-40, 100), (0, 100)])
+  follow_unwarned(tab, second_trip[1..5])
   expect figures(tab) == "13 6 6/16 2 16"
-  follow_unwarned(tab, [(50, 100), (30, 100), (20, 85)])
+  follow_unwarned(tab, second_trip[5..])
   expect figures(tab) == "10 6 0/16 2 22" and shown_aim(tab) == ["30° left", "85%"]
   expect status(tab) == "Home at last! You have 22 seeds stored."
   tab.press("s")
@@ -91,13 +92,13 @@ test "he's warned while he's late, and stays unasked with one jump left, but not
   expect figures(tab) == "6 12 0/16 2 16"
 
   // These leave him 283, 544 and 253 mm from the door, with 5, 4 and 3 jumps.
-  follow_unwarned(tab, [(-50, 100)])
+  follow_unwarned(tab, [:leap(-50, 100)])
   for heading in [-20, 20] {
     jump(tab, heading, 100)
     expect is_warned(tab)
   }
 
-  follow_unwarned(tab, [(20, 85)])
+  follow_unwarned(tab, [:leap(20, 85)])
   expect figures(tab) == "2 7 0/16 2 21" and tab.is_visible("Stay for winter")
   hop(tab, 1)
   expect ending_stars(tab) == 3
@@ -122,33 +123,23 @@ test "home on his last jump, he stays without being asked" {
   tab = open_game()
   follow(tab, feast_route)
   hop(tab, 14)
-  follow(tab, [(-50, 100), (-20, 100)])
+  follow(tab, [:leap(-50, 100), :leap(-20, 100)])
   expect figures(tab) == "2 9 3/16 2 16"
-  follow(tab, [(20, 100), (20, 85)])
+  follow(tab, [:leap(20, 100), :leap(20, 85)])
   expect figures(tab) == "0 7 0/16 2 21" and ending_stars(tab) == 3
   tab.press("escape")
   expect best_harvests(tab) == ["21 seeds in 30 jumps"]
 }
 
-// A push of 0 stands for a crossing.
-const frost_route = [
-  (50, 80), (-45, 100), (40, 100), (0, 0), (-10, 60), (10, 60), (50, 100), (0, 0), (30, 60),
-  (10, 100), (20, 80), (0, 100), (50, 80), (0, 0), (30, 100), (0, 80), (0, 90), (0, 0), (50, 100),
-  (60, 80), (50, 100), (0, 100), (0, 0), (40, 100),
-]
-
 test "with no seed left on any stem, he stays as soon as he's home, and not before" {
   set_time_limit(120s)
   tab = open_game()
   choose(tab, "Frost Edge")
-  for (heading, push) in frost_route {
-    if push == 0 { cross(tab) } else { jump(tab, heading, push) }
-  }
-
+  follow(tab, frost_feast_route)
   expect figures(tab) == "11 4 0/16 0 16"
-  follow(tab, [(-35, 100), (-30, 80), (-50, 100), (-60, 100)])
+  follow(tab, [:leap(-35, 100), :leap(-30, 80), :leap(-50, 100), :leap(-60, 100)])
   expect figures(tab) == "7 0 4/16 0 16" and ending(tab) == []
-  follow(tab, [(35, 100), (30, 100), (40, 100), (20, 90)])
+  follow(tab, [:leap(35, 100), :leap(30, 100), :leap(40, 100), :leap(20, 90)])
   expect figures(tab) == "3 0 0/16 0 20" and ending_stars(tab) == 4
   expect ending(tab) == ["A bumper crop!", "You stored 20 seeds in 27 jumps."]
 }

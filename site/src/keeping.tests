@@ -1,9 +1,10 @@
 import test_tabs { BrowserTab, css, wait }
 import ./player {
-  NoRuler, aim_at, best_harvests, choose, cross, ending, ending_stars, feast_route, figures, follow,
-  give_up_for, hop, hungry_route, jump, jump_as_aimed, open_game, shown_aim, status, stay, take_off,
+  NoRuler, aim_at, best_harvests, choose, cross, ending, ending_stars, figures, follow, give_up_for,
+  hop, jump, jump_as_aimed, open_game, set_off, shown_aim, status, stay, take_off,
   take_off_for_home, take_off_for_last_hop, transform,
 }
+import ./rules/routes { feast_route, hungry_route, second_trip }
 import ./scene/ruler { Ruler }
 
 with test_tabs, Ruler = NoRuler {}
@@ -38,7 +39,7 @@ test "a reload goes on with his seeds, his aim and his bridge" {
 
 test "a folded stem lies as it did, and the ants don't come again" {
   tab = open_game()
-  follow(tab, feast_route[..3] + [(45, 60)])
+  follow(tab, feast_route[..3] + [:leap(45, 60)])
   expect figures(tab) == "26 22 5/16 3 0" and tab.count(css(".spill")) == 3
   aim_at(tab, -30, 100)
   wait(4s)
@@ -106,7 +107,7 @@ test "a reload during a leap finds it made, even if it folds a stem and he falls
 test "so does one during a crossing or a drop" {
   (key, made) = each(("c", "28 25 5/16 0 0"), ("d", "28 27 2/16 1 0"))
   tab = open_game()
-  follow(tab, [(30, 88), (55, 60)])
+  follow(tab, [:leap(30, 88), :leap(55, 60)])
   tab.press(key)
   expect tab.is_disabled("Angle")
   tab.reload()
@@ -123,13 +124,10 @@ test "a reload during the leap home finds his pack stored, and him aiming back o
 
 test "two trips with a reload at some moment of every leap earn what they do without any" {
   set_time_limit(480s)
-  second_trip = [
-    (-70, 70), (-10, 100), (-60, 100), (-40, 100), (0, 100), (50, 100), (30, 100), (20, 85),
-  ]
   (steady, reloader) = (open_game(), open_game(browser: "reloader"))
-  for turn, (heading, push) in feast_route[..] + second_trip {
-    jump(steady, heading, push)
-    take_off(reloader, heading, push)
+  for turn, step in feast_route + second_trip {
+    follow(steady, [step])
+    set_off(reloader, step)
     wait(400ms * (turn % 7))
     reloader.reload()
     expect figures(reloader) == figures(steady) and shown_aim(reloader) == shown_aim(steady)
@@ -247,7 +245,7 @@ test "nor does a leap that lands later in another tab, even if it ends the journ
 test "if the browser won't keep anything, the game plays just the same" {
   (keeping_tab, full) = (open_game(), open_game(browser: "full"))
   full.set_storage_full(true)
-  for tab in [keeping_tab, full] { follow(tab, [(30, 88), (55, 60)]) }
+  for tab in [keeping_tab, full] { follow(tab, [:leap(30, 88), :leap(55, 60)]) }
   expect figures(full) == "28 27 3/16 0 0" and full.screen() == keeping_tab.screen()
   full.reload()
   expect is_fresh(full, "Dewdrop Bank", 30)

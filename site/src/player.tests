@@ -3,6 +3,7 @@
 import page { Rect }
 import test_tabs { BoundingBox, BrowserTab, css, open_tab, wait }
 import ./rules/point { Point }
+import ./rules/routes { Step, hungry_route }
 import ./scene/ruler { Ruler }
 
 // With this, the camera goes by its least margins, and a test needs no real browser.
@@ -17,16 +18,6 @@ pub const screens = [
   (320, 568), (360, 640), (390, 800), (480, 320), (568, 320), (667, 375), (720, 500), (720, 501),
   (721, 500), (721, 501), (667, 280), (740, 360), (844, 390), (768, 1024), (1366, 640),
   (2560, 1080),
-]
-
-// These are ways home through the first meadow, as a heading and a push for each jump.
-pub const hungry_route = [
-  (15, 100), (45, 100), (30, 100), (30, 100), (25, 100), (35, 100), (45, 100), (30, 100),
-]
-
-pub const feast_route = [
-  (15, 100), (20, 100), (20, 100), (25, 100), (20, 85), (5, 70), (40, 100), (25, 100), (0, 100),
-  (20, 100), (35, 100), (20, 100),
 ]
 
 pub fn open_game(browser: Str = "tab") -> BrowserTab {
@@ -66,10 +57,17 @@ pub fn click_at(tab: BrowserTab, selector: Str, x: F64, y: F64) {
   tab.pointer_up()
 }
 
-// This leaves him in the air. The moves below it wait until he's ready to aim again.
+// These two only begin a move. The steps below them wait until he's ready to aim again.
 pub fn take_off(tab: BrowserTab, heading: Int, push: Int) {
   aim_at(tab, heading, push)
   tab.click("Leap")
+}
+
+pub fn set_off(tab: BrowserTab, step: Step) {
+  match step {
+    :leap(heading, push) => take_off(tab, heading, push)
+    :cross => tab.click("Cross bridge")
+  }
 }
 
 pub fn jump(tab: BrowserTab, heading: Int, push: Int) {
@@ -79,7 +77,7 @@ pub fn jump(tab: BrowserTab, heading: Int, push: Int) {
 
 pub fn jump_as_aimed(tab: BrowserTab) { move_by(tab, "Leap") }
 
-pub fn cross(tab: BrowserTab) { move_by(tab, "Cross bridge") }
+pub fn cross(tab: BrowserTab) { follow(tab, [:cross]) }
 
 pub fn drop_seed(tab: BrowserTab) { move_by(tab, "Drop a seed") }
 
@@ -92,8 +90,11 @@ pub fn hop(tab: BrowserTab, times: Int) {
   for _ in 0..times { jump(tab, 0, 15) }
 }
 
-pub fn follow(tab: BrowserTab, route: [(Int, Int)]) {
-  for (heading, push) in route { jump(tab, heading, push) }
+pub fn follow(tab: BrowserTab, route: [Step]) {
+  for step in route {
+    set_off(tab, step)
+    wait(4s)
+  }
 }
 
 // This waits for the ending too.
@@ -113,7 +114,7 @@ pub fn on_a_bridge(browser: Str = "tab") -> BrowserTab {
 // He's in the air with two seeds, and will come down at his door.
 pub fn take_off_for_home(tab: BrowserTab) {
   follow(tab, hungry_route[..7])
-  take_off(tab, 30, 100)
+  set_off(tab, hungry_route[7])
 }
 
 // He has two seeds stored, and has just left the ground for a hop after which he'll have to stay.

@@ -1,5 +1,6 @@
 import test_tabs { css }
-import ./player { NoRuler, best_harvests, feast_route, follow, hop, hungry_route, open_game, stay }
+import ./player { NoRuler, best_harvests, follow, hop, open_game, stay }
+import ./rules/routes { feast_route, hungry_route }
 import ./scene/ruler { Ruler }
 
 with test_tabs, Ruler = NoRuler {}

@@ -91,7 +91,8 @@ export const shownAim = async (tab) => (await tab.texts("footer b")).join(" at "
 
 export const hops = (count) => Array(count).fill([0, 15]);
 
-export const firstTrip = [
+// This is `feast_route` in site/src/rules/routes.tests.
+export const feastRoute = [
   [15, 100], [20, 100], [20, 100], [25, 100], [20, 85], [5, 70], [40, 100], [25, 100], [0, 100],
   [20, 100], [35, 100], [20, 100],
 ];

@@ -1,8 +1,9 @@
 import test_tabs { css, wait }
 import ../player {
-  NoRuler, best_harvests, ending, ending_buttons, ending_stars, feast_route, figures, follow, hop,
-  hungry_route, jump, open_game, stay,
+  NoRuler, best_harvests, ending, ending_buttons, ending_stars, figures, follow, hop, jump,
+  open_game, stay,
 }
+import ../rules/routes { feast_route, hungry_route }
 import ../scene/ruler { Ruler }
 
 with test_tabs, Ruler = NoRuler {}
@@ -69,7 +70,7 @@ test "caught out on a second trip, he earns nothing for what he had stored" {
   tab = open_game()
   follow(tab, feast_route)
   hop(tab, 14)
-  follow(tab, [(-50, 100), (-20, 100), (-60, 100), (-30, 100)])
+  follow(tab, [:leap(-50, 100), :leap(-20, 100), :leap(-60, 100), :leap(-30, 100)])
   wait(1s)
   expect figures(tab) == "0 9 3/16 2 16"
   expect ending(tab)

@@ -1,9 +1,10 @@
 import test_tabs { BrowserTab, css, role, wait }
 import ../player {
-  NoRuler, aim_at, best_harvests, choose, click_at, ending, feast_route, figures, follow,
-  hungry_route, jump, jumps_left, on_a_bridge, open_game, pull_back, shown_aim, stay, take_off,
-  take_off_for_home, take_off_for_last_hop,
+  NoRuler, aim_at, best_harvests, choose, click_at, ending, figures, follow, jump, jumps_left,
+  on_a_bridge, open_game, pull_back, shown_aim, stay, take_off, take_off_for_home,
+  take_off_for_last_hop,
 }
+import ../rules/routes { feast_route, hungry_route }
 import ../scene/ruler { Ruler }
 
 with test_tabs, Ruler = NoRuler {}

@@ -1,8 +1,9 @@
 import test_tabs { css, wait }
 import ../player {
-  NoRuler, box, choose, feast_route, figures, follow, give_up_for, hungry_route, jump, open_game,
-  screens, shown_aim, status, stay,
+  NoRuler, box, choose, figures, follow, give_up_for, jump, open_game, screens, shown_aim, status,
+  stay,
 }
+import ../rules/routes { feast_route, frost_hungry_route, hungry_route, puddle_hungry_route }
 import ../scene/ruler { Ruler }
 
 with test_tabs, Ruler = NoRuler {}
@@ -21,26 +22,15 @@ test "the best harvest outlasts a worse one, and a reload" {
   expect tab.count(css(".earned")) == 3 and tab.count(css(".choice.morning .earned")) == 3
 }
 
-// These bring home one seed, and two.
-const evening_route = [
-  (15, 85), (15, 85), (15, 100), (25, 100), (50, 100), (30, 100), (35, 100), (25, 100), (35, 100),
-  (25, 100), (35, 100),
-]
-
-const night_route = [
-  (20, 100), (15, 100), (25, 100), (20, 100), (35, 100), (15, 100), (20, 100), (30, 100), (35, 100),
-  (40, 100), (15, 100), (25, 100),
-]
-
 test "each meadow keeps its own best harvest" {
   set_time_limit(120s)
   tab = open_game()
   choose(tab, "Puddle Hollow")
-  follow(tab, evening_route)
+  follow(tab, puddle_hungry_route)
   stay(tab)
   tab.click("Try again")
   choose(tab, "Frost Edge")
-  follow(tab, night_route)
+  follow(tab, frost_hungry_route)
   stay(tab)
   tab.click("Try again")
   expect figures(tab) == "30 20 0/16 0 0"

@@ -1,6 +1,7 @@
 import test_tabs { BrowserTab, css }
-import ../player { NoRuler, choose, follow, hungry_route, jump, open_game }
+import ../player { NoRuler, choose, follow, jump, open_game }
 import ../rules/levels { Level }
+import ../rules/routes { hungry_route }
 import ../scene/ruler { Ruler }
 
 with test_tabs, Ruler = NoRuler {}

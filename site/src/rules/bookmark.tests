@@ -1,4 +1,5 @@
 import ./flight { Aim, Push }
+import ./routes { Step, begin_step, feast_route, second_trip }
 
 // This is what a reload does.
 fn reopened(visit: Visit) -> Visit? {
@@ -13,20 +14,15 @@ fn play(edit visit: Visit, frames: Int = 1000) {
   }
 }
 
-fn after(route: [(Int, Int)], level: Level = :morning) -> Visit {
+fn after(route: [Step], level: Level = :morning) -> Visit {
   var visit = Visit(level)
-  for (heading, push) in route {
-    visit.game.leap(Aim { heading, push })
+  for step in route {
+    begin_step(edit visit.game, step)
     play(edit visit)
   }
 
   visit
 }
-
-const first_trip = [
-  (15, 100), (20, 100), (20, 100), (25, 100), (20, 85), (5, 70), (40, 100), (25, 100), (0, 100),
-  (20, 100), (35, 100), (20, 100),
-]
 
 type Move = leap(turn: u8, push: Push) | any_leap(Aim) | cross | drop | stay
 
@@ -75,11 +71,11 @@ test "nor does it with a heavy pack, or at the door, or as winter comes" (
   moves: List<(Move, u8)>,
 ) {
   set_time_limit(120s)
-  routes: List<List<(Int, Int)>> = [
-    first_trip[..8],
-    first_trip[..11],
-    first_trip,
-    first_trip + List.filled(15, (0, 15)),
+  routes: List<List<Step>> = [
+    feast_route[..8],
+    feast_route[..11],
+    feast_route,
+    feast_route + List.filled(15, Step.leap(0, 15)),
   ]
   expect_reloads_to_change_nothing(after(routes[Int(stage) % routes.size]), moves)
 }
@@ -91,7 +87,7 @@ test "before the first leap, only the meadow is written down" {
 }
 
 test "he can be on the ground at either end of the meadow" {
-  visit = after(each(List.filled(2, (-60, 100)), first_trip + [(-70, 70)]))
+  visit = after(each(List.filled(2, Step.leap(-60, 100)), feast_route + second_trip[..1]))
   expect visit.game.journey.perch is :ground(_) and reopened(visit) == visit
 }
 
@@ -103,7 +99,7 @@ fn seeds_with(snapshot: Snapshot, range: (Int, Int), place: Place) -> Snapshot {
 
 test "a snapshot that breaks a rule of the game isn't opened" {
   // He's on a stone with five seeds, and has folded stem 4, which had seed 10.
-  visit = after(first_trip[..3] + [(45, 60)])
+  visit = after(feast_route[..3] + [:leap(45, 60)])
   sound = Snapshot(visit.game, visit.gaze)
   expect Bookmark { level: :morning, snapshot: sound }.open() == visit
   expect Bookmark { level: :night, snapshot: sound }.open() is none
@@ -131,7 +127,7 @@ test "a snapshot that breaks a rule of the game isn't opened" {
 }
 
 test "whatever footing is opened, he can leap from it" (footing: Footing, aim: Aim) {
-  start = after(first_trip[..1])
+  start = after(feast_route[..1])
   snapshot = Snapshot { ..Snapshot(start.game, start.gaze), footing }
   var visit = Bookmark { level: :morning, snapshot }.open() else return
   visit.game.leap(aim)

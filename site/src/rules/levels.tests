@@ -2,6 +2,7 @@ import ./bridge
 import ./flight { Aim }
 import ./game { Game }
 import ./journey { Journey, jumps_before_winter }
+import ./routes { begin_step, puddle_bumper_route }
 import ./score { Score }
 
 test "three stars are the same in every meadow, and the fourth is its own" {
@@ -65,17 +66,11 @@ test "a full pack can be brought home in every meadow, with jumps to spare, cros
   expect stored == 16 and jumps <= 26
 }
 
-// A push of 0 stands for a crossing. The other meadows' fourth stars are earned in home.tests.
-const two_trips = [
-  (30, 85), (0, 0), (20, 100), (0, 0), (30, 100), (40, 100), (20, 100), (30, 85), (50, 100),
-  (0, 70), (50, 100), (0, 0), (10, 70), (10, 70), (20, 85), (30, 100), (20, 100), (-70, 85),
-  (-30, 100), (0, 100), (-70, 85), (10, 55), (30, 100), (40, 100),
-]
-
+// The other meadows' fourth stars are earned in home.tests.
 test "the fourth star can be earned in Puddle Hollow" {
   var game = Game(Level.evening.meadow())
-  for (heading, push) in two_trips {
-    if push == 0 { game.cross() } else { game.leap(Aim { heading, push }) }
+  for step in puddle_bumper_route {
+    begin_step(edit game, step)
     while not game.is_still() { _ = game.advance(0.05) }
   }
 

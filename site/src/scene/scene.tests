@@ -1,8 +1,9 @@
 import test_tabs { BoundingBox, BrowserTab, css, wait }
 import ../player {
-  aim_at, bottom, box, choose, feast_route, figures, follow, give_up_for, hop, hungry_route, jump,
-  open_game, place, screens, shown_aim, status, stay, take_off, transform,
+  aim_at, bottom, box, choose, figures, follow, give_up_for, hop, jump, open_game, place, screens,
+  shown_aim, status, stay, take_off, transform,
 }
+import ../rules/routes { feast_route, hungry_route }
 
 with test_tabs
 
@@ -78,7 +79,7 @@ test "on any screen, long news stays on the soil, even with the warning" {
   set_time_limit(120s)
   tab = open_game()
   hop(tab, 14)
-  follow(tab, [(10, 100), (15, 100)])
+  follow(tab, [:leap(10, 100), :leap(15, 100)])
   expect status(tab)
     == "The stem bows into a bridge. You pick 2 seeds. One more seed would fold your perch. "
       + "You can cross from here. Time to head home."
@@ -142,14 +143,14 @@ type Stance = first_stem | high_stem | left_end | puddle_hollow | door | back_ou
 fn stand(tab: BrowserTab, stance: Stance) {
   match stance {
     :first_stem => jump(tab, 30, 88)
-    :high_stem => follow(tab, [(20, 100), (15, 100), (15, 100)])
+    :high_stem => follow(tab, [:leap(20, 100), :leap(15, 100), :leap(15, 100)])
     :left_end => jump(tab, -60, 100)
     :puddle_hollow => {
       choose(tab, "Puddle Hollow")
-      follow(tab, [(20, 85), (20, 100)])
+      follow(tab, [:leap(20, 85), :leap(20, 100)])
     }
     :door => follow(tab, hungry_route)
-    :back_out => follow(tab, feast_route + [(-50, 100), (-20, 100)])
+    :back_out => follow(tab, feast_route + [:leap(-50, 100), :leap(-20, 100)])
   }
 }
 
@@ -270,7 +271,7 @@ test "after a reload, the view is at once as it was, and goes on turning with hi
   tab.resize(390, 800)
   follow(tab, feast_route)
   hop(tab, 12)
-  follow(tab, [(-50, 100), (-20, 100)])
+  follow(tab, [:leap(-50, 100), :leap(-20, 100)])
   aim_at(tab, -10, 40)
   before = place_when_aiming(tab, 0)
   tab.reload()
@@ -281,7 +282,7 @@ test "after a reload, the view is at once as it was, and goes on turning with hi
   }
 
   expect place_when_aiming(tab, 10) < 0.5
-  follow(tab, [(20, 100), (20, 85)])
+  follow(tab, [:leap(20, 100), :leap(20, 85)])
   expect figures(tab) == "2 7 0/16 2 21"
 }
 
