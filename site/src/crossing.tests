@@ -1,5 +1,5 @@
 // The bridge here is the second stem of Dewdrop Bank, which is 3 mm thick and so bears 3,600.
-import test_tabs { css }
+import test_tabs { css, wait }
 import ./player {
   NoRuler, aim_at, cross, drop_seed, figures, follow, jump, on_a_bridge, open_game, status,
   transform,
@@ -74,4 +74,19 @@ test "the label of a bridge says if it will be a dead end" {
   expect tab.texts(css(".marker")) == [label]
   jump(tab, heading, push)
   expect tab.is_disabled("Cross bridge") == is_dead_end
+}
+
+test "he's told why he left a seed, and can cross the bridge by its button or its key" {
+  tab = open_game()
+  jump(tab, 30, 88)
+  expect tab.is_disabled("Cross bridge")
+  jump(tab, 40, 66)
+  expect status(tab)
+    == "The stem bows into a bridge. One more seed would fold your perch. You can cross from here."
+  if each(true, false) { tab.click("Cross bridge") } else { tab.press("c") }
+  tab.press("c")
+  wait(3s)
+  expect status(tab)
+    == "Across, without spending a jump. One more seed would have folded the bridge."
+  expect figures(tab) == "28 27 3/16 0 0"
 }

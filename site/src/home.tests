@@ -4,7 +4,7 @@ import ./player {
   NoRuler, best_harvests, choose, ending, ending_stars, figures, follow, hop, jump, open_game,
   shown_aim, status, stay, take_off_for_home,
 }
-import ./rules/routes { Step, feast_route, frost_feast_route, hungry_route, second_trip }
+import ./rules/routes { Step, feast_route, frost_feast_route, second_trip }
 import ./scene/ruler { Ruler }
 
 with test_tabs, Ruler = NoRuler {}
@@ -74,14 +74,6 @@ test "an S that's held from before he gets home doesn't make him stay" {
   tab.key_repeat("s")
   tab.key_up("s")
   expect tab.is_visible("Stay for winter")
-}
-
-test "a reload at the door earns nothing" {
-  tab = open_game()
-  follow(tab, hungry_route)
-  before = figures(tab)
-  tab.reload()
-  expect figures(tab) == before and best_harvests(tab) == []
 }
 
 test "he's warned while he's late, and stays unasked with one jump left, but not with two" {

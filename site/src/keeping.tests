@@ -51,6 +51,14 @@ test "a folded stem lies as it did, and the ants don't come again" {
   expect figures(tab) == "25 22 5/16 3 0" and status(tab) == "The stem bends, and holds."
 }
 
+test "a reload at the door earns nothing" {
+  tab = open_game()
+  follow(tab, hungry_route)
+  before = figures(tab)
+  tab.reload()
+  expect figures(tab) == before and best_harvests(tab) == []
+}
+
 test "he can stay after a reload at the door, and the next reload starts afresh" {
   set_time_limit(120s)
   tab = open_game()

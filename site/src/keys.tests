@@ -236,3 +236,35 @@ test "Tab moves on from Drop a seed even while the stem sways, and a slider take
   click_at(tab, "[aria-label=Push]", 100.0, 10.0)
   expect tab.is_focused("Push")
 }
+
+test "the keys aim, leap and drop, and holding one only repeats the aiming" {
+  tab = open_game()
+  tab.key_down("up")
+  tab.key_repeat("up")
+  tab.key_up("up")
+  for key in ["left", "left", "right", "down"] { tab.press(key) }
+  expect shown_aim(tab) == ["28° right", "87%"]
+  tab.key_down("space")
+  tab.press("left")
+  wait(4s)
+  tab.key_repeat("space")
+  tab.key_up("space")
+  tab.press("d")
+  expect figures(tab) == "29 27 2/16 1 0" and shown_aim(tab) == ["28° right", "87%"]
+}
+
+test "an arrow key on a slider moves only that slider" {
+  tab = open_game()
+  tab.press_in("Push", "right")
+  expect shown_aim(tab) == ["30° right", "86%"] and tab.is_focused("Push")
+}
+
+test "Space leaps after aiming by keys, even if a button was clicked before" {
+  tab = open_game()
+  jump(tab, 30, 88)
+  tab.click("Drop a seed")
+  wait(2s)
+  tab.press("right")
+  tab.press("space")
+  expect figures(tab) == "28 27 2/16 1 0"
+}

@@ -1,6 +1,6 @@
 import test_tabs { css }
-import ./player { NoRuler, best_harvests, follow, hop, open_game, stay }
-import ./rules/routes { feast_route, hungry_route }
+import ./player { NoRuler, best_harvests, choose, figures, follow, hop, open_game, stay }
+import ./rules/routes { feast_route, frost_hungry_route, hungry_route, puddle_hungry_route }
 import ./scene/ruler { Ruler }
 
 with test_tabs, Ruler = NoRuler {}
@@ -47,4 +47,37 @@ test "a screen reader is given each meadow's best harvest" {
   id = tab.attribute("Start Puddle Hollow", "aria-describedby") else panic("it has no description")
   expect tab.texts(css("#{id} .sr-only, #{id} small")) == ["Best harvest:", "13 seeds in 21 jumps"]
   expect tab.name_of(css("#{id} .stars")) == "2 of 4 stars"
+}
+
+test "the best harvest outlasts a worse one, and a reload" {
+  set_time_limit(120s)
+  tab = open_game()
+  follow(tab, feast_route)
+  stay(tab)
+  tab.click("Try again")
+  follow(tab, hungry_route)
+  stay(tab)
+  tab.reload()
+  tab.click("Meadows")
+  expect tab.texts(css(".best small")) == ["16 seeds in 12 jumps"]
+  expect tab.count(css(".earned")) == 3 and tab.count(css(".choice.morning .earned")) == 3
+}
+
+test "each meadow keeps its own best harvest" {
+  set_time_limit(120s)
+  tab = open_game()
+  choose(tab, "Puddle Hollow")
+  follow(tab, puddle_hungry_route)
+  stay(tab)
+  tab.click("Try again")
+  choose(tab, "Frost Edge")
+  follow(tab, frost_hungry_route)
+  stay(tab)
+  tab.click("Try again")
+  expect figures(tab) == "30 20 0/16 0 0"
+  tab.reload()
+  tab.click("Meadows")
+  expect tab.count(css(".choice.morning .best small")) == 0
+  expect tab.texts(css(".choice.evening .best small")) == ["1 seed in 11 jumps"]
+  expect tab.texts(css(".choice.night .best small")) == ["2 seeds in 12 jumps"]
 }

@@ -1,45 +1,8 @@
 import test_tabs { css, wait }
-import ../player {
-  NoRuler, box, choose, figures, follow, give_up_for, jump, open_game, screens, shown_aim, status,
-  stay,
-}
-import ../rules/routes { feast_route, frost_hungry_route, hungry_route, puddle_hungry_route }
+import ../player { NoRuler, box, figures, give_up_for, jump, open_game, screens, shown_aim, status }
 import ../scene/ruler { Ruler }
 
 with test_tabs, Ruler = NoRuler {}
-
-test "the best harvest outlasts a worse one, and a reload" {
-  set_time_limit(120s)
-  tab = open_game()
-  follow(tab, feast_route)
-  stay(tab)
-  tab.click("Try again")
-  follow(tab, hungry_route)
-  stay(tab)
-  tab.reload()
-  tab.click("Meadows")
-  expect tab.texts(css(".best small")) == ["16 seeds in 12 jumps"]
-  expect tab.count(css(".earned")) == 3 and tab.count(css(".choice.morning .earned")) == 3
-}
-
-test "each meadow keeps its own best harvest" {
-  set_time_limit(120s)
-  tab = open_game()
-  choose(tab, "Puddle Hollow")
-  follow(tab, puddle_hungry_route)
-  stay(tab)
-  tab.click("Try again")
-  choose(tab, "Frost Edge")
-  follow(tab, frost_hungry_route)
-  stay(tab)
-  tab.click("Try again")
-  expect figures(tab) == "30 20 0/16 0 0"
-  tab.reload()
-  tab.click("Meadows")
-  expect tab.count(css(".choice.morning .best small")) == 0
-  expect tab.texts(css(".choice.evening .best small")) == ["1 seed in 11 jumps"]
-  expect tab.texts(css(".choice.night .best small")) == ["2 seeds in 12 jumps"]
-}
 
 test "looking at the meadows leaves the journey alone" {
   tab = open_game()

@@ -21,3 +21,13 @@ test "in any meadow, he has come none of the way until he's past where he began"
   jump(tab, -45, 100)
   expect progress(tab) == "0% of the way home"
 }
+
+test "the overview shows how far he's come, and which stems still have seeds" {
+  tab = open_game()
+  expect tab.count(css(".overview .ear")) == 11
+  jump(tab, 30, 88)
+  expect tab.count(css(".overview .ear")) == 10
+
+  // He's a little past the first stem, which is at 340 mm, on the way from 130 to 3450.
+  expect tab.attribute(css(".overview"), "aria-label") == "7% of the way home"
+}

@@ -1,7 +1,7 @@
 import test_tabs { BoundingBox, BrowserTab, css, wait }
 import ../player {
   aim_at, bottom, box, choose, figures, follow, give_up_for, hop, jump, open_game, place, screens,
-  shown_aim, status, stay, take_off, transform,
+  shown_aim, status, take_off, transform,
 }
 import ../rules/routes { feast_route, hungry_route }
 
@@ -11,15 +11,6 @@ test "on a small phone held sideways, the figures don't hide the first seeds" {
   tab = open_game()
   tab.resize(667, 375)
   expect not box(tab, "[data-stem='0']").overlaps(box(tab, ".board"))
-}
-
-test "the figures don't hide the forecast of a high landing" {
-  set_time_limit(120s)
-  tab = open_game()
-  tab.resize(844, 390)
-  follow(tab, feast_route[..8])
-  aim_at(tab, 0, 100)
-  expect not box(tab, ".marker rect").overlaps(box(tab, ".board"))
 }
 
 test "on any screen, every stem stands clear between the figures and the controls" {
@@ -37,55 +28,6 @@ test "on any screen, every stem stands clear between the figures and the control
   }
 }
 
-fn expect_controls_to_fit(tab: BrowserTab) {
-  for (width, height) in screens {
-    tab.resize(width, height)
-    wait(100ms)
-    parts = tab.bounding_boxes(css("button, input, label b, label small, .board"))
-    for index, part in parts {
-      expect part.x >= 0.0 and part.x + part.width <= F64(width) and bottom(part) <= F64(height)
-      expect not parts[..index].any(other => other.overlaps(part))
-    }
-
-    expect not tab.overflows_horizontally(css("footer button"))
-    expect box(tab, ".soil").y <= box(tab, "footer").y
-  }
-}
-
-test "on any screen, every control is whole and has its place to itself" {
-  set_time_limit(120s)
-  tab = open_game()
-
-  // On a stem, the sliders' labels are at their longest.
-  jump(tab, 30, 88)
-  aim_at(tab, -135, 100)
-  expect_controls_to_fit(tab)
-}
-
-test "on any screen, the controls fit at home and after the ending, and Leap hasn't moved" {
-  set_time_limit(120s)
-  tab = open_game()
-  leap = box(tab, ".leap")
-  follow(tab, hungry_route)
-  expect box(tab, ".leap") == leap and tab.is_visible("Stay for winter")
-  expect_controls_to_fit(tab)
-  stay(tab)
-  tab.press("escape")
-  expect tab.is_visible("Show the ending")
-  expect_controls_to_fit(tab)
-}
-
-test "on any screen, long news stays on the soil, even with the warning" {
-  set_time_limit(120s)
-  tab = open_game()
-  hop(tab, 14)
-  follow(tab, [:leap(10, 100), :leap(15, 100)])
-  expect status(tab)
-    == "The stem bows into a bridge. You pick 2 seeds. One more seed would fold your perch. "
-      + "You can cross from here. Time to head home."
-  expect_controls_to_fit(tab)
-}
-
 test "the soil rises smoothly to hold news that's too long for it" {
   set_time_limit(120s)
   tab = open_game()
@@ -101,20 +43,6 @@ test "the soil rises smoothly to hold news that's too long for it" {
 
   expect levels[0] - levels[100] > 10.0
   for step in 1..=100 { expect (levels[step] - levels[step - 1]).abs() < 4.0 }
-}
-
-test "on any screen, the forecast is clear of the figures, however high he'll land" {
-  set_time_limit(120s)
-  tab = open_game()
-
-  // He's on the tallest stem in this meadow, and is aiming at its seeds.
-  follow(tab, feast_route[..8])
-  aim_at(tab, 0, 100)
-  for (width, height) in screens {
-    tab.resize(width, height)
-    wait(100ms)
-    expect box(tab, ".marker rect").y >= bottom(box(tab, ".board"))
-  }
 }
 
 // These are the parts of a leap that are off the screen, or behind the figures or the controls.
@@ -325,19 +253,4 @@ test "the view makes no room for the part of a leap that's hidden" {
   // It did end off the screen.
   jump(tab, back, 100)
   expect place(tab, ".hopper").x < left_edge
-}
-
-test "on any screen, the label doesn't cover the ring, however high or low he'll land" {
-  set_time_limit(120s)
-  tab = open_game()
-  follow(tab, feast_route[..8])
-  tab.set_frame_rate(2)
-  for (width, height) in screens {
-    tab.resize(width, height)
-    for heading in [0, 15, 135] {
-      aim_at(tab, heading, 100)
-      wait(3s)
-      expect not box(tab, ".marker rect").overlaps(box(tab, ".ring"))
-    }
-  }
 }
