@@ -112,7 +112,7 @@ test "a reload during a leap finds it made, even if it folds a stem and he falls
   expect status(tab) == "Welcome back." and not tab.is_disabled("Leap")
 }
 
-test "so does one during a crossing or a drop" {
+test "a reload during a crossing or a drop finds it made" {
   (key, made) = each(("c", "28 25 5/16 0 0"), ("d", "28 27 2/16 1 0"))
   tab = open_game()
   follow(tab, [:leap(30, 88), :leap(55, 60)])
@@ -231,7 +231,7 @@ test "keys that do nothing, dialogs and closing a tab don't take the place of an
   expect figures(open_game()) == "29 27 3/16 0 0"
 }
 
-test "nor does a leap that lands later in another tab, even if it ends the journey there" {
+test "a leap that lands later, even a last one, doesn't take the place of another tab's journey" {
   set_time_limit(120s)
   (early, late) = (open_game(), open_game())
   is_last = each(true, false)

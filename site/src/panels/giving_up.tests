@@ -229,7 +229,7 @@ test "a double click on any part of a meadow's button doesn't give up the journe
   }
 }
 
-test "nor does a double click on just the spot where the button that agrees will appear" {
+test "a double click just where the button that agrees will appear doesn't give up the journey" {
   tab = under_way(:aiming)
   tab.resize(390, 800)
   choose(tab, "Puddle Hollow")

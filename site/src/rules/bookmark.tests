@@ -66,7 +66,7 @@ test "in any meadow, reloading at any moment of any moves changes nothing" (
   expect_reloads_to_change_nothing(Visit(level), moves)
 }
 
-test "nor does it with a heavy pack, or at the door, or as winter comes" (
+test "reloading changes nothing with a heavy pack, or at the door, or as winter comes" (
   stage: u8,
   moves: List<(Move, u8)>,
 ) {

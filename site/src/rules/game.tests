@@ -341,7 +341,7 @@ test "a landing, a crossing, a drop and a fold can each be skipped from any fram
   expect game.journey.folded == [2]
 }
 
-test "so can any moves from home" (moves: List<Move>) {
+test "any moves from home can be skipped from any frame" (moves: List<Move>) {
   var game = home_with_two()
   for move in moves {
     _ = make(edit game, move)
