@@ -62,6 +62,31 @@ async function backAndBeforeArrival(tab, pages, steps) {
   });
 }
 
+// Chromium answers nothing about a page that's reloading, so the page notes what it shows.
+function noteWhatShows() {
+  const note = () => {
+    const buttons = document.querySelectorAll("button").length;
+    (window.shown ??= []).push([buttons, document.body.innerText.trim()]);
+    sessionStorage.shown = JSON.stringify(shown);
+  };
+  addEventListener("pageshow", () => setInterval(note, 100));
+}
+
+test("until the page arrives, a copy that was left behind shows just one line", async (t) => {
+  const tab = await openGame(t);
+  await follow(tab, [[30, 88]]);
+  await tab.run(noteWhatShows);
+  await leave(tab);
+  await visit(tab);
+  await follow(tab, [[55, 60]]);
+  await backAndBeforeArrival(tab, 2, () => sleep(2000));
+  const shown = JSON.parse(await tab.run(() => sessionStorage.shown));
+  const line = "Catching up with your game… If it doesn't come, reload.";
+  assert.deepEqual(shown, shown.map(() => [0, line]));
+  assert.equal(await figures(tab), "28 27 3/16 0 0");
+  assert.deepEqual(await tab.texts("footer p"), ["Welcome back. You can cross from here."]);
+});
+
 async function pull(tab) {
   await pullBack(tab);
   await letGo(tab);

@@ -75,6 +75,19 @@ for (const [width, height, font, touch] of [
   });
 }
 
+test("with the usual text, the soil begins at a set place in each size of window", async (t) => {
+  const tab = await openGame(t);
+  await aimAt(tab, 0, 15);
+  for (const [width, height, soil] of [
+    [1280, 800, 650], [390, 800, 610], [320, 568, 378], [844, 390, 295], [667, 375, 235],
+    [667, 280, 185],
+  ]) {
+    await setScreen(tab, { width, height, font: 16, touch: false });
+    await rest(tab);
+    assert.equal(Math.round((await tab.boxes(".soil"))[0].top), soil, `${width} by ${height}`);
+  }
+});
+
 // These are README.md's limits: the smallest windows, and the largest text that each of them fits.
 const limits = [
   [320, 568, 16], [480, 320, 16], [667, 280, 16], [390, 664, 24], [720, 480, 24], [1000, 420, 24],

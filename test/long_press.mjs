@@ -4,7 +4,7 @@ import assert from "node:assert/strict";
 import test from "node:test";
 import { setTimeout as sleep } from "node:timers/promises";
 import { until } from "./support/chromium.mjs";
-import { aimAt, figures, letGo, openGame, pullBack, rest, shownAim } from "./support/player.mjs";
+import { aimAt, figures, openGame, rest, shownAim } from "./support/player.mjs";
 
 // Only DevTools' kind of touch has a long press. Its steps get no reply, so the page listens.
 async function openPhone(t) {
@@ -48,16 +48,6 @@ test("a finger can rest before a pull and during it", async (t) => {
   await sleep(1000);
   await finger(tab, "Released", 140, 380);
   assert.equal(await figures(tab), "29 30 0/16 0 0");
-});
-
-test("a mouse's right click calls off a pull", async (t) => {
-  const tab = await openGame(t);
-  await pullBack(tab);
-  assert.equal(await shownAim(tab), "37° right at 67%");
-  await tab.clickAt({ x: 340, y: 280 }, "right");
-  await letGo(tab);
-  assert.equal(await figures(tab), "30 30 0/16 0 0");
-  assert.equal(await shownAim(tab), "30° right at 85%");
 });
 
 // These are where the finger has got to: nowhere, a wobble, part of the way, back again, and there.

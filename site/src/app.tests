@@ -1,6 +1,7 @@
 // The page as a whole, and its plainest moves. Each other part of the game has a file of its own.
 import test_tabs { css }
-import ./player { NoRuler, aim_at, figures, jump, open_game, status }
+import ./player { NoRuler, aim_at, figures, follow, jump, jump_as_aimed, open_game, status }
+import ./rules/routes { feast_route }
 import ./scene/ruler { Ruler }
 
 with test_tabs, Ruler = NoRuler {}
@@ -55,4 +56,15 @@ test "landing on the red folds the stem, and an ant comes for each seed that fal
 test "random clicks and keys never break the page" {
   set_time_limit(120s)
   open_game().run_random_steps(80)
+}
+
+test "water spills three seeds, as its label says" {
+  tab = open_game()
+  follow(tab, feast_route[..4])
+  expect figures(tab) == "26 23 5/16 2 0"
+  aim_at(tab, 20, 100)
+  expect tab.texts(css(".marker")) == ["Water! · 3 to the ants"]
+  jump_as_aimed(tab)
+  expect figures(tab) == "25 23 2/16 5 0"
+  expect status(tab) == "Splash! You paddle to the bank. The ants get 3 seeds."
 }

@@ -51,6 +51,30 @@ test "a folded stem lies as it did, and the ants don't come again" {
   expect figures(tab) == "25 22 5/16 3 0" and status(tab) == "The stem bends, and holds."
 }
 
+// Players' browsers hold text like this, so it has to go on opening as the same journey.
+const kept_text = `{"level":"morning","snapshot":{"footing":{"stem":[3,228,"left"]},`
+  + `"seeds":["carried","carried","fallen","on_stem","on_stem","on_stem","fallen","carried",`
+  + `"carried","carried","fallen","on_stem","on_stem","on_stem","on_stem","on_stem",`
+  + `"on_stem","on_stem","on_stem","on_stem","on_stem","on_stem","on_stem","on_stem",`
+  + `"on_stem","on_stem","on_stem","on_stem","on_stem","on_stem"],`
+  + `"folds":[[4,"right"]],"jumps_left":25,"gaze":{"aim":{"heading":-30,"push":100}}}}`
+
+test "a journey is kept as the same text that it always was" {
+  tab = open_game()
+  follow(tab, feast_route[..3] + [:leap(45, 60), :leap(-30, 100)])
+  expect tab.stored(:local, "journey") == kept_text
+  expect tab.stored_keys(:local).sorted() == ["journey", "sound"]
+}
+
+test "the text that one browser kept opens as the same journey in another" {
+  tab = open_game()
+  tab.store(:local, "journey", kept_text)
+  tab.reload()
+  expect status(tab) == "Welcome back." and figures(tab) == "25 22 5/16 3 0"
+  expect tab.texts(css("#angle, #push")) == ["Angle 30° left", "Push 100% stem takes 11%"]
+  expect tab.count(css(".folded")) == 1 and tab.attribute(css(".folded"), "data-stem") == "4"
+}
+
 test "a reload at the door earns nothing" {
   tab = open_game()
   follow(tab, hungry_route)

@@ -1,9 +1,9 @@
 import test_tabs { css, wait }
 import ../player {
-  NoRuler, best_harvests, ending, ending_buttons, ending_stars, figures, follow, hop, jump,
-  open_game, stay,
+  NoRuler, best_harvests, choose, ending, ending_buttons, ending_stars, figures, follow, hop, jump,
+  open_game, status, stay,
 }
-import ../rules/routes { feast_route, hungry_route }
+import ../rules/routes { empty_route, feast_route, frost_folding_route, hungry_route }
 import ../scene/ruler { Ruler }
 
 with test_tabs, Ruler = NoRuler {}
@@ -107,4 +107,44 @@ test "once Escape has closed the ending, its button brings it back, until the ne
   expect ending(tab) == [] and not tab.is_visible("Show the ending")
   tab.press("space")
   expect figures(tab) == "29 30 0/16 0 0"
+}
+
+test "staying with no seeds is a hungry winter, and no best harvest" {
+  tab = open_game()
+  follow(tab, empty_route)
+  expect figures(tab) == "22 30 0/16 0 0"
+  expect status(tab)
+    == "Home at last! You have 0 seeds stored. It takes 8 more to earn a star, and last the winter."
+  stay(tab)
+  expect ending(tab) == [
+    "A hungry winter",
+    "You stored 0 seeds in 8 jumps. It takes 8 more to earn a star, and last the winter.",
+  ]
+  expect ending_stars(tab) == 0
+  tab.press("escape")
+  expect best_harvests(tab) == []
+}
+
+test "a feast in the last meadow leads on to no other" {
+  set_time_limit(120s)
+  tab = open_game()
+  choose(tab, "Frost Edge")
+  follow(tab, frost_folding_route[..5])
+  expect figures(tab) == "25 16 4/16 0 0"
+  expect status(tab) == "Too heavy, too high! The stem folds. A stone gives back all of your push."
+  follow(tab, frost_folding_route[5..])
+  expect figures(tab) == "11 4 0/16 0 16"
+  stay(tab)
+  expect ending(tab)[1] == "You stored 16 seeds in 19 jumps. It takes 2 more to earn another star."
+  expect ending_stars(tab) == 3 and ending_buttons(tab) == ["Try again"]
+}
+
+test "caught out with nothing stored, he's told how to go further" {
+  set_time_limit(120s)
+  tab = open_game()
+  hop(tab, 30)
+  expect ending(tab) == [
+    "Winter came first",
+    "Your jumps ran out before you got home. Thick stems throw you further, and bridges are free.",
+  ]
 }

@@ -51,6 +51,16 @@ test "a pull that's eased off or escaped spends nothing, and puts the aim back" 
   expect figures(tab) == "30 30 0/16 0 0" and shown_aim(tab) == ["30° right", "85%"]
 }
 
+test "switching to another tab calls off a pull" {
+  tab = open_game()
+  pull_back(tab)
+  expect shown_aim(tab) == ["37° right", "67%"]
+  tab.hide()
+  tab.show()
+  tab.pointer_up()
+  expect figures(tab) == "30 30 0/16 0 0" and shown_aim(tab) == ["30° right", "85%"]
+}
+
 test "a pull that's held through a leap, or begun during one, doesn't leap again" {
   tab = open_game()
   is_early = each(true, false)

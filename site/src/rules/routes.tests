@@ -12,6 +12,12 @@ pub fn begin_step(edit game: Game, step: Step) {
   }
 }
 
+// In Dewdrop Bank, this gets home without touching a seed.
+pub const empty_route: List<Step> = [
+  :leap(25, 100), :leap(35, 100), :leap(35, 100), :leap(30, 100), :leap(40, 100), :leap(55, 100),
+  :leap(45, 100), :leap(30, 100),
+]
+
 // In Dewdrop Bank, this brings home two seeds.
 pub const hungry_route: List<Step> = [
   :leap(15, 100), :leap(45, 100), :leap(30, 100), :leap(30, 100), :leap(25, 100), :leap(35, 100),
@@ -56,4 +62,12 @@ pub const frost_feast_route: List<Step> = [
   :leap(50, 100), :cross, :leap(30, 60), :leap(10, 100), :leap(20, 80), :leap(0, 100),
   :leap(50, 80), :cross, :leap(30, 100), :leap(0, 80), :leap(0, 90), :cross, :leap(50, 100),
   :leap(60, 80), :leap(50, 100), :leap(0, 100), :cross, :leap(40, 100),
+]
+
+// In Frost Edge, this brings home a full pack too, though its fifth leap folds a stem.
+pub const frost_folding_route: List<Step> = [
+  :leap(35, 100), :leap(10, 90), :leap(40, 100), :leap(25, 95), :leap(5, 95), :leap(10, 95),
+  :leap(0, 75), :leap(30, 100), :leap(0, 90), :leap(30, 100), :leap(0, 100), :leap(30, 100),
+  :leap(10, 70), :leap(25, 80), :leap(25, 100), :leap(-5, 70), :leap(5, 100), :leap(25, 100),
+  :leap(15, 85),
 ]
