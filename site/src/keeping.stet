@@ -1,7 +1,8 @@
 // The one bookmark that the browser keeps, for whichever tab was played in last.
 import browser
 import storage
-import ./rules/bookmark { Bookmark, Snapshot, Visit }
+import ./rules/bookmark { Bookmark, Snapshot }
+import ./rules/visit { Visit }
 
 const slot_name = "journey"
 
@@ -24,7 +25,7 @@ pub fn keep(visit: Visit) {
 // The last leap of a journey was kept as he made it. Now that it has ended, this leaves just its
 // meadow, unless another tab has been played in since.
 pub fn close(ended: Visit) {
-  last_leap = Bookmark { level: ended.level, snapshot: Snapshot(ended.game, ended.gaze) }
+  last_leap = Bookmark { level: ended.level, snapshot: Snapshot(ended) }
   @saved.read_again()
   if @saved.value == last_leap { keep(ended) }
 }

@@ -1,40 +1,37 @@
 // The game that's being played, and the things that a player can do to it.
 import ./keeping
 import ./records
-import ./rules/bookmark { Visit }
 import ./rules/flight { Aim }
 import ./rules/forecast { Forecast }
-import ./rules/game { Game }
-import ./rules/gaze { Gaze }
 import ./rules/journey { Report }
 import ./rules/levels { Level }
 import ./rules/point { Point }
+import ./rules/visit { Visit }
 import ./sound
 
 pub data Spill { key seed: Int, from: Point }
 
 // This is read just once, so that each tab plays on by itself.
-var opened = keeping.last_visit()
+var visit = keeping.last_visit()
 
-pub var level = @opened.level
-pub var current = @opened.game
-var gaze = @opened.gaze
 pub var news: List<Report> = []
 
 // A journey that was kept has no news of its last move, so he's welcomed back until the next.
-pub var is_back = @opened.game.has_begun()
+pub var is_back = @visit.game.has_begun()
 pub var spills: List<Spill> = []
 
 // This meadow was chosen while a journey was under way, and waits for the player to agree.
 var next_level: Level? = none
 
+pub live level = @visit.level
+pub live current = @visit.game
 pub live field = @level.meadow()
-pub live aim = @gaze.aim
-pub live looking = @gaze.looking()
+pub live aim = @visit.gaze.aim
+pub live looking = @visit.gaze.looking()
 pub live trip = @current.journey
 pub live load = @trip.load()
 pub live is_aiming = @current.phase is :aiming
-pub live is_flying = @current.phase is :flying(_, _)
+pub live is_flying = @current.is_flying()
 pub live is_over = @current.phase is :over
 pub live outlook = if @is_aiming { some(Forecast(@trip, @aim)) } else { none }
 pub live is_late = @is_aiming and @trip.is_late()
@@ -59,7 +56,7 @@ task animate {
 
 fn advance(seconds: F64) {
   was_under_way = @current.is_under_way()
-  note(@current.advance(seconds))
+  note(@visit.advance(seconds))
   if was_under_way and @is_over { conclude() }
 }
 
@@ -70,7 +67,7 @@ task conclude_if_over {
 
 fn conclude() {
   enter_score()
-  keeping.close(visit())
+  keeping.close(@visit)
 }
 
 fn enter_score() {
@@ -89,8 +86,6 @@ fn note(outcome: Report?) {
 
     if origin is some(from) { @spills.push(Spill { seed, from }) }
   }
-
-  if report.happening == :grounded(:home) { @gaze = Gaze.from_home() }
 
   // A fold is over in a moment, so it stays in the news beside the fall that follows it.
   if @news.last()?.happening != :landed(:folds) { @news.clear() }
@@ -112,9 +107,7 @@ pub fn give_up() {
 // This throws a journey away, so other files have to go through `choose`.
 fn start(chosen: Level) {
   @next_level = none
-  @level = chosen
-  @current = Game(chosen.meadow())
-  @gaze = Gaze()
+  @visit = Visit(chosen)
   @news = []
   @is_back = false
   @spills = []
@@ -123,38 +116,36 @@ fn start(chosen: Level) {
 
 // Only what the player does is kept, as it's done. So a tab that's left alone never takes the place
 // of another, even if a leap lands there later.
-fn keep() { keeping.keep(visit()) }
-
-fn visit() -> Visit { Visit { level: @level, game: @current, gaze: @gaze } }
+fn keep() { keeping.keep(@visit) }
 
 pub fn take_aim(wanted: Aim) {
   if not @is_aiming or wanted == @aim { return }
-  @gaze.point(wanted)
+  @visit.gaze.point(wanted)
   keep()
 }
 
 pub fn leap() {
   if not @is_aiming { return }
   sound.leap()
-  @current.leap(@aim)
+  @visit.game.leap(@aim)
   keep()
 }
 
 pub fn stay() {
   if not @can_stay { return }
-  @current.stay()
+  @visit.game.stay()
   enter_score()
   keep()
 }
 
 pub fn cross() {
   if @crossing is none { return }
-  @current.cross()
+  @visit.game.cross()
   keep()
 }
 
 pub fn drop_seed() {
-  report = @current.drop_seed() else return
+  report = @visit.game.drop_seed() else return
   note(report)
   keep()
 }

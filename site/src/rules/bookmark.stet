@@ -8,13 +8,7 @@ import ./levels { Level }
 import ./meadow { Meadow }
 import ./stem { Grip, Side }
 import ./strength { Height }
-
-// This is a meadow, and the game that's being played in it.
-pub data Visit { level: Level, game: Game, gaze: Gaze }
-
-pub fn Visit.new(level: Level) -> Visit {
-  Visit { level, game: Game(level.meadow()), gaze: Gaze() }
-}
+import ./visit { Visit }
 
 // There's a snapshot only if a journey was under way.
 pub data Bookmark { level: Level, snapshot: Snapshot? = none }
@@ -40,13 +34,12 @@ pub fn Bookmark.new(visit: Visit) -> Bookmark {
     == (visit.game.phase is :over or visit.game.journey.jumps_left == 30)
 
   if not visit.game.is_under_way() { return Bookmark { level: visit.level } }
-  Bookmark { level: visit.level, snapshot: Snapshot(visit.game, visit.gaze) }
+  Bookmark { level: visit.level, snapshot: Snapshot(visit) }
 }
 
 // A move that he's in the middle of is written down as finished, so a reload can't take it back.
-pub fn Snapshot.new(moving: Game, gaze: Gaze) -> Snapshot {
-  was_flying = moving.phase is :flying(_, _)
-  game = moving.finished()
+pub fn Snapshot.new(visit: Visit) -> Snapshot {
+  Visit { game, gaze, .. } = visit.finished()
   footing: Footing = match game.journey.perch {
     :ground(x) => :ground(x)
     :stem(grip) => :stem(grip.stem.id, grip.height, grip.side)
@@ -59,7 +52,7 @@ pub fn Snapshot.new(moving: Game, gaze: Gaze) -> Snapshot {
     seeds: game.journey.harvest.places,
     folds: game.kinks,
     jumps_left: game.journey.jumps_left,
-    gaze: if was_flying and footing is :home { Gaze.from_home() } else { gaze },
+    gaze,
   }
 }
 
@@ -111,7 +104,7 @@ pub proof fn reopening_loses_nothing(visit: Visit) {
       }
 
   rested = visit.game.finished()
-  snapshot = Snapshot(visit.game, visit.gaze)
+  snapshot = Snapshot(visit)
   journey.any_journey_can_be_rebuilt(rested.journey)
   prove identical(snapshot.footing.perch_in(rested.journey.meadow), some(rested.journey.perch))
   prove snapshot.game_in(rested.journey.meadow) is some(game) and game.is_alike(rested)

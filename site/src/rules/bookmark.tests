@@ -6,7 +6,8 @@ fn reopened(visit: Visit) -> Visit? {
   json.try_decode<Bookmark>(json.encode(Bookmark(visit)))?.open()
 }
 
-// This plays frames as the page does, until it has played so many or everything is still.
+// This plays frames until it has played so many or everything is still. It's a model, and so has
+// its own rule for his aim at the door, and not Visit's.
 fn play(edit visit: Visit, frames: Int = 1000) {
   for _ in 0..frames {
     if visit.game.is_still() { return }
@@ -100,7 +101,7 @@ fn seeds_with(snapshot: Snapshot, range: (Int, Int), place: Place) -> Snapshot {
 test "a snapshot that breaks a rule of the game isn't opened" {
   // He's on a stone with five seeds, and has folded stem 4, which had seed 10.
   visit = after(feast_route[..3] + [:leap(45, 60)])
-  sound = Snapshot(visit.game, visit.gaze)
+  sound = Snapshot(visit)
   expect Bookmark { level: :morning, snapshot: sound }.open() == visit
   expect Bookmark { level: :night, snapshot: sound }.open() is none
   expect sound.folds.keys() == [4]
@@ -128,9 +129,24 @@ test "a snapshot that breaks a rule of the game isn't opened" {
 
 test "whatever footing is opened, he can leap from it" (footing: Footing, aim: Aim) {
   start = after(feast_route[..1])
-  snapshot = Snapshot { ..Snapshot(start.game, start.gaze), footing }
+  snapshot = Snapshot { ..Snapshot(start), footing }
   var visit = Bookmark { level: :morning, snapshot }.open() else return
   visit.game.leap(aim)
   play(edit visit)
   expect visit.game.is_still() and visit.game.journey.jumps_left == 28
+}
+
+test "a visit's frames leave him aiming as the model's do, away from home and at it" {
+  var visit = Visit(:morning), model = Visit(:morning)
+  for step in feast_route + [:leap(0, 15)] + second_trip {
+    visit.gaze.point(Aim { heading: 10, push: 50 })
+    model.gaze.point(Aim { heading: 10, push: 50 })
+    begin_step(edit visit.game, step)
+    begin_step(edit model.game, step)
+    for _ in 0..80 {
+      if not visit.game.is_still() { _ = visit.advance(0.05) }
+      play(edit model, frames: 1)
+      expect visit == model
+    }
+  }
 }

@@ -97,6 +97,8 @@ pub fn Game.resume(journey: Journey, kinks: Map<Int, Side>) -> Game {
 
 pub fn Game.is_still(self) -> Bool { @phase is :aiming | :over and @sways.size == 0 }
 
+pub fn Game.is_flying(self) -> Bool { @phase is :flying(_, _) }
+
 pub fn Game.has_begun(self) -> Bool { @journey.jumps_left < jumps_before_winter }
 
 // A journey is under way from its first leap until it's over.
