@@ -5,6 +5,7 @@ import ./rules/flight { Aim }
 import ./rules/forecast { Forecast }
 import ./rules/journey { Report }
 import ./rules/levels { Level }
+import ./rules/news { News }
 import ./rules/point { Point }
 import ./rules/visit { Visit }
 import ./sound
@@ -14,10 +15,7 @@ pub data Spill { key seed: Int, from: Point }
 // This is read just once, so that each tab plays on by itself.
 var visit = keeping.last_visit()
 
-pub var news: List<Report> = []
-
-// A journey that was kept has no news of its last move, so he's welcomed back until the next.
-pub var is_back = @visit.game.has_begun()
+pub var news = News(@visit.game)
 pub var spills: List<Spill> = []
 
 // This meadow was chosen while a journey was under way, and waits for the player to agree.
@@ -56,7 +54,7 @@ task animate {
 
 fn advance(seconds: F64) {
   was_under_way = @current.is_under_way()
-  note(@visit.advance(seconds))
+  if @visit.advance(seconds) is some(report) { announce(report) }
   if was_under_way and @is_over { conclude() }
 }
 
@@ -74,31 +72,31 @@ fn enter_score() {
   if @current.score() is some(earned) { records.enter(@level, earned) }
 }
 
-fn note(outcome: Report?) {
-  report = outcome else return
-  for seed in report.lost {
-    // A landing on a stem loses that stem's seeds, and anything else loses them from his back.
-    origin = if report.happening is :landed(_) {
+// The page shows, tells and sounds what has just happened. None of that changes the game.
+fn announce(report: Report) {
+  @spills.append(spills_of(report))
+  @news = @news.after(report)
+  sound.announce(report, @load)
+}
+
+// A landing on a stem loses that stem's seeds, and anything else loses them from his back.
+fn spills_of(report: Report) -> List<Spill> {
+  report.lost.filter_map(seed => {
+    from = if report.happening is :landed(_) {
       @field.where_it_grew(seed)
     } else {
       @trip.position()
     }
 
-    if origin is some(from) { @spills.push(Spill { seed, from }) }
-  }
-
-  // A fold is over in a moment, so it stays in the news beside the fall that follows it.
-  if @news.last()?.happening != :landed(:folds) { @news.clear() }
-  @news.push(report)
-  @is_back = false
-  sound.announce(report, @load)
+    Spill { seed, from: try from }
+  })
 }
 
 pub fn choose(chosen: Level) {
   if @current.is_under_way() { @next_level = chosen } else { start(chosen) }
 }
 
-pub fn keep_journey() { @next_level = none }
+pub fn carry_on() { @next_level = none }
 
 pub fn give_up() {
   if @question is some(chosen) { start(chosen) }
@@ -108,44 +106,43 @@ pub fn give_up() {
 fn start(chosen: Level) {
   @next_level = none
   @visit = Visit(chosen)
-  @news = []
-  @is_back = false
+  @news = News(@visit.game)
   @spills = []
-  keep()
+  keep_bookmark()
 }
 
 // Only what the player does is kept, as it's done. So a tab that's left alone never takes the place
 // of another, even if a leap lands there later.
-fn keep() { keeping.keep(@visit) }
+fn keep_bookmark() { keeping.keep(@visit) }
 
 pub fn take_aim(wanted: Aim) {
   if not @is_aiming or wanted == @aim { return }
   @visit.gaze.point(wanted)
-  keep()
+  keep_bookmark()
 }
 
 pub fn leap() {
   if not @is_aiming { return }
   sound.leap()
   @visit.game.leap(@aim)
-  keep()
+  keep_bookmark()
 }
 
 pub fn stay() {
   if not @can_stay { return }
   @visit.game.stay()
   enter_score()
-  keep()
+  keep_bookmark()
 }
 
 pub fn cross() {
   if @crossing is none { return }
   @visit.game.cross()
-  keep()
+  keep_bookmark()
 }
 
 pub fn drop_seed() {
   report = @visit.game.drop_seed() else return
-  note(report)
-  keep()
+  announce(report)
+  keep_bookmark()
 }

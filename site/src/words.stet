@@ -2,6 +2,7 @@
 import ./rules/forecast { Forecast }
 import ./rules/journey { Happening, Journey, Limit, Report, jumps_before_winter }
 import ./rules/levels { Level }
+import ./rules/news { News }
 import ./rules/score { Score }
 
 table story(happening: Happening) -> Str {
@@ -54,7 +55,16 @@ pub fn harvest(earned: Score) -> Text {
   "{seeds(earned.seeds)} in {jumps(spent)}"
 }
 
-pub fn news(report: Report) -> Text {
+pub fn news(latest: News) -> Text {
+  match latest {
+    :how_to_leap =>
+      "Press anywhere, pull back, and let go to leap. Land among the seeds to pick them."
+    :welcome_back => "Welcome back."
+    :moved(reports) => reports.map(account).join(" ")
+  }
+}
+
+fn account(report: Report) -> Text {
   var text: Text = story(report.happening)
   if report.picked > 0 { text.add(" You pick {seeds(report.picked)}.") }
   if report.stopped_by is some(limit) { text.add(" {excuse(limit)}") }

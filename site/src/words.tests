@@ -28,7 +28,7 @@ expect larder(:night, home_with(1))
   == "You have 1 seed stored. It takes 7 more to earn a star, and last the winter."
 
 fn news_of(happening: Happening, stopped_by: Limit) -> Text {
-  news(Report { happening, picked: 0, lost: [], stopped_by })
+  news(:moved([Report { happening, picked: 0, lost: [], stopped_by }]))
 }
 
 test "he's told whether it was his pack, the bridge or his perch that had no room" {

@@ -8,13 +8,7 @@ import ./ending
 pub view Controls() {
   <footer>
     <p role="status">
-      if play.is_back {
-        "Welcome back."
-      } else if play.news.is_empty() {
-        "Press anywhere, pull back, and let go to leap. Land among the seeds to pick them."
-      } else {
-        {play.news.map(words.news).join(" ")}
-      }
+      {words.news(play.news)}
       if play.trip.perch is :home { " {words.larder(play.level, play.trip)}" }
       if play.crossing is not none { " You can cross from here." }
       if play.is_late { " Time to head home." }

@@ -5,8 +5,8 @@ import ../rules/levels { Level }
 import ../words
 
 pub view GivingUp(wanted: Level, on.close) {
-  fn keep() {
-    play.keep_journey()
+  fn decline() {
+    play.carry_on()
     on.close()
   }
 
@@ -15,11 +15,11 @@ pub view GivingUp(wanted: Level, on.close) {
     on.close()
   }
 
-  <dialog.AlertDialog aria-labelledby="question" aria-describedby="stakes" on.close={keep()}>
+  <dialog.AlertDialog aria-labelledby="question" aria-describedby="stakes" on.close={decline()}>
     <h2 id="question">"Give up this journey?"</h2>
     <p id="stakes">"{words.stakes(play.trip)} If you give up, you start {wanted.title} afresh."</p>
     <div class="row">
-      <button class="primary" autofocus on.click={keep()}>"Keep going"</button>
+      <button class="primary" autofocus on.click={decline()}>"Keep going"</button>
       <button on.click={agree()}>"Give it up"</button>
     </div>
   </dialog.AlertDialog>
