@@ -1,6 +1,6 @@
 // What the page says about a move.
 import ./rules/forecast { Forecast }
-import ./rules/journey { Happening, Journey, Limit, Report, jumps_before_winter }
+import ./rules/journey { Happening, Journey, Limit, Report }
 import ./rules/levels { Level }
 import ./rules/news { News }
 import ./rules/score { Score }
@@ -78,9 +78,10 @@ pub fn stakes(trip: Journey) -> Text {
   "{told} The {seeds(trip.stored())} that you've stored won't count unless you stay for winter."
 }
 
-pub fn verdict(level: Level, trip: Journey) -> Text {
-  if trip.perch is not :home { return "Winter came first" }
-  match level.stars(trip.stored()) {
+// These two are for a journey that has ended, which has no score unless he stayed.
+pub fn verdict(level: Level, score: Score?) -> Text {
+  earned = score else return "Winter came first"
+  match level.stars(earned.seeds) {
     0 => "A hungry winter"
     1 => "Just enough"
     2 => "A snug winter"
@@ -89,18 +90,16 @@ pub fn verdict(level: Level, trip: Journey) -> Text {
   }
 }
 
-pub fn summary(level: Level, trip: Journey) -> Text {
-  stored = trip.stored()
-  if trip.perch is not :home {
-    if stored > 0 {
-      return "You never got back to the {seeds(stored)} that you had stored."
-    }
-
-    return "Your jumps ran out before you got home. Thick stems throw you further, and bridges are free."
+pub fn summary(level: Level, score: Score?, stored: Int) -> Text {
+  if score is some(earned) {
+    return with_next_star("You stored {harvest(earned)}.", level, earned.seeds)
   }
 
-  told = harvest(Score { seeds: stored, jumps: jumps_before_winter - trip.jumps_left })
-  with_next_star("You stored {told}.", level, stored)
+  if stored > 0 {
+    return "You never got back to the {seeds(stored)} that you had stored."
+  }
+
+  "Your jumps ran out before you got home. Thick stems throw you further, and bridges are free."
 }
 
 pub fn larder(level: Level, trip: Journey) -> Text {

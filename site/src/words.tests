@@ -1,3 +1,4 @@
+import ./rules/game { Game }
 import ./rules/meadow { Meadow }
 import ./rules/stem { Grip }
 
@@ -14,11 +15,14 @@ fn home_with(count: Size) -> Journey {
   trip
 }
 
-expect verdict(:morning, home_with(7)) == "A hungry winter"
-expect verdict(:morning, home_with(8)) == "Just enough"
-expect verdict(:morning, home_with(15)) == "A snug winter"
+// No seed is left on any stem, so he has had to stay.
+fn score_with(count: Size) -> Score? { Game.resume(home_with(count), Map()).score() }
 
-expect summary(:morning, home_with(8))
+expect verdict(:morning, score_with(7)) == "A hungry winter"
+expect verdict(:morning, score_with(8)) == "Just enough"
+expect verdict(:morning, score_with(15)) == "A snug winter"
+
+expect summary(:morning, score_with(8), 8)
   == "You stored 8 seeds in 9 jumps. It takes 4 more to earn another star."
 
 expect larder(:night, home_with(16))

@@ -23,13 +23,14 @@ task appear {
 }
 
 pub view Ending() {
-  stars = play.level.stars(play.current.score()?.seeds else 0)
+  score = play.current.score()
+  stars = play.level.stars(score?.seeds else 0)
 
   if @showing == :open {
     <dialog.Dialog class="ending" aria-label="The journey is over" on.close={@showing = :closed}>
       <Stars earned={stars}/>
-      <h2>{words.verdict(play.level, play.trip)}</h2>
-      <p>{words.summary(play.level, play.trip)}</p>
+      <h2>{words.verdict(play.level, score)}</h2>
+      <p>{words.summary(play.level, score, play.trip.stored())}</p>
       <div class="row">
         if stars > 0 and play.level.next() is some(next) {
           <button class="primary" on.click={play.choose(next)}>"On to {next.title}"</button>
