@@ -1,4 +1,5 @@
 // The game that's being played, and the things that a player can do to it.
+import ./frames { each_frame }
 import ./keeping
 import ./records
 import ./rules/flight { Aim }
@@ -42,14 +43,8 @@ pub live question = if @current.is_under_way() { @next_level } else { none }
 task animate {
   run while not @current.is_still()
 
-  var last_frame = await Window.next_frame()
-  loop {
-    now = await Window.next_frame()
-
-    // A hidden tab gets no frames, so a long gap counts as a short one.
-    advance(min(now - last_frame, 50.0) / 1000.0)
-    last_frame = now
-  }
+  // A hidden tab gets no frames, so a long gap counts as a short one.
+  await each_frame(elapsed => advance(min(elapsed, 50.0) / 1000.0))
 }
 
 fn advance(seconds: F64) {

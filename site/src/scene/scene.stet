@@ -1,4 +1,5 @@
 // The picture of the meadow, which fills the window.
+import ../frames { each_frame }
 import ../play
 import ../rules/point { Point }
 import ./ants { FallenSeed }
@@ -12,7 +13,9 @@ import ./pose { Pose }
 import ./ruler { Ruler }
 import ./stems { Stalk }
 
+// The panels can't be measured until they have been drawn.
 var screen = Screen { size: Window.size() }
+var has_measured = false
 
 live hopper_pose = Pose(play.current, play.aim.side())
 live in_sight = play.outlook.map(forecast => Glimpse(forecast, play.level.sight))
@@ -43,38 +46,31 @@ task follow_figures { await ruler.watch(".board", () => measure()) }
 task follow_footer { await ruler.watch("footer", () => measure()) }
 
 fn measure() {
-  earlier = copy @screen
+  size = Window.size()
+  is_new_window = not @has_measured or size != @screen.size
+  @has_measured = true
   @screen = Screen {
-    size: Window.size(),
+    size,
     panels: [".board", ".tools"].filter_map(selector => Ruler.rect(selector)),
     footer_height: Ruler.rect("footer")?.height else 0.0,
   }
 
   // A new page or window gets its view at once, and it's longer news that's followed smoothly.
-  if earlier.panels.is_empty() or @screen.size != earlier.size { @leeway = @needed_leeway }
+  if is_new_window { @leeway = @needed_leeway }
 }
 
 // The camera trails him, so that it doesn't shake with his perch.
 task follow_hopper {
   run while @focus.distance_to(@hopper_pose.at) > 1.0
 
-  var last_frame = await Window.next_frame()
-  loop {
-    now = await Window.next_frame()
-    @focus = @focus.toward(@hopper_pose.at, easing(now - last_frame))
-    last_frame = now
-  }
+  await each_frame(elapsed => { @focus = @focus.toward(@hopper_pose.at, easing(elapsed)) })
 }
 
+// It also eases toward the view that his aim and the news call for.
 task follow_aim {
   run while @leeway != @needed_leeway
 
-  var last_frame = await Window.next_frame()
-  loop {
-    now = await Window.next_frame()
-    @leeway = @leeway.toward(@needed_leeway, easing(now - last_frame))
-    last_frame = now
-  }
+  await each_frame(elapsed => { @leeway = @leeway.toward(@needed_leeway, easing(elapsed)) })
 }
 
 // This is the share of the way that the camera goes in so many milliseconds.
