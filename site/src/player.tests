@@ -6,7 +6,7 @@ import ./rules/point { Point }
 import ./rules/routes { Step, hungry_route }
 import ./scene/ruler { Ruler }
 
-// With this, the camera goes by its least margins, and a test needs no real browser.
+// With this, the camera goes by the panels' least room, and a test needs no real browser.
 pub data NoRuler {}
 
 pub NoRuler is Ruler {

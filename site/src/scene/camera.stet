@@ -2,6 +2,7 @@
 import page { Rect }
 import ../rules/point { Point }
 import ../rules/stem { Side }
+import ./screen { Screen }
 
 // The window shows at least this much of the meadow, in millimeters. The height is that of the
 // tallest stem and its awns, which have to stand clear of the figures.
@@ -16,10 +17,6 @@ const padding = 10.0
 
 // The ring round a landing on the ground reaches at most this many millimeters into the soil.
 const ring_depth = 30.0
-
-// This is the window, and what has been measured of the panels along its top and of the footer,
-// which has the news and the controls. They're in pixels, and grow with the browser's text.
-pub data Screen { size: (Int, Int), panels: List<Rect> = [], footer_height: F64 = 0.0 }
 
 // These are in millimeters, except that the scale is pixels to each. The sky is the height from the
 // soil to the top of the window, and the ceiling to the foot of the figures. The corner is how far
@@ -53,26 +50,9 @@ pub fn Area.joined(areas: [Area]) -> Area {
   whole
 }
 
-// These are the least pixels that are left for the figures, and for the footer on the soil. They
-// suit ordinary text and most news, so that the soil seldom has to move.
-table margins(across: Int, down: Int) -> (F64, F64) {
-  640..=720 | 0..=319 => (62.0, 95.0)
-  0..=479   | 0..=500 => (172.0, 160.0)
-  0..=720   | 0..=500 => (62.0, 140.0)
-  _         | 0..=500 => (62.0, 95.0)
-  0..=720   | _       => (172.0, 190.0)
-  _         | _       => (105.0, 150.0)
-}
-
-// This is how far down the window the figures reach.
-pub fn Screen.figures(self) -> F64 {
-  ([margins(@size.0, @size.1).0] + @panels.map(panel => panel.y + panel.height)).max()
-    else panic("there's always a margin")
-}
-
 pub fn Frame.new(screen: Screen, focus: Point, home_x: F64, leeway: Leeway = Leeway {}) -> Frame {
   (across, down) = (F64(max(screen.size.0, 200)), F64(max(screen.size.1, 200)))
-  soil = margins(screen.size.0, screen.size.1).1 + leeway.lift
+  soil = screen.layout().least_soil + leeway.lift
 
   // In a window that's too small for everything, the meadow goes on behind the figures.
   clear = max(down - screen.figures() - soil, 70.0)

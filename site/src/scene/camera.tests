@@ -35,11 +35,11 @@ fn expect_room(level: Level, stem_choice: u8, below_tip: u8, side: Side, looking
   guide = Glimpse(Forecast(trip, aim), level.sight).areas()
   parts = [Area.around(feet, 50.0)] + guide
 
-  // The panels fall short of the least margins, fill them, or outgrow them.
+  // The panels fall short of their least room, fill it, or outgrow it.
   for (window, growth) in screens.flat_map(size => [(size, -30.0), (size, 0.0), (size, 20.0)]) {
-    (least_figures, least_soil) = margins(window.0, window.1)
-    figures = Rect { x: 0.0, y: 0.0, width: F64(window.0), height: least_figures + growth }
-    footer_height = least_soil + growth
+    layout = Screen { size: window }.layout()
+    figures = Rect { x: 0.0, y: 0.0, width: F64(window.0), height: layout.least_figures + growth }
+    footer_height = layout.least_soil + growth
     screen = Screen { size: window, panels: [figures], footer_height }
     frame = Frame(screen, feet, home_x, leeway: make_room(screen, feet, home_x, looking, parts))
     (left, right) = (frame.corner.x, frame.corner.x + frame.width)

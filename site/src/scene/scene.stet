@@ -4,13 +4,14 @@ import ../play
 import ../rules/point { Point }
 import ./ants { FallenSeed }
 import ./backdrop { Backdrop }
-import ./camera { Area, Frame, Leeway, Screen }
+import ./camera { Area, Frame, Leeway }
 import ./glimpse { Glimpse }
 import ./guide { Guide }
 import ./hopper { Hopper }
 import ./land { Land }
 import ./pose { Pose }
 import ./ruler { Ruler }
+import ./screen { Screen }
 import ./stems { Stalk }
 
 // The panels can't be measured until they have been drawn.
