@@ -73,21 +73,38 @@ pub fn make_room(
   looking: Side,
   parts: [Area],
 ) -> Leeway {
-  plain = Frame(screen, focus, home_x)
-  spare_soil = (plain.height - plain.sky - ring_depth) * plain.scale - screen.footer_height
-  least = Leeway { turn: if looking == :left { 1.0 } else { 0.0 }, lift: max(-spare_soil, 0.0) }
-  usual = Frame(screen, focus, home_x, leeway: least)
-  if parts.all(part => usual.shows(part, screen.panels)) { return least }
+  // Each step is judged in the frame that the steps before it have left.
+  var leeway = Leeway { turn: if looking == :left { 1.0 } else { 0.0 } }
+  leeway.lift = Frame(screen, focus, home_x, leeway: leeway).lift_for(screen.footer_height)
+
+  lifted = Frame(screen, focus, home_x, leeway: leeway)
+  if parts.all(part => lifted.shows(part, screen.panels)) { return leeway }
 
   whole = Area.joined(parts)
-  spare = padding / usual.scale
-  across = (whole.right - whole.left) / (usual.width - 2.0 * spare)
-  widening = max(max(across, whole.top / (usual.ceiling - spare)), 1.0)
+  leeway.widening = lifted.widening_for(whole)
+  leeway.slide = Frame(screen, focus, home_x, leeway: leeway).slide_for(whole)
+  leeway
+}
 
-  wide = Frame(screen, focus, home_x, leeway: Leeway { ..least, widening })
-  margin = padding / wide.scale
-  left = min(max(wide.corner.x, whole.right + margin - wide.width), whole.left - margin)
-  Leeway { ..least, widening, slide: left - wide.corner.x }
+// The soil has to hold the footer, and above that the ring round a landing on the ground.
+fn Frame.lift_for(self, footer_height: F64) -> F64 {
+  room = (@height - @sky - ring_depth) * @scale
+  max(footer_height - room, 0.0)
+}
+
+// The area has to fit between the window's sides, and below the figures. The view never narrows.
+fn Frame.widening_for(self, area: Area) -> F64 {
+  spare = padding / @scale
+  across = (area.right - area.left) / (@width - 2.0 * spare)
+  up = area.top / (@ceiling - spare)
+  max(max(across, up), 1.0)
+}
+
+// This is the least move to either side that brings all of the area into the window.
+fn Frame.slide_for(self, area: Area) -> F64 {
+  spare = padding / @scale
+  left = min(max(@corner.x, area.right + spare - @width), area.left - spare)
+  left - @corner.x
 }
 
 // The footer is well down in the soil, so only the panels along the top can be in the way.
