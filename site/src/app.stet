@@ -1,3 +1,4 @@
+import ./focus
 import ./keeping
 import ./keys
 import ./panels/controls { Controls }
@@ -25,7 +26,7 @@ view Page() {
   <main
     class="game light {play.level.name}"
     on.keydown={keys.press(event)}
-    on.pointerdown={keys.move_on()}
+    on.pointerdown={focus.after_pointer_press()}
   >
     if keeping.is_left_behind {
       <p class="waiting" role="status">"Catching up with your game… If it doesn't come, reload."</p>

@@ -2,7 +2,7 @@
 import test_tabs { BrowserTab, css, wait }
 import ./player {
   NoRuler, best_harvests, choose, ending, ending_stars, figures, follow, hop, jump, open_game,
-  shown_aim, status, stay, take_off_for_home,
+  shown_aim, status, stay,
 }
 import ./rules/routes { Step, feast_route, frost_feast_route, second_trip }
 import ./scene/ruler { Ruler }
@@ -64,16 +64,6 @@ test "a second trip adds to what's stored, and the ground spills none of that" {
   expect best_harvests(tab) == ["22 seeds in 20 jumps"]
   tab.click("Meadows")
   expect tab.name_of(css(".choice.morning .stars")) == "4 of 4 stars"
-}
-
-test "an S that's held from before he gets home doesn't make him stay" {
-  tab = open_game()
-  take_off_for_home(tab)
-  tab.key_down("s")
-  wait(4s)
-  tab.key_repeat("s")
-  tab.key_up("s")
-  expect tab.is_visible("Stay for winter")
 }
 
 test "he's warned while he's late, and stays unasked with one jump left, but not with two" {

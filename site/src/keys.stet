@@ -1,4 +1,5 @@
 import widgets/shortcuts { Command }
+import ./focus
 import ./keeping
 import ./panels/pull_pad
 import ./play
@@ -21,7 +22,7 @@ pub const commands: List<Command<Move>> = [
 var listener = shortcuts.Listener()
 
 pub fn press(event: KeyEvent) {
-  if is_for_a_control(event.key) { return }
+  if focus.control_keeps(event.key) { return }
   move = @listener.press(event, commands) else return
 
   // The listener still takes the key, or Escape would stop the reload that's on its way.
@@ -44,25 +45,5 @@ pub fn press(event: KeyEvent) {
 
 fn nudge(degrees: i8, percent: i8) {
   play.take_aim(sling.nudged(play.aim, degrees, percent))
-
-  // Space should now leap, and not press whichever button had the focus.
-  Window.focus("pad")
-}
-
-// A button that has the focus keeps Space, and a slider the arrow keys, until a move disables it.
-fn is_for_a_control(key: Str) -> Bool {
-  if key == " " { return has_focus("button:enabled") }
-  key.starts_with("Arrow") and has_focus("input:enabled")
-}
-
-fn has_focus(selector: Str) -> Bool {
-  Window.find(selector, "").any(((_, is_focused)) => is_focused)
-}
-
-// A click gives a button no focus, so that Space still leaps and doesn't press it again.
-pub fn leave_focus(event: PointerEvent) { event.prevent_default() }
-
-// Nor does a button that was tabbed to keep the focus, once the pointer has been pressed.
-pub fn move_on() {
-  if has_focus("button:not(dialog *)") { Window.focus("pad") }
+  focus.after_aiming_by_key()
 }

@@ -1,5 +1,5 @@
 // The strip along the soil, which says what just happened and has a control for every move.
-import ../keys
+import ../focus
 import ../play
 import ../rules/flight { Aim, least_push, widest_heading }
 import ../words
@@ -15,7 +15,7 @@ pub view Controls() {
     </p>
     <div class="moves">
       <Sliders/>
-      <div class="buttons" on.mousedown={keys.leave_focus(event)}>
+      <div class="buttons" on.mousedown={focus.deny_to_button(event)}>
         <button class="leap" disabled={not play.is_aiming} on.click={play.leap()}>
           if play.current.phase is :settling { "Settling…" } else { "Leap" }
         </button>
@@ -34,14 +34,14 @@ pub view Controls() {
   </footer>
 }
 
-// This is never `disabled`, since that would take the focus from it and the next Space would leap.
+// This is idle where another button would be `disabled`, for the reason that focus.stet gives.
 view DropButton() {
   live is_idle = not play.is_aiming or play.load == 0
 
   <button
     class="drop"
     aria-disabled={@is_idle}
-    tabindex={if @is_idle { -1 } else { 0 }}
+    tabindex={focus.tab_index(@is_idle)}
     on.click={play.drop_seed()}
     // Space clicks as it's let go, and by then the stem may have settled.
     on.keydown.space={if @is_idle or event.repeat { event.prevent_default() }}

@@ -1,4 +1,5 @@
 // A clear sheet over the meadow. Press anywhere on it, pull back, and let go to leap.
+import ../focus
 import ../play
 import ../rules/flight { Aim }
 import ../rules/sling
@@ -51,7 +52,7 @@ fn ask_for_menu(event: PointerEvent) {
 
 pub view PullPad() {
   <svg
-    id="pad"
+    id={focus.pad_id}
     tabindex="-1"
     role="img"
     aria-label="Pull back and let go, or aim with the arrow keys and press Space"

@@ -1,6 +1,6 @@
 import icons { Icon }
 import widgets/tooltips
-import ../keys
+import ../focus
 import ../play
 import ../sound
 import ./giving_up { GivingUp }
@@ -12,16 +12,12 @@ type Sheet = meadows | help
 pub view Tools() {
   var open: Sheet? = none
 
-  // The focus goes back to the meadow, so that Space leaps and doesn't open the dialog again.
-  action close() {
-    restart if running
-
+  fn close() {
     @open = none
-    await next_draw()
-    Window.focus("pad")
+    focus.after_dialog()
   }
 
-  <div class="tools" on.mousedown={keys.leave_focus(event)}>
+  <div class="tools" on.mousedown={focus.deny_to_button(event)}>
     <button
       class="icon"
       aria-label="Meadows"
