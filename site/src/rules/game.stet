@@ -10,6 +10,7 @@ import ./meadow { Meadow }
 import ./point { Curve }
 import ./score { Score }
 import ./stem { Grip, Side, Stem }
+import ./strength { Load }
 import ./sway { Sway }
 
 pub type Phase =
@@ -82,9 +83,7 @@ pub fn Game.leap(edit self, aim: Aim) {
 
   if @phase is not :aiming { return }
   if @journey.perch is :stem(grip) {
-    // The part of the push that the stem swallows whips it away behind him.
-    kick = F64(aim.push * @journey.swallowed()) / 160.0
-    jolt(edit @sways, grip.stem.id, grip.bend(@journey.load()), -aim.side().sign * kick)
+    whip_away(edit @sways, grip, @journey.load(), aim, @journey.swallowed())
   }
 
   @phase = :flying(flight.leap(@journey, aim), 0.0)
@@ -125,8 +124,7 @@ pub fn Game.drop_seed(edit self) -> Report? {
   heavier = @journey.load()
   report = @journey.drop_seed()
   if @journey.perch is :stem(grip) {
-    rise = grip.bend(heavier) - grip.bend(@journey.load())
-    jolt(edit @sways, grip.stem.id, rise, -0.4 * grip.side.sign)
+    rise(edit @sways, grip, heavier, @journey.load())
     @phase = :settling
   }
 

@@ -73,14 +73,13 @@ fn Game.catch_hold(edit self, grip: Grip) -> Report {
   claim keeps_spent_seeds(old @journey.harvest.places, @journey.harvest.places)
   claim stores_what_he_brings(old @journey, @journey)
 
-  (id, sign) = (grip.stem.id, grip.side.sign)
   report = @journey.land(grip)
   if @journey.perch is :air {
-    @kinks[id] = grip.side
-    jolt(edit @sways, id, -sign * fold_angle, 0.0)
+    @kinks[grip.stem.id] = grip.side
+    topple(edit @sways, grip)
     @phase = :flying(flight.tumble(@journey, grip), 0.0)
   } else {
-    jolt(edit @sways, id, -grip.bend(@journey.load()), 4.0 * sign * grip.share())
+    take_landing(edit @sways, grip, @journey.load())
     @phase = :settling
   }
 
@@ -96,12 +95,9 @@ fn Game.step_off(edit self, onto: Grip) -> Report {
     @keeps_outcome_of(old self)
   }
 
-  if @journey.perch is :stem(grip) {
-    jolt(edit @sways, grip.stem.id, grip.bend(@journey.load()), 0.0)
-  }
-
+  if @journey.perch is :stem(grip) { spring_back(edit @sways, grip, @journey.load()) }
   report = @journey.cross(onto)
-  jolt(edit @sways, onto.stem.id, -onto.bend(@journey.load()), 0.0)
+  take_weight(edit @sways, onto, @journey.load())
   @phase = :settling
   report
 }

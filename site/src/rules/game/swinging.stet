@@ -33,3 +33,32 @@ fn jolt(edit sways: Map<Int, Sway>, id: Int, offset: F64, speed: F64) {
   swing.offset += offset
   swing.speed += speed
 }
+
+// The part of the push that the stem swallows whips it away behind him.
+fn whip_away(edit sways: Map<Int, Sway>, grip: Grip, load: Load, aim: Aim, swallowed: Int) {
+  kick = F64(aim.push * swallowed) / 160.0
+  jolt(edit sways, grip.stem.id, grip.bend(load), -aim.side().sign * kick)
+}
+
+// The higher he lands, the harder he knocks the stem the way that he was going.
+fn take_landing(edit sways: Map<Int, Sway>, grip: Grip, load: Load) {
+  jolt(edit sways, grip.stem.id, -grip.bend(load), 4.0 * grip.side.sign * grip.share())
+}
+
+fn topple(edit sways: Map<Int, Sway>, grip: Grip) {
+  jolt(edit sways, grip.stem.id, -grip.side.sign * fold_angle, 0.0)
+}
+
+// His perch bobs up when he drops a seed.
+fn rise(edit sways: Map<Int, Sway>, grip: Grip, heavier: Load, lighter: Load) {
+  jolt(edit sways, grip.stem.id, grip.bend(heavier) - grip.bend(lighter), -0.4 * grip.side.sign)
+}
+
+// A crossing is gentle, so neither the bridge nor the stem that he steps onto gets a kick.
+fn spring_back(edit sways: Map<Int, Sway>, grip: Grip, load: Load) {
+  jolt(edit sways, grip.stem.id, grip.bend(load), 0.0)
+}
+
+fn take_weight(edit sways: Map<Int, Sway>, grip: Grip, load: Load) {
+  jolt(edit sways, grip.stem.id, -grip.bend(load), 0.0)
+}
