@@ -21,7 +21,7 @@ pub view Overview() {
     for stem in play.field.stems {
       if play.trip.folded.has(stem.id) { continue }
       (x, tip) = (across(stem.x), up(F64(stem.length)))
-      hanging = stem.seeds.count(seed => play.trip.harvest.places[seed] == :on_stem)
+      hanging = stem.seeds.count(seed => play.trip.ledger.places[seed] == :on_stem)
       <path class="stalk" d="M{x} {ground}V{tip}" stroke-width={F64(stem.thickness) * 0.4}/>
       if hanging > 0 {
         <circle class="ear" cx={x} cy={tip} r={1.6 + F64(hanging) * 0.55}/>

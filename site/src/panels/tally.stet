@@ -3,18 +3,18 @@ import ../play
 import ../rules/strength { full_pack }
 
 pub view Tally() {
-  harvest = play.trip.harvest
+  ledger = play.trip.ledger
 
   <dl>
     <div class="jumps" class.late={play.is_late}>
       <dt>"Jumps left"</dt>
       <dd>{play.trip.jumps_left}</dd>
     </div>
-    <div><dt>"On stems"</dt><dd>{harvest.count(:on_stem)}</dd></div>
+    <div><dt>"On stems"</dt><dd>{ledger.count(:on_stem)}</dd></div>
     <div class="carried">
-      <dt>"Carried"</dt><dd>{harvest.load()}<small>"/{full_pack}"</small></dd>
+      <dt>"Carried"</dt><dd>{ledger.load()}<small>"/{full_pack}"</small></dd>
     </div>
-    <div><dt>"Fallen"</dt><dd>{harvest.count(:fallen)}</dd></div>
-    <div><dt>"Stored"</dt><dd>{harvest.count(:stored)}</dd></div>
+    <div><dt>"Fallen"</dt><dd>{ledger.count(:fallen)}</dd></div>
+    <div><dt>"Stored"</dt><dd>{ledger.count(:stored)}</dd></div>
   </dl>
 }

@@ -2,8 +2,8 @@
 import json { Json }
 import ./game { Game }
 import ./gaze { Gaze }
-import ./harvest { Harvest, Place }
 import ./journey { Journey, Perch, jumps_before_winter }
+import ./ledger { Ledger, Place }
 import ./levels { Level }
 import ./meadow { Meadow }
 import ./stem { Grip, Side }
@@ -49,7 +49,7 @@ pub fn Snapshot.new(visit: Visit) -> Snapshot {
 
   Snapshot {
     footing,
-    seeds: game.journey.harvest.places,
+    seeds: game.journey.ledger.places,
     folds: game.kinks,
     jumps_left: game.journey.jumps_left,
     gaze,
@@ -65,7 +65,7 @@ pub fn Bookmark.open(self) -> Visit? {
 
 fn Snapshot.game_in(self, meadow: Meadow) -> Game? {
   perch = try @footing.perch_in(meadow)
-  journey = try Journey.of(meadow, try Harvest.of(@seeds), perch, @folds.keys(), @jumps_left)
+  journey = try Journey.of(meadow, try Ledger.of(@seeds), perch, @folds.keys(), @jumps_left)
   Game.resume(journey, @folds)
 }
 
@@ -116,7 +116,7 @@ pub proof fn an_ending_is_final(visit: Visit) {
   claim Bookmark(visit).open() is some(found)
     and found.level == visit.level
     and found.game.journey.jumps_left == 30
-    and found.game.journey.harvest.count(:on_stem) == found.game.journey.harvest.places.size
+    and found.game.journey.ledger.count(:on_stem) == found.game.journey.ledger.places.size
 }
 
 pub proof fn a_bookmark_reads_back(bookmark: Bookmark) {

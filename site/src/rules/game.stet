@@ -4,8 +4,8 @@ part game/frames, game/swinging, game/ending, game/skipping, game/skipping_proof
 
 import ./bridge { Crossing }
 import ./flight { Aim, Flight }
-import ./harvest { keeps_spent_seeds }
 import ./journey { Journey, Report, jumps_before_winter }
+import ./ledger { keeps_spent_seeds }
 import ./meadow { Meadow }
 import ./point { Curve }
 import ./score { Score }
@@ -74,7 +74,7 @@ pub fn Game.is_still(self) -> Bool { @phase is :aiming | :over and @sways.size =
 pub fn Game.is_flying(self) -> Bool { @phase is :flying(_, _) }
 
 pub fn Game.leap(edit self, aim: Aim) {
-  claim identical(@journey.harvest, old @journey.harvest)
+  claim identical(@journey.ledger, old @journey.ledger)
   claim if old @phase is :aiming {
     @phase is :flying(_, _) and @journey.jumps_left == old @journey.jumps_left - 1
   } else {
@@ -115,7 +115,7 @@ pub fn Game.cross(edit self) {
 
 pub fn Game.drop_seed(edit self) -> Report? {
   claim @journey.jumps_left == old @journey.jumps_left
-  claim keeps_spent_seeds(old @journey.harvest.places, @journey.harvest.places)
+  claim keeps_spent_seeds(old @journey.ledger.places, @journey.ledger.places)
   claim @journey.stored() == old @journey.stored() and (@phase is :over) == (old @phase is :over)
   claim (result is not none) == (old @phase is :aiming and old @journey.load() > 0)
   claim if result is none { identical(self, old self) } else { @has_stirred_his_perch() }

@@ -1,5 +1,5 @@
 // The crossing, one move at a time: where he is, what he carries and how long he has left.
-import ./harvest { Harvest, keeps_spent_seeds, only_unpacks, touches_only }
+import ./ledger { Ledger, keeps_spent_seeds, only_unpacks, touches_only }
 import ./meadow { Ground, Meadow, start_x }
 import ./point { Point }
 import ./stem { Grip, Stem }
@@ -28,7 +28,7 @@ pub data Report {
 }
 
 // The page tells the player these numbers, and sends an ant for each seed that's lost.
-spec fn Report.matches(self, before: Harvest, after: Harvest) -> Bool {
+spec fn Report.matches(self, before: Ledger, after: Ledger) -> Bool {
   @picked == max(after.load() - before.load(), 0)
     and @lost == range_list(0, after.places.size)
       .filter(seed => after.places.get(seed) == :fallen and before.places.get(seed) != :fallen)
@@ -36,38 +36,38 @@ spec fn Report.matches(self, before: Harvest, after: Harvest) -> Bool {
 
 pub type Journey {
   pub readonly meadow: Meadow,
-  pub readonly harvest: Harvest,
+  pub readonly ledger: Ledger,
   pub readonly perch: Perch = :ground(start_x),
   pub readonly folded: List<Int> = [],
   pub readonly jumps_left: Int = jumps_before_winter,
 }
   claim 0 <= @jumps_left <= jumps_before_winter
   // No seed ever appears or vanishes.
-  claim @harvest.places.size == @meadow.seed_count
+  claim @ledger.places.size == @meadow.seed_count
   // He's never left on a stem that can't bear him and his seeds.
-  claim if @perch is :stem(grip) { grip.holds(@harvest.load()) }
+  claim if @perch is :stem(grip) { grip.holds(@ledger.load()) }
   // He never perches on a stem that has folded.
   claim if @perch is :stem(grip) { @meadow.grows(grip.stem) and not @folded.has(grip.stem.id) }
   claim every id in @folded { 0 <= id < @meadow.stems.size }
   // No seed is left hanging on a folded stem.
   claim every stem in @meadow.stems {
-    if @folded.has(stem.id) { not @harvest.has_any_hanging(stem.seeds) }
+    if @folded.has(stem.id) { not @ledger.has_any_hanging(stem.seeds) }
   }
   // At home, nothing is left in the pack.
-  claim if @perch is :home { @harvest.load() == 0 }
+  claim if @perch is :home { @ledger.load() == 0 }
 
 pub fn Journey.new(meadow: Meadow) -> Journey {
   claim result.perch is :ground(_) and result.jumps_left == jumps_before_winter
-  claim result.harvest.count(:on_stem) == meadow.seed_count and result.folded.is_empty()
+  claim result.ledger.count(:on_stem) == meadow.seed_count and result.folded.is_empty()
   claim result.stored() == 0
 
-  Journey { meadow, harvest: Harvest(meadow.seed_count) }
+  Journey { meadow, ledger: Ledger(meadow.seed_count) }
 }
 
 // This puts a journey together from its parts. There's none if they break a rule of the game.
 pub fn Journey.of(
   meadow: Meadow,
-  harvest: Harvest,
+  ledger: Ledger,
   perch: Perch,
   folded: List<Int>,
   jumps_left: Int,
@@ -75,25 +75,25 @@ pub fn Journey.of(
   proved require if perch is :stem(grip) { meadow.grows(grip.stem) }
 
   if not (0 <= jumps_left <= jumps_before_winter) { return none }
-  if harvest.places.size != meadow.seed_count { return none }
+  if ledger.places.size != meadow.seed_count { return none }
   for id in folded {
     stem = try meadow.stems.get(id)
-    if stem.seeds.any(seed => harvest.places.get(seed) == :on_stem) { return none }
+    if stem.seeds.any(seed => ledger.places.get(seed) == :on_stem) { return none }
   }
 
   can_be_there = match perch {
-    :stem(grip) => grip.holds(harvest.load()) and not folded.has(grip.stem.id)
-    :home => harvest.load() == 0
+    :stem(grip) => grip.holds(ledger.load()) and not folded.has(grip.stem.id)
+    :home => ledger.load() == 0
     :ground(_) | :air => true
   }
 
-  if can_be_there { Journey { meadow, harvest, perch, folded, jumps_left } } else { none }
+  if can_be_there { Journey { meadow, ledger, perch, folded, jumps_left } } else { none }
 }
 
 // No true journey is refused.
 pub proof fn any_journey_can_be_rebuilt(journey: Journey) {
   claim identical(
-    Journey.of(journey.meadow, journey.harvest, journey.perch, journey.folded, journey.jumps_left),
+    Journey.of(journey.meadow, journey.ledger, journey.perch, journey.folded, journey.jumps_left),
     some(journey),
   )
 }
@@ -102,9 +102,9 @@ pub spec fn Journey.is_standing(self, stem: Stem) -> Bool {
   @meadow.grows(stem) and not @folded.has(stem.id)
 }
 
-pub fn Journey.load(self) -> Load { @harvest.load() }
+pub fn Journey.load(self) -> Load { @ledger.load() }
 
-pub fn Journey.stored(self) -> Int { @harvest.count(:stored) }
+pub fn Journey.stored(self) -> Int { @ledger.count(:stored) }
 
 // This is where he rests once his perch has settled. In the air, that's nowhere.
 pub fn Journey.position(self) -> Point? {
@@ -154,28 +154,28 @@ pub fn Journey.land(edit self, grip: Grip) -> Report {
 
   claim result.happening == :landed(grip.response(@load()))
   claim @stored() == old @stored()
-  claim keeps_spent_seeds(old @harvest.places, @harvest.places)
-  claim touches_only(grip.stem.seeds, old @harvest.places, @harvest.places)
+  claim keeps_spent_seeds(old @ledger.places, @ledger.places)
+  claim touches_only(grip.stem.seeds, old @ledger.places, @ledger.places)
 
   // A fold or a shake strips the stem, and no other landing gives the ants anything.
   claim if result.happening is :landed(:folds | :shakes) {
-    not @harvest.has_any_hanging(grip.stem.seeds)
+    not @ledger.has_any_hanging(grip.stem.seeds)
   } else {
-    @harvest.count(:fallen) == old @harvest.count(:fallen)
+    @ledger.count(:fallen) == old @ledger.count(:fallen)
   }
 
   claim if result.happening is :landed(:folds) { @load() == old @load() }
-  claim result.matches(old @harvest, @harvest)
+  claim result.matches(old @ledger, @ledger)
 
   // He picks just the seeds in reach. He leaves one only for want of room, and then he's told.
-  claim every seed, place in @harvest.places {
+  claim every seed, place in @ledger.places {
     if place == :carried {
-      (old @harvest).places[seed] == :carried or reachable(grip).has(seed)
+      (old @ledger).places[seed] == :carried or reachable(grip).has(seed)
     }
   }
 
   claim (result.stopped_by is not none)
-    == (@perch is :stem(_) and leaves_any(reachable(grip), old @harvest, @harvest))
+    == (@perch is :stem(_) and leaves_any(reachable(grip), old @ledger, @ledger))
   claim match result.stopped_by {
     some(:pack) => @load() == 16
     some(:bridge) => false
@@ -183,18 +183,18 @@ pub fn Journey.land(edit self, grip: Grip) -> Report {
     none => true
   }
 
-  before = copy @harvest
+  before = copy @ledger
   if not grip.holds(@load()) {
     @folded.push(grip.stem.id)
-    shake_down(edit @harvest, grip.stem.seeds)
-    return report(:landed(:folds), before, @harvest)
+    shake_down(edit @ledger, grip.stem.seeds)
+    return report(:landed(:folds), before, @ledger)
   }
 
-  stopped_by = gather(edit @harvest, within_reach(grip), grip)
+  stopped_by = gather(edit @ledger, within_reach(grip), grip)
   response = grip.response(@load())
-  if response == :shakes { shake_down(edit @harvest, grip.stem.seeds) }
+  if response == :shakes { shake_down(edit @ledger, grip.stem.seeds) }
   @perch = :stem(grip)
-  Report { ..report(:landed(response), before, @harvest), stopped_by }
+  Report { ..report(:landed(response), before, @ledger), stopped_by }
 }
 
 table spills(ground: Ground) -> Int {
@@ -205,14 +205,14 @@ table spills(ground: Ground) -> Int {
 
 pub fn Journey.come_down(edit self, x: F64) -> Report {
   require @perch is :air
-  claim identical(self, Journey { ..old self, harvest: @harvest, perch: @perch })
+  claim identical(self, Journey { ..old self, ledger: @ledger, perch: @perch })
   claim @perch is :ground(_) | :home
   claim @stored() == old @stored() + if @perch is :home { old @load() } else { 0 }
-  claim keeps_spent_seeds(old @harvest.places, @harvest.places)
+  claim keeps_spent_seeds(old @ledger.places, @ledger.places)
   claim only_unpacks(
     if @perch is :home { :stored } else { :fallen },
-    old @harvest.places,
-    @harvest.places,
+    old @ledger.places,
+    @ledger.places,
   )
   claim match result.happening {
     :grounded(:stone) => @load() == old @load()
@@ -222,34 +222,34 @@ pub fn Journey.come_down(edit self, x: F64) -> Report {
     else => false
   }
 
-  claim result.matches(old @harvest, @harvest)
+  claim result.matches(old @ledger, @ledger)
 
-  before = copy @harvest
+  before = copy @ledger
   ground = @meadow.ground(x)
-  for _ in 0..spills(ground) { @harvest.spill() }
+  for _ in 0..spills(ground) { @ledger.spill() }
   if ground == :home {
-    @harvest.store()
+    @ledger.store()
     @perch = :home
   } else {
     @perch = :ground(@meadow.dry_footing(x))
   }
 
-  report(:grounded(ground), before, @harvest)
+  report(:grounded(ground), before, @ledger)
 }
 
 // He walks along his bowed stem, picking its seeds, and steps gently onto the next one.
 pub fn Journey.cross(edit self, onto: Grip) -> Report {
   proved require @is_standing(onto.stem) and onto.holds(@load())
-  claim identical(self, Journey { ..old self, harvest: @harvest, perch: :stem(onto) })
-  claim keeps_spent_seeds(old @harvest.places, @harvest.places)
+  claim identical(self, Journey { ..old self, ledger: @ledger, perch: :stem(onto) })
+  claim keeps_spent_seeds(old @ledger.places, @ledger.places)
   claim old @perch is :stem(from)
-    and touches_only(from.stem.seeds, old @harvest.places, @harvest.places)
-  claim @harvest.count(:fallen) == old @harvest.count(:fallen) and @stored() == old @stored()
-  claim result.matches(old @harvest, @harvest)
+    and touches_only(from.stem.seeds, old @ledger.places, @ledger.places)
+  claim @ledger.count(:fallen) == old @ledger.count(:fallen) and @stored() == old @stored()
+  claim result.matches(old @ledger, @ledger)
 
   // He leaves a seed only for want of room, and then he's told the first thing that had none.
   claim old @perch is :stem(from)
-    and (result.stopped_by is not none) == @harvest.has_any_hanging(from.stem.seeds)
+    and (result.stopped_by is not none) == @ledger.has_any_hanging(from.stem.seeds)
   claim old @perch is :stem(from) and match result.stopped_by {
     some(:pack) => @load() == 16
     some(:bridge) => @load() < 16 and not from.holds(@load() + 1)
@@ -261,22 +261,22 @@ pub fn Journey.cross(edit self, onto: Grip) -> Report {
   claim old @perch is :stem(from) and from.holds(@load())
 
   :stem(bridge) = @perch else panic("he isn't on a bridge")
-  before = copy @harvest
-  stopped_by = gather(edit @harvest, bridge.stem.seeds, onto, bridge: bridge)
+  before = copy @ledger
+  stopped_by = gather(edit @ledger, bridge.stem.seeds, onto, bridge: bridge)
   @perch = :stem(onto)
-  Report { ..report(:crossed, before, @harvest), stopped_by }
+  Report { ..report(:crossed, before, @ledger), stopped_by }
 }
 
 pub fn Journey.drop_seed(edit self) -> Report {
-  claim identical(self, Journey { ..old self, harvest: @harvest })
-  claim keeps_spent_seeds(old @harvest.places, @harvest.places)
-  claim only_unpacks(:fallen, old @harvest.places, @harvest.places)
+  claim identical(self, Journey { ..old self, ledger: @ledger })
+  claim keeps_spent_seeds(old @ledger.places, @ledger.places)
+  claim only_unpacks(:fallen, old @ledger.places, @ledger.places)
   claim @load() == max(old @load() - 1, 0) and @stored() == old @stored()
-  claim result.matches(old @harvest, @harvest)
+  claim result.matches(old @ledger, @ledger)
 
-  before = copy @harvest
-  @harvest.spill()
-  report(:dropped, before, @harvest)
+  before = copy @ledger
+  @ledger.spill()
+  report(:dropped, before, @ledger)
 }
 
 // The seeds hang 24 mm apart, from 8 mm below the tip, and he can reach 38 mm either way.
@@ -286,7 +286,7 @@ spec fn reachable(grip: Grip) -> List<Int> {
     .filter_map(rank => grip.stem.seeds.get(rank))
 }
 
-spec fn leaves_any(seeds: [Int], before: Harvest, after: Harvest) -> Bool {
+spec fn leaves_any(seeds: [Int], before: Ledger, after: Ledger) -> Bool {
   any seed in seeds {
     before.places.get(seed) == :on_stem and after.places.get(seed) != :carried
   }
@@ -313,41 +313,41 @@ fn limit(load: Load, perch: Grip, bridge: Grip?) -> Limit? {
 }
 
 // He picks the seeds in order. If he has to leave any, this returns what stopped him.
-fn gather(edit harvest: Harvest, seeds: [Int], perch: Grip, bridge: Grip? = none) -> Limit? {
-  proved require perch.holds(harvest.load())
-  proved require if bridge is some(grip) { grip.holds(harvest.load()) }
-  claim touches_only(seeds, old harvest.places, harvest.places)
-  claim harvest.count(:fallen) == old harvest.count(:fallen)
-  claim perch.holds(harvest.load()) and harvest.count(:stored) == old harvest.count(:stored)
-  claim if bridge is some(grip) { grip.holds(harvest.load()) }
-  claim (result is not none) == leaves_any(seeds, old harvest, harvest)
-  claim result is none or result == limit(harvest.load(), perch, bridge)
+fn gather(edit ledger: Ledger, seeds: [Int], perch: Grip, bridge: Grip? = none) -> Limit? {
+  proved require perch.holds(ledger.load())
+  proved require if bridge is some(grip) { grip.holds(ledger.load()) }
+  claim touches_only(seeds, old ledger.places, ledger.places)
+  claim ledger.count(:fallen) == old ledger.count(:fallen)
+  claim perch.holds(ledger.load()) and ledger.count(:stored) == old ledger.count(:stored)
+  claim if bridge is some(grip) { grip.holds(ledger.load()) }
+  claim (result is not none) == leaves_any(seeds, old ledger, ledger)
+  claim result is none or result == limit(ledger.load(), perch, bridge)
 
   for seed in seeds {
-    if harvest.places[seed] != :on_stem { continue }
-    if limit(harvest.load(), perch, bridge) is some(reason) { return reason }
-    harvest.move(seed, :carried)
+    if ledger.places[seed] != :on_stem { continue }
+    if limit(ledger.load(), perch, bridge) is some(reason) { return reason }
+    ledger.move(seed, :carried)
   }
 
   none
 }
 
-fn shake_down(edit harvest: Harvest, seeds: [Int]) {
-  claim touches_only(seeds, old harvest.places, harvest.places)
-  claim not harvest.has_any_hanging(seeds)
-  claim every seed, place in harvest.places {
-    place == :fallen or place == (old harvest).places[seed]
+fn shake_down(edit ledger: Ledger, seeds: [Int]) {
+  claim touches_only(seeds, old ledger.places, ledger.places)
+  claim not ledger.has_any_hanging(seeds)
+  claim every seed, place in ledger.places {
+    place == :fallen or place == (old ledger).places[seed]
   }
 
-  claim harvest.load() == old harvest.load()
-  claim harvest.count(:stored) == old harvest.count(:stored)
+  claim ledger.load() == old ledger.load()
+  claim ledger.count(:stored) == old ledger.count(:stored)
 
   for seed in seeds {
-    if harvest.places[seed] == :on_stem { harvest.move(seed, :fallen) }
+    if ledger.places[seed] == :on_stem { ledger.move(seed, :fallen) }
   }
 }
 
-fn report(happening: Happening, before: Harvest, after: Harvest) -> Report {
+fn report(happening: Happening, before: Ledger, after: Ledger) -> Report {
   claim result.happening == happening
     and result.matches(before, after)
     and result.stopped_by is none

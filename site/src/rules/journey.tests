@@ -8,7 +8,7 @@ fn hop(edit journey: Journey, stem: Int, height: Int) -> Report {
 test "a low landing only bends the stem, and the seeds stay where they are" {
   var journey = Journey(small_meadow())
   expect hop(edit journey, 0, 100) == Report { happening: :landed(:bends), picked: 0, lost: [] }
-  expect journey.harvest.count(:on_stem) == 14 and journey.jumps_left == 29
+  expect journey.ledger.count(:on_stem) == 14 and journey.jumps_left == 29
 }
 
 test "high on a stiff stem, he picks what he can reach and shakes down the rest" {
@@ -51,7 +51,7 @@ test "on a crossing he picks from the tip down, and is told the first thing that
   var journey = on_a_bridge(load, from)
   report = journey.cross(Grip { stem: journey.meadow.stems[1], height: to, side: :right })
   expect report.stopped_by == stopped_by and report.lost.is_empty() and journey.folded.is_empty()
-  left = [0, 1, 2, 3].filter(seed => journey.harvest.places[seed] == :on_stem)
+  left = [0, 1, 2, 3].filter(seed => journey.ledger.places[seed] == :on_stem)
   expect left.map(seed => "{seed}").join(" ") == hanging
 }
 
@@ -94,7 +94,7 @@ test "at home, the pack goes into the larder" {
   expect journey.drop_seed().lost.size == 1
   journey.take_off()
   _ = journey.come_down(1750.0)
-  expect journey.perch == :home and journey.harvest.count(:stored) == 3
+  expect journey.perch == :home and journey.ledger.count(:stored) == 3
 }
 
 test "he's told that he left a seed only if there was one to leave" {

@@ -47,7 +47,7 @@ fn best_harvest(level: Level, may_cross: Bool) -> (Int, Int) {
       .sorted_by(journey => -Int(journey.load()))
     frontier.clear()
     for journey in reached {
-      stored = journey.harvest.count(:stored)
+      stored = journey.ledger.count(:stored)
       if stored > best.0 { best = (stored, jump) }
       point = journey.position() else continue
       patch = (point.x.to_int_clamped() / 80, point.y.to_int_clamped() / 60)

@@ -19,7 +19,7 @@ pub data Stem {
   x: F64,
   length: Height,
   thickness: Thickness,
-  // These are indexes into the harvest, from the tip downward.
+  // These are indexes into the ledger, from the tip downward.
   seeds: List<Int>,
 }
 

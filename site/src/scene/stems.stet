@@ -9,7 +9,7 @@ pub view Stalk(stem: Stem) {
   live posture = play.current.posture(stem.id)
   live shape = stem.shape(bend: @posture.0, kink: @posture.1)
   live is_folded = play.current.journey.folded.has(stem.id)
-  live hanging = stem.seeds.map(seed => play.current.journey.harvest.places[seed] == :on_stem)
+  live hanging = stem.seeds.map(seed => play.current.journey.ledger.places[seed] == :on_stem)
 
   width = F64(stem.thickness) * 2.5
 

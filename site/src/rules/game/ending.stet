@@ -14,11 +14,11 @@ fn phase_at_rest(journey: Journey) -> Phase {
 
 fn has_ended(journey: Journey) -> Bool {
   if journey.perch is not :home { return journey.jumps_left == 0 }
-  journey.jumps_left < jumps_for_a_trip or journey.harvest.count(:on_stem) == 0
+  journey.jumps_left < jumps_for_a_trip or journey.ledger.count(:on_stem) == 0
 }
 
 spec fn has_another_trip(journey: Journey) -> Bool {
-  journey.jumps_left >= 2 and journey.harvest.count(:on_stem) > 0
+  journey.jumps_left >= 2 and journey.ledger.count(:on_stem) > 0
 }
 
 // This is all that stars and best harvests are judged by. There's none unless he stayed at home.

@@ -6,7 +6,7 @@ pub const crossing_seconds = 0.7
 // Moves everything on by a frame, and reports a landing if there was one.
 pub fn Game.advance(edit self, seconds: F64) -> Report? {
   claim @journey.jumps_left == old @journey.jumps_left
-  claim keeps_spent_seeds(old @journey.harvest.places, @journey.harvest.places)
+  claim keeps_spent_seeds(old @journey.ledger.places, @journey.ledger.places)
   claim if result is none { identical(@journey, old @journey) } else { @has_stirred_his_perch() }
   claim stores_what_he_brings(old @journey, @journey)
 
@@ -51,7 +51,7 @@ fn Game.touch_down(edit self, course: Flight) -> Report {
   require @phase is :flying(_, _)
   proved require if course.landing is :stem(grip) { @journey.is_standing(grip.stem) }
   claim @journey.jumps_left == old @journey.jumps_left
-  claim keeps_spent_seeds(old @journey.harvest.places, @journey.harvest.places)
+  claim keeps_spent_seeds(old @journey.ledger.places, @journey.ledger.places)
   claim stores_what_he_brings(old @journey, @journey)
   claim if old @phase is :flying(flown, _) and identical(flown, course) {
     @keeps_outcome_of(old self)
@@ -70,7 +70,7 @@ fn Game.catch_hold(edit self, grip: Grip) -> Report {
   require @phase is :flying(_, _)
   proved require @journey.is_standing(grip.stem)
   claim @journey.jumps_left == old @journey.jumps_left
-  claim keeps_spent_seeds(old @journey.harvest.places, @journey.harvest.places)
+  claim keeps_spent_seeds(old @journey.ledger.places, @journey.ledger.places)
   claim stores_what_he_brings(old @journey, @journey)
 
   report = @journey.land(grip)
@@ -89,7 +89,7 @@ fn Game.catch_hold(edit self, grip: Grip) -> Report {
 fn Game.step_off(edit self, onto: Grip) -> Report {
   proved require @journey.is_standing(onto.stem) and onto.holds(@journey.load())
   claim @journey.jumps_left == old @journey.jumps_left
-  claim keeps_spent_seeds(old @journey.harvest.places, @journey.harvest.places)
+  claim keeps_spent_seeds(old @journey.ledger.places, @journey.ledger.places)
   claim stores_what_he_brings(old @journey, @journey)
   claim if old @phase is :crossing(walked, _) and identical(walked.onto, onto) {
     @keeps_outcome_of(old self)

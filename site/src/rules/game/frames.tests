@@ -37,5 +37,5 @@ test "any leaps settle, and end the same way on a slow screen" (aims: List<Aim>)
   }
 
   expect fast.journey == slow.journey
-  expect Set.of(lost).size == lost.size and lost.size == fast.journey.harvest.count(:fallen)
+  expect Set.of(lost).size == lost.size and lost.size == fast.journey.ledger.count(:fallen)
 }

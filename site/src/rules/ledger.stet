@@ -5,24 +5,24 @@ import ./strength { Load, full_pack }
 pub type Place = on_stem | carried | fallen | stored
 Place is Json
 
-pub type Harvest { pub readonly places: List<Place> }
+pub type Ledger { pub readonly places: List<Place> }
   claim @places.count(place => place == :carried) <= 16
 
-pub fn Harvest.new(seeds: Size) -> Harvest {
+pub fn Ledger.new(seeds: Size) -> Ledger {
   claim result.places.size == seeds and result.count(:on_stem) == seeds
 
-  Harvest { places: List.filled(seeds, Place.on_stem) }
+  Ledger { places: List.filled(seeds, Place.on_stem) }
 }
 
 // There's none if the pack couldn't hold all that's carried.
-pub fn Harvest.of(places: List<Place>) -> Harvest? {
+pub fn Ledger.of(places: List<Place>) -> Ledger? {
   if places.count(place => place == :carried) > full_pack { return none }
-  Harvest { places }
+  Ledger { places }
 }
 
-pub fn Harvest.count(self, wanted: Place) -> Int { @places.count(place => place == wanted) }
+pub fn Ledger.count(self, wanted: Place) -> Int { @places.count(place => place == wanted) }
 
-pub fn Harvest.load(self) -> Load { @count(:carried) }
+pub fn Ledger.load(self) -> Load { @count(:carried) }
 
 // Nothing goes back on a stem, and neither the ants nor the larder give anything up.
 pub table can_move(from: Place, to: Place) -> Bool {
@@ -52,12 +52,12 @@ pub spec fn only_unpacks(to: Place, before: [Place], after: [Place]) -> Bool {
   }
 }
 
-pub spec fn Harvest.has_any_hanging(self, seeds: [Int]) -> Bool {
+pub spec fn Ledger.has_any_hanging(self, seeds: [Int]) -> Bool {
   any seed in seeds { @places.get(seed) == :on_stem }
 }
 
 // Moves a seed, unless that's against the rules or there's no room for it in the pack.
-pub fn Harvest.move(edit self, seed: Int, to: Place) {
+pub fn Ledger.move(edit self, seed: Int, to: Place) {
   require 0 <= seed < @places.size
   spec is_allowed = can_move(old @places[seed], to) and (to != :carried or old @load() < full_pack)
   claim keeps_spent_seeds(old @places, @places)
@@ -69,7 +69,7 @@ pub fn Harvest.move(edit self, seed: Int, to: Place) {
 }
 
 // One seed falls from the pack, if there's any in it.
-pub fn Harvest.spill(edit self) {
+pub fn Ledger.spill(edit self) {
   claim keeps_spent_seeds(old @places, @places)
   claim only_unpacks(:fallen, old @places, @places)
   claim @load() == max(old @load() - 1, 0)
@@ -80,7 +80,7 @@ pub fn Harvest.spill(edit self) {
   @move(seed, :fallen)
 }
 
-pub fn Harvest.store(edit self) {
+pub fn Ledger.store(edit self) {
   claim keeps_spent_seeds(old @places, @places)
   claim only_unpacks(:stored, old @places, @places)
   claim @load() == 0 and @count(:stored) == old @count(:stored) + old @load()
@@ -88,10 +88,10 @@ pub fn Harvest.store(edit self) {
   @places = @places.map(place => if place == :carried { Place.stored } else { place })
 }
 
-pub proof fn each_seed_is_counted_once(harvest: Harvest) {
-  claim harvest.count(:on_stem)
-      + harvest.count(:carried)
-      + harvest.count(:fallen)
-      + harvest.count(:stored)
-    == harvest.places.size
+pub proof fn each_seed_is_counted_once(ledger: Ledger) {
+  claim ledger.count(:on_stem)
+      + ledger.count(:carried)
+      + ledger.count(:fallen)
+      + ledger.count(:stored)
+    == ledger.places.size
 }
