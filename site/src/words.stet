@@ -50,7 +50,7 @@ pub fn seeds(count: Int) -> Text { count.with_noun("seed", "seeds") }
 
 fn jumps(count: Int) -> Text { count.with_noun("jump", "jumps") }
 
-pub fn harvest(earned: Score) -> Text {
+pub fn seeds_in_jumps(earned: Score) -> Text {
   spent = earned.jumps else return seeds(earned.seeds)
   "{seeds(earned.seeds)} in {jumps(spent)}"
 }
@@ -92,7 +92,7 @@ pub fn verdict(level: Level, score: Score?) -> Text {
 
 pub fn summary(level: Level, score: Score?, stored: Int) -> Text {
   if score is some(earned) {
-    return with_next_star("You stored {harvest(earned)}.", level, earned.seeds)
+    return with_next_star("You stored {seeds_in_jumps(earned)}.", level, earned.seeds)
   }
 
   if stored > 0 {

@@ -24,7 +24,7 @@ pub view Meadows(on.close) {
         <span class="best" id="best-{level.name}">
           <span class="sr-only">"Best harvest: "</span>
           <Stars earned={level.stars(best?.seeds else 0)}/>
-          if best is some(earned) { <small>{words.harvest(earned)}</small> }
+          if best is some(earned) { <small>{words.seeds_in_jumps(earned)}</small> }
         </span>
       </button>
     }
