@@ -14,7 +14,8 @@ import ./visit { Visit }
 pub data Bookmark { level: Level, snapshot: Snapshot? = none }
 Bookmark is Json
 
-// This is a journey between moves. The folds are by stem, and say which side it lies on.
+// This is a journey between moves. The folds are by stem, and say which side it lies on. Stems and
+// seeds go by their numbers in the meadow, so the top of levels.stet says how to change one safely.
 pub data Snapshot {
   footing: Footing,
   seeds: List<Place>,

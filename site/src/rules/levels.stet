@@ -1,4 +1,17 @@
 // The three meadows, and how a harvest is judged.
+//
+// Take care: players' browsers keep journeys and best harvests that point into this file. Both name
+// a meadow by its case in Level, as in "morning". A journey also has its stems and seeds by number,
+// counting from 0 along the meadow's list of stems, and his place on the ground in millimeters.
+//
+// - It's safe to edit any column of the table, or to add a meadow. Give a new one a checksum in
+//   levels.tests, which fails if a meadow's layout changes.
+// - Don't rename or remove a case, or give its name to another meadow. Change its title instead.
+// - After any change to a meadow's stems, seeds, stones, puddles or home, a journey that was kept
+//   can open with him or his seeds in the wrong place. So add the new layout as a new meadow, or
+//   else turn those journeys away. To do that, give Snapshot a field `edition: Int = 0`, write a
+//   higher one in Snapshot.new, and have Bookmark.open refuse an older one of that meadow. Then run
+//   `stet accept`, and only then change the checksum.
 import json { Json }
 import ./meadow { Meadow }
 import ./strength { full_pack }

@@ -1,3 +1,4 @@
+import crc
 import ./bridge
 import ./flight { Aim }
 import ./game { Game }
@@ -11,6 +12,23 @@ test "three stars are the same in every meadow, and the fourth is its own" {
   expect harvests.map(stored => level.stars(stored)) == [0, 1, 1, 2, 2, 3, 3, 4]
   expect harvests.map(stored => level.to_next_star(stored) else 0)
     == [1, 4, 1, 4, 1, fourth - 16, 1, 0]
+}
+
+fn checksum(field: Meadow) -> u32 {
+  var layout = "home {field.home_x}"
+  for stem in field.stems {
+    layout.add(", stem {stem.x} {stem.length} {stem.thickness}")
+    for seed in stem.seeds { layout.add(" seed {seed}") }
+  }
+
+  for stone in field.stones { layout.add(", stone {stone.from} {stone.to}") }
+  for puddle in field.puddles { layout.add(", puddle {puddle.from} {puddle.to}") }
+  crc.crc32(0, layout)
+}
+
+test "no meadow has changed under a kept journey (if one has, read the top of levels.stet)" {
+  (name, released) = each(("morning", 2528500751), ("evening", 1513685711), ("night", 855768861))
+  expect Level.from_name(name) is some(level) and checksum(level.meadow()) == released
 }
 
 // These are where a coarse fan of leaps would take him without a fold, with or without a bridge.
