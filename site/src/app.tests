@@ -1,6 +1,8 @@
 // The page as a whole, and its plainest moves. Each other part of the game has a file of its own.
 import test_tabs { css }
-import ./player { NoRuler, aim_at, figures, follow, jump, jump_as_aimed, open_game, status }
+import ./player {
+  NoRuler, aim_at, cross, figures, follow, jump, jump_as_aimed, label_for, open_game, status,
+}
 import ./rules/routes { feast_route }
 import ./scene/ruler { Ruler }
 
@@ -13,6 +15,30 @@ test "the first meadow is drawn with all its stems and seeds" {
 
   // With an empty pack, only the two thinnest stems can fold.
   expect tab.count(css(".frail")) == 2
+}
+
+test "the example in README.md runs as shown" {
+  tab = open_game()
+  expect tab.has_text(css("hgroup"), "Dewdrop Bank")
+  expect label_for(tab, 30, 88) == ["Shakes · pick 3"]
+  jump_as_aimed(tab)
+  expect status(tab) == "The stiff stem shakes. You pick 3 seeds."
+  expect figures(tab) == "29 27 3/16 0 0"
+
+  expect label_for(tab, 55, 60) == ["Bridges"]
+  jump_as_aimed(tab)
+  expect status(tab) == "The stem bows into a bridge. You can cross from here."
+  expect figures(tab) == "28 27 3/16 0 0"
+
+  cross(tab)
+  expect status(tab)
+    == "Across, without spending a jump. You pick 2 seeds. "
+      + "One more seed would have folded the bridge."
+  expect figures(tab) == "28 25 5/16 0 0"
+
+  expect label_for(tab, 90, 15) == ["Soil · 1 to the ants"]
+  jump_as_aimed(tab)
+  expect status(tab) == "Thud! The ants get 1 seed." and figures(tab) == "27 25 4/16 1 0"
 }
 
 test "a leap to the seeds moves them from the stem to his back" {
@@ -62,8 +88,7 @@ test "water spills three seeds, as its label says" {
   tab = open_game()
   follow(tab, feast_route[..4])
   expect figures(tab) == "26 23 5/16 2 0"
-  aim_at(tab, 20, 100)
-  expect tab.texts(css(".marker")) == ["Water! · 3 to the ants"]
+  expect label_for(tab, 20, 100) == ["Water! · 3 to the ants"]
   jump_as_aimed(tab)
   expect figures(tab) == "25 23 2/16 5 0"
   expect status(tab) == "Splash! You paddle to the bank. The ants get 3 seeds."

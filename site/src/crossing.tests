@@ -1,7 +1,7 @@
 // The bridge here is the second stem of Dewdrop Bank, which is 3 mm thick and so bears 3,600.
 import test_tabs { css, wait }
 import ./player {
-  NoRuler, aim_at, cross, drop_seed, figures, follow, jump, on_a_bridge, open_game, status,
+  NoRuler, cross, drop_seed, figures, follow, jump, label_for, on_a_bridge, open_game, status,
   transform,
 }
 import ./rules/routes { feast_route }
@@ -70,8 +70,7 @@ test "the label of a bridge says if it will be a dead end" {
   tab = open_game()
   follow(tab, feast_route[..leaps])
   :leap(heading, push) = feast_route[leaps] else panic("that step is no leap")
-  aim_at(tab, heading, push)
-  expect tab.texts(css(".marker")) == [label]
+  expect label_for(tab, heading, push) == [label]
   jump(tab, heading, push)
   expect tab.is_disabled("Cross bridge") == is_dead_end
 }

@@ -139,6 +139,12 @@ pub fn status(tab: BrowserTab) -> Text { tab.texts(css("footer [role=status]")).
 
 pub fn shown_aim(tab: BrowserTab) -> List<Text> { tab.texts(css("footer b")) }
 
+// This aims, and reads the guide's label. There's none if he can't see the leap to its end.
+pub fn label_for(tab: BrowserTab, heading: Int, push: Int) -> List<Text> {
+  aim_at(tab, heading, push)
+  tab.texts(css(".marker"))
+}
+
 // These are the ending's heading and its words, or nothing if it isn't open.
 pub fn ending(tab: BrowserTab) -> List<Text> {
   told = tab.texts(css(".ending h2, .ending p"))

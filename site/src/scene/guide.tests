@@ -1,6 +1,7 @@
 import test_tabs { css, wait }
 import ../player {
-  NoRuler, aim_at, bottom, box, figures, follow, jump_as_aimed, open_game, place, screens,
+  NoRuler, aim_at, bottom, box, figures, follow, jump_as_aimed, label_for, open_game, place,
+  screens,
 }
 import ../rules/routes { feast_route }
 import ./ruler { Ruler }
@@ -9,8 +10,7 @@ with test_tabs
 
 test "the guide says what a leap will do, and he lands on its mark" with Ruler = NoRuler {} {
   tab = open_game()
-  aim_at(tab, 30, 88)
-  expect tab.texts(css(".marker")) == ["Shakes · pick 3"]
+  expect label_for(tab, 30, 88) == ["Shakes · pick 3"]
   tab.click("Leap")
   expect tab.count(css(".guide")) == 0
   wait(4s)
