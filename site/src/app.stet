@@ -47,7 +47,7 @@ view Playing() {
     </hgroup>
     <div class="board"><Tally/><Overview/></div>
     <Tools/>
-    if play.is_aiming and not play.current.has_begun() { <Legend/> }
+    if play.is_aiming and not play.visit.game.has_begun() { <Legend/> }
   </header>
   <Controls/>
   if play.is_over { <Ending/> }

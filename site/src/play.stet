@@ -13,8 +13,9 @@ import ./sound
 
 pub data Spill { key seed: Int, from: Point }
 
-// This is read just once, so that each tab plays on by itself.
-var visit = keeping.last_visit()
+// The bookmark is read just once, so that each tab plays on by itself. Views read the game through
+// this var, since a live value of all of it would draw them again on every frame.
+pub var visit = keeping.last_visit()
 
 pub var news = News(@visit.game)
 pub var spills: List<Spill> = []
@@ -23,32 +24,31 @@ pub var spills: List<Spill> = []
 var next_level: Level? = none
 
 pub live level = @visit.level
-pub live current = @visit.game
 pub live field = @level.meadow()
 pub live aim = @visit.gaze.aim
 pub live looking = @visit.gaze.looking()
-pub live trip = @current.journey
+pub live trip = @visit.game.journey
 pub live load = @trip.load()
-pub live is_aiming = @current.phase is :aiming
-pub live is_flying = @current.is_flying()
-pub live is_over = @current.phase is :over
+pub live is_aiming = @visit.game.phase is :aiming
+pub live is_flying = @visit.game.is_flying()
+pub live is_over = @visit.game.phase is :over
 pub live outlook = if @is_aiming { some(Forecast(@trip, @aim)) } else { none }
 pub live is_late = @is_aiming and @trip.is_late()
-pub live can_stay = @current.can_stay()
-pub live crossing = @current.crossing()
+pub live can_stay = @visit.game.can_stay()
+pub live crossing = @visit.game.crossing()
 
 // A journey can end while the question is open, and then there's nothing left to ask.
-pub live question = if @current.is_under_way() { @next_level } else { none }
+pub live question = if @visit.game.is_under_way() { @next_level } else { none }
 
 task animate {
-  run while not @current.is_still()
+  run while not @visit.game.is_still()
 
   // A hidden tab gets no frames, so a long gap counts as a short one.
   await each_frame(elapsed => advance(min(elapsed, 50.0) / 1000.0))
 }
 
 fn advance(seconds: F64) {
-  was_under_way = @current.is_under_way()
+  was_under_way = @visit.game.is_under_way()
   if @visit.advance(seconds) is some(report) { announce(report) }
   if was_under_way and @is_over { conclude() }
 }
@@ -64,7 +64,7 @@ fn conclude() {
 }
 
 fn enter_score() {
-  if @current.score() is some(earned) { records.enter(@level, earned) }
+  if @visit.game.score() is some(earned) { records.enter(@level, earned) }
 }
 
 // The page shows, tells and sounds what has just happened. None of that changes the game.
@@ -88,7 +88,7 @@ fn spills_of(report: Report) -> List<Spill> {
 }
 
 pub fn choose(chosen: Level) {
-  if @current.is_under_way() { @next_level = chosen } else { start(chosen) }
+  if @visit.game.is_under_way() { @next_level = chosen } else { start(chosen) }
 }
 
 pub fn carry_on() { @next_level = none }

@@ -17,7 +17,7 @@ pub view Controls() {
       <Sliders/>
       <div class="buttons" on.mousedown={focus.deny_to_button(event)}>
         <button class="leap" disabled={not play.is_aiming} on.click={play.leap()}>
-          if play.current.phase is :settling { "Settling…" } else { "Leap" }
+          if play.visit.game.phase is :settling { "Settling…" } else { "Leap" }
         </button>
         <button class="cross" disabled={play.crossing is none} on.click={play.cross()}>
           "Cross bridge"

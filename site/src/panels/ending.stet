@@ -23,7 +23,7 @@ task appear {
 }
 
 pub view Ending() {
-  score = play.current.score()
+  score = play.visit.game.score()
   stars = play.level.stars(score?.seeds else 0)
 
   if @showing == :open {

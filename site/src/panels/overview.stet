@@ -10,7 +10,7 @@ fn across(x: F64) -> F64 { 8.0 + 374.0 * x / play.field.home_x }
 fn up(y: F64) -> F64 { max(ground - y / 18.0, 4.0) }
 
 pub view Overview() {
-  live here = Pose(play.current, :right).at
+  live here = Pose(play.visit.game, :right).at
   live percent = (100.0 * max(@here.x - start_x, 0.0) / (play.field.door_x() - start_x)).to_fixed(0)
 
   <svg class="overview" viewBox="0 0 400 37" role="img" aria-label="{@percent}% of the way home">

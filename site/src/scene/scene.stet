@@ -18,7 +18,7 @@ import ./stems { Stalk }
 var screen = Screen { size: Window.size() }
 var has_measured = false
 
-live hopper_pose = Pose(play.current, play.aim.side())
+live hopper_pose = Pose(play.visit.game, play.aim.side())
 live in_sight = play.outlook.map(forecast => Glimpse(forecast, play.level.sight))
 
 // While he aims, these have to be in sight once the camera has caught up with him.

@@ -6,10 +6,10 @@ import ./paths
 
 pub view Stalk(stem: Stem) {
   // A stem that's still keeps its posture, and so isn't worked out again on every frame.
-  live posture = play.current.posture(stem.id)
+  live posture = play.visit.game.posture(stem.id)
   live shape = stem.shape(bend: @posture.0, kink: @posture.1)
-  live is_folded = play.current.journey.folded.has(stem.id)
-  live hanging = stem.seeds.map(seed => play.current.journey.ledger.places[seed] == :on_stem)
+  live is_folded = play.trip.folded.has(stem.id)
+  live hanging = stem.seeds.map(seed => play.trip.ledger.places[seed] == :on_stem)
 
   width = F64(stem.thickness) * 2.5
 
